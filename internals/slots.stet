@@ -1,0 +1,68 @@
+// A table that reuses the numbers of removed entries, so that the numbers stay small and dense.
+// Entries are found by a key that also has a generation, so a stale key finds nothing.
+
+// The collector numbers the objects and the entries of four tables with one u32. Objects get half
+// of that range, and the tables share the other half.
+const max_slots = 1 << 29
+
+// A slot that reaches this generation isn't used again, since starting over would revive old keys.
+const worn_out = u32.max_value()
+
+pub data SlotKey { number: u32, generation: u32 }
+
+type Slot<T: Owned> { generation: u32, entry: T? }
+
+pub type Slots<T: Owned> { slots: List<Slot<T>>, vacant: List<u32>, pub readonly size: Size }
+
+pub fn Slots.new() -> Slots<T> { Slots { slots: [], vacant: [], size: 0 } }
+
+// Every entry's number is below this.
+pub fn Slots.number_limit(self) -> Size { @slots.size }
+
+pub fn Slots.has_room(self, count: Size) -> Bool { count <= @vacant.size + max_slots - @slots.size }
+
+pub fn Slots.insert(edit self, take entry: T) -> SlotKey {
+  require @has_room(1)
+
+  number = @vacant.pop() else {
+    @slots.push(Slot { generation: 0, entry: none })
+    u32(@slots.size - 1)
+  }
+
+  @slots[number].entry = entry
+  @size += 1
+  SlotKey { number, generation: @slots[number].generation }
+}
+
+pub fn Slots.get(self, key: SlotKey) -> edit T? {
+  edit slot = try @slots.get(key.number)
+  if slot.generation == key.generation { try slot.entry } else { none }
+}
+
+// Returns the entry that has this number now. The caller has to know that there is one.
+pub fn Slots.at(self, number: u32) -> edit T {
+  @slots[number].entry else panic("a stored number outlived its entry")
+}
+
+pub fn Slots.key_at(self, number: u32) -> SlotKey {
+  SlotKey { number, generation: @slots[number].generation }
+}
+
+pub fn Slots.remove(edit self, key: SlotKey) -> T? {
+  edit slot = try @slots.get(key.number)
+  if slot.generation != key.generation { return none }
+  entry = try slot.entry.take()
+  slot.generation += 1
+  if slot.generation != worn_out { @vacant.push(key.number) }
+  @size -= 1
+  entry
+}
+
+// Visits the entries in the order of their numbers.
+pub fn Slots.each(self, visit: fn(SlotKey, T)) {
+  for number, slot in @slots {
+    if slot.entry is some(entry) {
+      visit(SlotKey { number: u32(number), generation: slot.generation }, entry)
+    }
+  }
+}
