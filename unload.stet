@@ -2,3 +2,56 @@
 // nothing uses them, and explains what keeps a retired version loaded.
 
 pub module
+
+part plugins
+
+import ./internals/slots { SlotKey, Slots }
+
+// An id doesn't keep anything alive. Once what it names is freed, it's refused as stale, even if
+// the memory has been reused. Use an id only with the Runtime that returned it.
+pub type PluginId { key: SlotKey }
+pub type TypeId { key: SlotKey }
+pub type FunctionId { pub readonly plugin: PluginId, position: u32 }
+
+PluginId is Equal
+TypeId is Equal
+FunctionId is Equal
+
+// A call that fails with one of these has changed nothing.
+pub type Problem = stale_plugin | stale_type | unknown_name(Text) | duplicate_name(Text) | full
+
+Problem is Shown {
+  fn text(self) -> Text {
+    match self {
+      :stale_plugin => "the plug-in has been unloaded"
+      :stale_type => "the type's plug-in has been unloaded"
+      :unknown_name(name) => "nothing there is named {name}"
+      :duplicate_name(name) => "the manifest declares {name} twice"
+      :full => "the runtime has run out of 32-bit numbers"
+    }
+  }
+}
+
+pub type Runtime {
+  plugins: Slots<Plugin>,
+  // The version of each plug-in that hasn't been retired, by its name.
+  current: Map<Text, PluginId>,
+  types: Slots<Type>,
+}
+
+pub fn Runtime.new() -> Runtime {
+  Runtime { plugins: Slots.new(), current: Map(), types: Slots.new() }
+}
+
+// What a runtime holds, including what the next collection will free.
+pub data Usage { plugins: Size, types: Size, code_bytes: Int, globals: Int }
+
+pub fn Runtime.usage(self) -> Usage {
+  var code_bytes = 0, globals = 0
+  @plugins.each((_, plugin) => {
+    code_bytes += plugin.functions.sum(function => function.code.size)
+    globals += plugin.global_names.size
+  })
+
+  Usage { plugins: @plugins.size, types: @types.size, code_bytes, globals }
+}

@@ -1,0 +1,130 @@
+// Loading and retiring plug-ins, and looking up what they declare.
+
+part of unload
+
+// Describes one version of a plug-in. The version is only a label for reports.
+pub data Manifest {
+  name: Text,
+  version: Text,
+  imports: List<PluginId> = [],
+  types: List<TypeSpec> = [],
+  functions: List<Function> = [],
+  globals: List<Text> = [],
+}
+
+pub data TypeSpec { name: Text, fields: List<Text> = [] }
+
+// The runtime stores the code and frees it. What the bytes mean is up to the host.
+pub data Function { name: Text, code: List<u8> = [] }
+
+pub data Version { id: PluginId, name: Text, version: Text }
+
+Version is Shown {
+  fn text(self) -> Text { "{@name} {@version}" }
+}
+
+type Plugin {
+  name: Text,
+  version: Text,
+  is_retired: Bool,
+  imports: Set<PluginId>,
+  types: Map<Text, TypeId>,
+  functions: List<Function>,
+  function_positions: Map<Text, u32>,
+  global_names: List<Text>,
+}
+
+type Type { name: Text, plugin: PluginId, field_names: List<Text> }
+
+// Loads a plug-in, and retires the current version of the same name if there is one.
+pub fn Runtime.load(edit self, take manifest: Manifest) -> PluginId fails Problem {
+  // Everything is checked first, so that a bad manifest leaves the old version in service.
+  for imported in manifest.imports { _ = @plugin(imported) }
+  function_positions = positions_by_name(manifest.functions.map(function => function.name))
+  _ = positions_by_name(manifest.types.map(type_spec => type_spec.name))
+  _ = positions_by_name(manifest.globals)
+  for type_spec in manifest.types { _ = positions_by_name(type_spec.fields) }
+  if not @plugins.has_room(1) or not @types.has_room(manifest.types.size) { fail :full }
+
+  Manifest { name, version, imports, types, functions, globals } = take manifest
+  id = PluginId {
+    key: @plugins.insert(Plugin {
+      name,
+      version,
+      is_retired: false,
+      imports: Set.of(imports),
+      types: Map(),
+      functions,
+      function_positions,
+      global_names: globals,
+    }),
+  }
+
+  for type_spec in take types {
+    key = @types.insert(Type { name: type_spec.name, plugin: id, field_names: type_spec.fields })
+    @plugins.at(id.key.number).types[type_spec.name] = TypeId { key }
+  }
+
+  if @current.put(name, id) is some(replaced) { @plugins.at(replaced.key.number).is_retired = true }
+  id
+}
+
+fn positions_by_name(names: [Text]) -> Map<Text, u32> fails Problem {
+  var positions = Map<Text, u32>()
+  for position, name in names {
+    number = u32.of(position) else fail :full
+    if positions.put(name, number) is not none { fail :duplicate_name(name) }
+  }
+
+  positions
+}
+
+// Lets a collection unload this version once nothing holds it. Until then it works as before.
+pub fn Runtime.retire(edit self, id: PluginId) fails Problem {
+  edit plugin = @plugin(id)
+  if plugin.is_retired { return }
+  plugin.is_retired = true
+  @current.swap_remove(plugin.name)
+}
+
+// Adds an import after loading, which is how two plug-ins come to import each other. An import
+// lasts until the importer is unloaded.
+pub fn Runtime.add_import(edit self, importer: PluginId, imported: PluginId) fails Problem {
+  _ = @plugin(imported)
+  @plugin(importer).imports.add(imported)
+}
+
+pub fn Runtime.current_version(self, name: Str) -> PluginId? { @current.get(name) }
+
+pub fn Runtime.is_loaded(self, id: PluginId) -> Bool { @plugins.get(id.key) is not none }
+
+pub fn Runtime.version(self, id: PluginId) -> Version fails Problem {
+  plugin = @plugin(id)
+  Version { id, name: plugin.name, version: plugin.version }
+}
+
+pub fn Runtime.type_named(self, plugin: PluginId, name: Str) -> TypeId fails Problem {
+  @plugin(plugin).types.get(name) else fail :unknown_name(name)
+}
+
+pub fn Runtime.function_named(self, plugin: PluginId, name: Str) -> FunctionId fails Problem {
+  position = @plugin(plugin).function_positions.get(name) else fail :unknown_name(name)
+  FunctionId { plugin, position }
+}
+
+pub fn Runtime.function(self, id: FunctionId) -> read Function fails Problem {
+  @plugin(id.plugin).functions[id.position]
+}
+
+pub fn Runtime.plugin_of(self, id: TypeId) -> PluginId fails Problem { @type_entry(id).plugin }
+
+// The number that objects and caches store for this type. A later type may be given the same one.
+pub fn TypeId.number(self) -> u32 { @key.number }
+
+fn Runtime.plugin(self, id: PluginId) -> edit Plugin fails Problem {
+  @plugins.get(id.key) else fail :stale_plugin
+}
+
+fn Runtime.type_entry(self, id: TypeId) -> read Type fails Problem {
+  @types.get(id.key) else fail :stale_type
+}

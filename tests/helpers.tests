@@ -1,0 +1,16 @@
+import unload { Function, Manifest, TypeSpec }
+
+// Page's fields and layout's global, by position.
+pub const next = 0
+pub const body = 1
+pub const last_page = 0
+
+pub fn layout(version: Str, name: Str = "layout") -> Manifest {
+  Manifest {
+    name,
+    version,
+    types: [TypeSpec { name: "Page", fields: ["next", "body"] }],
+    functions: [Function { name: "render", code: copy version.bytes }],
+    globals: ["last_page"],
+  }
+}

@@ -1,0 +1,46 @@
+import unload { Function, Manifest, Runtime, TypeSpec, Usage }
+import ./helpers { layout }
+
+test "a plug-in's types and code are found by name" {
+  var runtime = Runtime.new()
+  v1 = runtime.load(layout("v1"))
+  expect "{runtime.version(v1)}" == "layout v1"
+  expect runtime.plugin_of(runtime.type_named(v1, "Page")) == v1
+  expect runtime.function(runtime.function_named(v1, "render")).code == "v1".bytes
+  expect runtime.type_named(v1, "render") fails :unknown_name("render")
+  expect runtime.function_named(v1, "Page") fails :unknown_name("Page")
+  expect runtime.usage() == Usage { plugins: 1, types: 1, code_bytes: 2, globals: 1 }
+}
+
+test "a reload makes the new version current, with types of its own" {
+  var runtime = Runtime.new()
+  v1 = runtime.load(layout("v1"))
+  v2 = runtime.load(layout("v2"))
+  expect runtime.current_version("layout") == v2 and runtime.is_loaded(v1)
+  expect runtime.type_named(v1, "Page") != runtime.type_named(v2, "Page")
+}
+
+test "retiring an old version again leaves its successor current" {
+  var runtime = Runtime.new()
+  v1 = runtime.load(layout("v1"))
+  v2 = runtime.load(layout("v2"))
+  runtime.retire(v1)
+  expect runtime.current_version("layout") == v2
+  runtime.retire(v2)
+  expect runtime.current_version("layout") is none
+}
+
+test "a manifest that declares a name twice changes nothing" {
+  var runtime = Runtime.new()
+  v1 = runtime.load(layout("v1"))
+  before = runtime.usage()
+  bad = each(
+    Manifest { ..layout("v2"), globals: ["x", "x"] },
+    Manifest { ..layout("v2"), functions: [Function { name: "x" }, Function { name: "x" }] },
+    Manifest { ..layout("v2"), types: [TypeSpec { name: "x" }, TypeSpec { name: "x" }] },
+    Manifest { ..layout("v2"), types: [TypeSpec { name: "Page", fields: ["x", "x"] }] },
+  )
+
+  expect runtime.load(bad) fails :duplicate_name("x")
+  expect runtime.usage() == before and runtime.current_version("layout") == v1
+}
