@@ -2,7 +2,8 @@
 
 part of unload
 
-// Describes one version of a plug-in. The version is only a label for reports.
+// Describes one version of a plug-in. The version is only a label for reports. Fields and globals
+// are reached by their positions, and their names appear in holding paths.
 pub data Manifest {
   name: Text,
   version: Text,
@@ -32,6 +33,7 @@ type Plugin {
   functions: List<Function>,
   function_positions: Map<Text, u32>,
   global_names: List<Text>,
+  globals: List<u32>,
 }
 
 type Type { name: Text, plugin: PluginId, field_names: List<Text> }
@@ -56,6 +58,7 @@ pub fn Runtime.load(edit self, take manifest: Manifest) -> PluginId fails Proble
       types: Map(),
       functions,
       function_positions,
+      globals: List.filled(globals.size, no_object),
       global_names: globals,
     }),
   }

@@ -3,8 +3,9 @@
 
 pub module
 
-part plugins
+part plugins, objects
 
+import ./internals/object_store { Header, ObjectStore, no_object }
 import ./internals/slots { SlotKey, Slots }
 
 // An id doesn't keep anything alive. Once what it names is freed, it's refused as stale, even if
@@ -12,19 +13,34 @@ import ./internals/slots { SlotKey, Slots }
 pub type PluginId { key: SlotKey }
 pub type TypeId { key: SlotKey }
 pub type FunctionId { pub readonly plugin: PluginId, position: u32 }
+pub type ObjectId { key: SlotKey }
+pub type PinId { key: SlotKey }
 
 PluginId is Equal
 TypeId is Equal
 FunctionId is Equal
+ObjectId is Equal
+PinId is Equal
 
 // A call that fails with one of these has changed nothing.
-pub type Problem = stale_plugin | stale_type | unknown_name(Text) | duplicate_name(Text) | full
+pub type Problem =
+  | stale_plugin
+  | stale_type
+  | stale_object
+  | stale_pin
+  | out_of_range(Int)
+  | unknown_name(Text)
+  | duplicate_name(Text)
+  | full
 
 Problem is Shown {
   fn text(self) -> Text {
     match self {
       :stale_plugin => "the plug-in has been unloaded"
       :stale_type => "the type's plug-in has been unloaded"
+      :stale_object => "the object has been freed"
+      :stale_pin => "the pin has been removed"
+      :out_of_range(position) => "there's nothing at position {position}"
       :unknown_name(name) => "nothing there is named {name}"
       :duplicate_name(name) => "the manifest declares {name} twice"
       :full => "the runtime has run out of 32-bit numbers"
@@ -37,14 +53,22 @@ pub type Runtime {
   // The version of each plug-in that hasn't been retired, by its name.
   current: Map<Text, PluginId>,
   types: Slots<Type>,
+  objects: ObjectStore,
+  pins: Slots<Pin>,
 }
 
 pub fn Runtime.new() -> Runtime {
-  Runtime { plugins: Slots.new(), current: Map(), types: Slots.new() }
+  Runtime {
+    plugins: Slots.new(),
+    current: Map(),
+    types: Slots.new(),
+    objects: ObjectStore.new(),
+    pins: Slots.new(),
+  }
 }
 
 // What a runtime holds, including what the next collection will free.
-pub data Usage { plugins: Size, types: Size, code_bytes: Int, globals: Int }
+pub data Usage { plugins: Size, types: Size, code_bytes: Int, globals: Int, objects: Size }
 
 pub fn Runtime.usage(self) -> Usage {
   var code_bytes = 0, globals = 0
@@ -53,5 +77,5 @@ pub fn Runtime.usage(self) -> Usage {
     globals += plugin.global_names.size
   })
 
-  Usage { plugins: @plugins.size, types: @types.size, code_bytes, globals }
+  Usage { plugins: @plugins.size, types: @types.size, code_bytes, globals, objects: @objects.size }
 }

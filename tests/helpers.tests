@@ -1,4 +1,4 @@
-import unload { Function, Manifest, TypeSpec }
+import unload { Function, Manifest, ObjectId, PluginId, Runtime, TypeSpec }
 
 // Page's fields and layout's global, by position.
 pub const next = 0
@@ -13,4 +13,8 @@ pub fn layout(version: Str, name: Str = "layout") -> Manifest {
     functions: [Function { name: "render", code: copy version.bytes }],
     globals: ["last_page"],
   }
+}
+
+pub fn new_page(edit runtime: Runtime, plugin: PluginId) -> ObjectId {
+  runtime.allocate(runtime.type_named(plugin, "Page"))
 }

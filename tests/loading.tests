@@ -9,7 +9,7 @@ test "a plug-in's types and code are found by name" {
   expect runtime.function(runtime.function_named(v1, "render")).code == "v1".bytes
   expect runtime.type_named(v1, "render") fails :unknown_name("render")
   expect runtime.function_named(v1, "Page") fails :unknown_name("Page")
-  expect runtime.usage() == Usage { plugins: 1, types: 1, code_bytes: 2, globals: 1 }
+  expect runtime.usage() == Usage { plugins: 1, types: 1, code_bytes: 2, globals: 1, objects: 0 }
 }
 
 test "a reload makes the new version current, with types of its own" {

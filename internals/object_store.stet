@@ -1,0 +1,82 @@
+// The memory of the simulated heap. An object is a slot, which never moves, and a run of fields in
+// one shared list. A field holds the number of another object's slot.
+
+import bitset { BitSet }
+import ./slots { SlotKey }
+
+// What an empty field holds.
+pub const no_object = u32.max_value()
+
+// A slot that reaches this generation isn't used again, since starting over would revive old keys.
+const worn_out = u32.max_value()
+
+pub data Header { generation: u32, type_number: u32, first_field: u32, field_count: u32 }
+
+pub type ObjectStore {
+  headers: List<Header> = [],
+  // These are apart from the headers, since the collector has no need to read them.
+  values: List<Int> = [],
+  fields: List<u32> = [],
+  vacant: BitSet = BitSet.new(),
+  // No slot below this can be reused.
+  search_from: Size = 0,
+  pub readonly size: Size = 0,
+  // Only tests lower these. They leave room in a u32 for the collector to number other things.
+  max_objects: Size = 1 << 31,
+  max_fields: Size = (1 << 32) - 1,
+}
+
+pub fn ObjectStore.new() -> ObjectStore { ObjectStore {} }
+
+// Returns none if the slots or the fields have run out.
+pub fn ObjectStore.allocate(edit self, type_number: u32, field_count: Int, value: Int) -> SlotKey? {
+  require field_count >= 0
+
+  if field_count > @max_fields - @fields.size { return none }
+  number = try @claim_slot()
+  edit header = @headers[number]
+  header = Header {
+    generation: header.generation + 1,
+    type_number,
+    first_field: u32(@fields.size),
+    field_count: u32(field_count),
+  }
+
+  @values[number] = value
+  @fields.grow_by(field_count, no_object)
+  @size += 1
+  SlotKey { number, generation: header.generation }
+}
+
+fn ObjectStore.claim_slot(edit self) -> u32? {
+  while @search_from < @headers.size {
+    number = @vacant.first_from(@search_from) else break
+    @search_from = number + 1
+    if @headers[number].generation != worn_out {
+      @vacant.remove(number)
+      return u32(number)
+    }
+  }
+
+  if @headers.size >= @max_objects { return none }
+  @headers.push(Header { generation: 0, type_number: 0, first_field: 0, field_count: 0 })
+  @values.push(0)
+  @search_from = @headers.size
+  u32(@headers.size - 1)
+}
+
+// Returns none if the key's object has been freed.
+pub fn ObjectStore.header(self, key: SlotKey) -> Header? {
+  header = try @headers.get(key.number)
+  if header.generation == key.generation and not @vacant.has(key.number) { header } else { none }
+}
+
+pub fn ObjectStore.key_at(self, number: u32) -> SlotKey {
+  SlotKey { number, generation: @headers[number].generation }
+}
+
+pub fn ObjectStore.fields_of(self, header: Header) -> edit [u32] {
+  @fields[header.first_field..Int(header.first_field) + header.field_count]
+}
+
+pub fn ObjectStore.value_at(self, number: u32) -> edit Int { @values[number] }
