@@ -3,8 +3,9 @@
 
 pub module
 
-part plugins, objects
+part plugins, objects, collector
 
+import bitset { BitSet }
 import ./internals/object_store { Header, ObjectStore, no_object }
 import ./internals/slots { SlotKey, Slots }
 

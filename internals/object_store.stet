@@ -80,3 +80,22 @@ pub fn ObjectStore.fields_of(self, header: Header) -> edit [u32] {
 }
 
 pub fn ObjectStore.value_at(self, number: u32) -> edit Int { @values[number] }
+
+// A collection calls this once for each object that it reaches, and then calls `keep_only`. It
+// copies the object's fields to the end of `kept_fields`, which leaves the gaps behind, and returns
+// the new header. In between, the object's fields are only found in `kept_fields`.
+pub fn ObjectStore.evacuate(edit self, number: u32, edit kept_fields: List<u32>) -> Header {
+  header = @headers[number]
+  moved = Header { ..header, first_field: u32(kept_fields.size) }
+  kept_fields.extend(@fields_of(header))
+  @headers[number] = moved
+  moved
+}
+
+// Frees every object that wasn't reached. Only bits change, so a dead object is never read.
+pub fn ObjectStore.keep_only(edit self, reached: BitSet, take kept_fields: List<u32>) {
+  @fields = kept_fields
+  @vacant = reached.complement(@headers.size)
+  @search_from = 0
+  @size = reached.count()
+}

@@ -1,4 +1,4 @@
-import unload { Function, Manifest, ObjectId, PluginId, Runtime, TypeSpec }
+import unload { Function, Manifest, ObjectId, PluginId, Runtime, TypeSpec, Version }
 
 // Page's fields and layout's global, by position.
 pub const next = 0
@@ -18,3 +18,5 @@ pub fn layout(version: Str, name: Str = "layout") -> Manifest {
 pub fn new_page(edit runtime: Runtime, plugin: PluginId) -> ObjectId {
   runtime.allocate(runtime.type_named(plugin, "Page"))
 }
+
+pub fn names(versions: [Version]) -> List<Text> { versions.map(version => "{version}").sorted() }
