@@ -4,7 +4,7 @@
 part of unload
 
 // Something that can hold another, by its number in its table.
-type Node = pin(u32) | object(u32) | object_type(u32) | plugin(u32)
+type Node = pin(u32) | call(u32) | object(u32) | object_type(u32) | plugin(u32)
 
 type Trace {
   // Everything that has been reached, nearest to the roots first.
@@ -46,6 +46,7 @@ pub fn Runtime.collect(edit self) -> Report {
 fn Runtime.roots(self) -> Trace {
   var trace = Trace {}
   @pins.each((key, _) => trace.queue.push(:pin(key.number)))
+  @calls.each((key, _) => trace.queue.push(:call(key.number)))
   for _, id in @current { trace.reach_plugin(id) }
   trace
 }
@@ -68,6 +69,12 @@ fn Runtime.trace_from_roots(edit self, edit trace: Trace) {
         for imported in plugin.imports { trace.reach_plugin(imported) }
       }
       :pin(number) => trace.reach_object(@pins.at(number).object)
+      :call(number) => {
+        call = @calls.at(number)
+        trace.reach_plugin(call.function.plugin)
+        trace.reach_object(call.receiver)
+        for reference in call.locals { trace.reach_object(reference) }
+      }
     }
 
     at += 1

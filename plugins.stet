@@ -15,8 +15,9 @@ pub data Manifest {
 
 pub data TypeSpec { name: Text, fields: List<Text> = [] }
 
-// The runtime stores the code and frees it. What the bytes mean is up to the host.
-pub data Function { name: Text, code: List<u8> = [] }
+// The runtime stores the code and frees it. What the bytes mean is up to the host. Each call
+// gets `local_count` places in which to hold objects.
+pub data Function { name: Text, code: List<u8> = [], local_count: u32 = 0 }
 
 pub data Version { id: PluginId, name: Text, version: Text }
 

@@ -3,7 +3,7 @@
 
 pub module
 
-part plugins, objects, collector
+part plugins, objects, calls, collector
 
 import bitset { BitSet }
 import ./internals/object_store { Header, ObjectStore, no_object }
@@ -16,12 +16,14 @@ pub type TypeId { key: SlotKey }
 pub type FunctionId { pub readonly plugin: PluginId, position: u32 }
 pub type ObjectId { key: SlotKey }
 pub type PinId { key: SlotKey }
+pub type CallId { key: SlotKey }
 
 PluginId is Equal
 TypeId is Equal
 FunctionId is Equal
 ObjectId is Equal
 PinId is Equal
+CallId is Equal
 
 // A call that fails with one of these has changed nothing.
 pub type Problem =
@@ -29,6 +31,7 @@ pub type Problem =
   | stale_type
   | stale_object
   | stale_pin
+  | stale_call
   | out_of_range(Int)
   | unknown_name(Text)
   | duplicate_name(Text)
@@ -41,6 +44,7 @@ Problem is Shown {
       :stale_type => "the type's plug-in has been unloaded"
       :stale_object => "the object has been freed"
       :stale_pin => "the pin has been removed"
+      :stale_call => "the call has ended"
       :out_of_range(position) => "there's nothing at position {position}"
       :unknown_name(name) => "nothing there is named {name}"
       :duplicate_name(name) => "the manifest declares {name} twice"
@@ -56,6 +60,7 @@ pub type Runtime {
   types: Slots<Type>,
   objects: ObjectStore,
   pins: Slots<Pin>,
+  calls: Slots<Call>,
 }
 
 pub fn Runtime.new() -> Runtime {
@@ -65,6 +70,7 @@ pub fn Runtime.new() -> Runtime {
     types: Slots.new(),
     objects: ObjectStore.new(),
     pins: Slots.new(),
+    calls: Slots.new(),
   }
 }
 

@@ -10,7 +10,7 @@ pub fn layout(version: Str, name: Str = "layout") -> Manifest {
     name,
     version,
     types: [TypeSpec { name: "Page", fields: ["next", "body"] }],
-    functions: [Function { name: "render", code: copy version.bytes }],
+    functions: [Function { name: "render", code: copy version.bytes, local_count: 2 }],
     globals: ["last_page"],
   }
 }

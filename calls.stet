@@ -1,0 +1,33 @@
+// Running calls, which hold their code, their receiver and their locals.
+
+part of unload
+
+type Call { function: FunctionId, receiver: u32, locals: List<u32> }
+
+// Records that a function is running, until `end_call`. Calls may end in any order, as those of
+// different requests do.
+pub fn Runtime.begin_call(edit self, function: FunctionId, receiver: ObjectId? = none) -> CallId
+    fails Problem {
+  local_count = @function(function).local_count
+  reference = @reference_to(receiver)
+  if not @calls.has_room(1) { fail :full }
+  call = Call { function, receiver: reference, locals: List.filled(local_count, no_object) }
+  CallId { key: @calls.insert(call) }
+}
+
+pub fn Runtime.end_call(edit self, call: CallId) fails Problem {
+  if @calls.remove(call.key) is none { fail :stale_call }
+}
+
+pub fn Runtime.local(self, call: CallId, position: Int) -> ObjectId? fails Problem {
+  @object_in(@call(call).locals, position)
+}
+
+pub fn Runtime.set_local(edit self, call: CallId, position: Int, target: ObjectId?) fails Problem {
+  reference = @reference_to(target)
+  store(edit @call(call).locals, position, reference)
+}
+
+fn Runtime.call(self, id: CallId) -> edit Call fails Problem {
+  @calls.get(id.key) else fail :stale_call
+}
