@@ -21,6 +21,8 @@ pub type Report {
   // The retired versions that are still loaded.
   pub readonly lingering: List<Version>,
   pub readonly freed_objects: Size,
+  // How many cached targets were cleared from the call sites that remain.
+  pub readonly cleared_targets: Int,
 }
 
 // Frees the objects that nothing holds, and unloads the retired plug-ins that nothing holds.
@@ -39,8 +41,8 @@ pub fn Runtime.collect(edit self) -> Report {
 
   objects_before = @objects.size
   @objects.keep_only(trace.objects, take trace.kept_fields)
-  for version in unloaded { @unload(version.id) }
-  Report { unloaded, lingering, freed_objects: objects_before - @objects.size }
+  cleared_targets = @unload(unloaded)
+  Report { unloaded, lingering, freed_objects: objects_before - @objects.size, cleared_targets }
 }
 
 fn Runtime.roots(self) -> Trace {
@@ -93,8 +95,19 @@ fn Trace.reach_plugin(edit self, id: PluginId) {
   if @plugins.add(id.key.number) { @queue.push(:plugin(id.key.number)) }
 }
 
-// The plug-in's entry owns its code and globals, and this is the only place that removes a type.
-fn Runtime.unload(edit self, id: PluginId) {
-  plugin = @plugins.remove(id.key) else panic("a plug-in is unloaded only once")
-  for _, type_id in plugin.types { _ = @types.remove(type_id.key) }
+// A plug-in's entry owns its code and globals, and this is the only place that removes a type.
+// Returns how many cached targets were cleared.
+fn Runtime.unload(edit self, versions: [Version]) -> Int {
+  if versions.is_empty() { return 0 }
+  var plugins = BitSet.new(), types = BitSet.new()
+  for version in versions {
+    plugin = @plugins.remove(version.id.key) else panic("a plug-in is unloaded only once")
+    plugins.add(version.id.key.number)
+    for _, type_id in plugin.types {
+      _ = @types.remove(type_id.key)
+      types.add(type_id.key.number)
+    }
+  }
+
+  @dispatch.unload(plugins, types)
 }

@@ -13,7 +13,10 @@ pub data Manifest {
   globals: List<Text> = [],
 }
 
-pub data TypeSpec { name: Text, fields: List<Text> = [] }
+pub data TypeSpec { name: Text, fields: List<Text> = [], methods: List<Method> = [] }
+
+// Says which function a method runs. That's one of the plug-in's own, or one `from` an import.
+pub data Method { name: Text, function: Text, from: PluginId? = none }
 
 // The runtime stores the code and frees it. What the bytes mean is up to the host. Each call
 // gets `local_count` places in which to hold objects.
@@ -42,20 +45,26 @@ type Type { name: Text, plugin: PluginId, field_names: List<Text> }
 // Loads a plug-in, and retires the current version of the same name if there is one.
 pub fn Runtime.load(edit self, take manifest: Manifest) -> PluginId fails Problem {
   // Everything is checked first, so that a bad manifest leaves the old version in service.
-  for imported in manifest.imports { _ = @plugin(imported) }
+  imports = Set.of(manifest.imports)
+  for imported in imports { _ = @plugin(imported) }
   function_positions = positions_by_name(manifest.functions.map(function => function.name))
   _ = positions_by_name(manifest.types.map(type_spec => type_spec.name))
   _ = positions_by_name(manifest.globals)
-  for type_spec in manifest.types { _ = positions_by_name(type_spec.fields) }
+  for type_spec in manifest.types {
+    _ = positions_by_name(type_spec.fields)
+    _ = positions_by_name(type_spec.methods.map(method => method.name))
+    for method in type_spec.methods { @check_method(method, imports, function_positions) }
+  }
+
   if not @plugins.has_room(1) or not @types.has_room(manifest.types.size) { fail :full }
 
-  Manifest { name, version, imports, types, functions, globals } = take manifest
+  Manifest { name, version, types, functions, globals, .. } = take manifest
   id = PluginId {
     key: @plugins.insert(Plugin {
       name,
       version,
       is_retired: false,
-      imports: Set.of(imports),
+      imports,
       types: Map(),
       functions,
       function_positions,
@@ -67,10 +76,31 @@ pub fn Runtime.load(edit self, take manifest: Manifest) -> PluginId fails Proble
   for type_spec in take types {
     key = @types.insert(Type { name: type_spec.name, plugin: id, field_names: type_spec.fields })
     @plugins.at(id.key.number).types[type_spec.name] = TypeId { key }
+    @dispatch.define(key.number, @method_table(id, type_spec.methods))
   }
 
   if @current.put(name, id) is some(replaced) { @plugins.at(replaced.key.number).is_retired = true }
   id
+}
+
+// Without an import, nothing would keep a borrowed function loaded for as long as the type.
+fn Runtime.check_method(self, method: Method, imports: Set<PluginId>, own_functions: Map<Text, u32>)
+    fails Problem {
+  if method.from is some(lender) {
+    if not imports.has(lender) { fail :not_imported(method.function) }
+    _ = @function_named(lender, method.function)
+  } else if not own_functions.has(method.function) {
+    fail :unknown_name(method.function)
+  }
+}
+
+// The methods have to have passed `check_method`.
+fn Runtime.method_table(self, owner: PluginId, methods: [Method]) -> Map<Text, Target> {
+  Map.of(methods, method => {
+    plugin = (method.from else owner).key
+    position = @plugins.at(plugin.number).function_positions[method.function]
+    (method.name, Target { plugin, position })
+  })
 }
 
 fn positions_by_name(names: [Text]) -> Map<Text, u32> fails Problem {

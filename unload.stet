@@ -3,9 +3,10 @@
 
 pub module
 
-part plugins, objects, calls, collector
+part plugins, objects, calls, call_sites, collector
 
 import bitset { BitSet }
+import ./internals/dispatch { Dispatch, Target }
 import ./internals/object_store { Header, ObjectStore, no_object }
 import ./internals/slots { SlotKey, Slots }
 
@@ -17,6 +18,7 @@ pub type FunctionId { pub readonly plugin: PluginId, position: u32 }
 pub type ObjectId { key: SlotKey }
 pub type PinId { key: SlotKey }
 pub type CallId { key: SlotKey }
+pub type CallSiteId { key: SlotKey }
 
 PluginId is Equal
 TypeId is Equal
@@ -24,6 +26,7 @@ FunctionId is Equal
 ObjectId is Equal
 PinId is Equal
 CallId is Equal
+CallSiteId is Equal
 
 // A call that fails with one of these has changed nothing.
 pub type Problem =
@@ -32,9 +35,11 @@ pub type Problem =
   | stale_object
   | stale_pin
   | stale_call
+  | stale_call_site
   | out_of_range(Int)
   | unknown_name(Text)
   | duplicate_name(Text)
+  | not_imported(Text)
   | full
 
 Problem is Shown {
@@ -45,9 +50,11 @@ Problem is Shown {
       :stale_object => "the object has been freed"
       :stale_pin => "the pin has been removed"
       :stale_call => "the call has ended"
+      :stale_call_site => "the call site has been freed"
       :out_of_range(position) => "there's nothing at position {position}"
       :unknown_name(name) => "nothing there is named {name}"
       :duplicate_name(name) => "the manifest declares {name} twice"
+      :not_imported(name) => "the function {name} is in a plug-in that the manifest doesn't import"
       :full => "the runtime has run out of 32-bit numbers"
     }
   }
@@ -61,6 +68,7 @@ pub type Runtime {
   objects: ObjectStore,
   pins: Slots<Pin>,
   calls: Slots<Call>,
+  dispatch: Dispatch,
 }
 
 pub fn Runtime.new() -> Runtime {
@@ -71,11 +79,20 @@ pub fn Runtime.new() -> Runtime {
     objects: ObjectStore.new(),
     pins: Slots.new(),
     calls: Slots.new(),
+    dispatch: Dispatch.new(),
   }
 }
 
 // What a runtime holds, including what the next collection will free.
-pub data Usage { plugins: Size, types: Size, code_bytes: Int, globals: Int, objects: Size }
+pub data Usage {
+  plugins: Size,
+  types: Size,
+  code_bytes: Int,
+  globals: Int,
+  objects: Size,
+  call_sites: Size,
+  cached_targets: Int,
+}
 
 pub fn Runtime.usage(self) -> Usage {
   var code_bytes = 0, globals = 0
@@ -84,5 +101,13 @@ pub fn Runtime.usage(self) -> Usage {
     globals += plugin.global_names.size
   })
 
-  Usage { plugins: @plugins.size, types: @types.size, code_bytes, globals, objects: @objects.size }
+  Usage {
+    plugins: @plugins.size,
+    types: @types.size,
+    code_bytes,
+    globals,
+    objects: @objects.size,
+    call_sites: @dispatch.site_count(),
+    cached_targets: @dispatch.cached_count(),
+  }
 }

@@ -18,7 +18,16 @@ test "a retired plug-in goes whole, and the current one stays though nothing use
 
   report = runtime.collect()
   expect names(report.unloaded) == ["layout version 1"] and report.freed_objects == 1
-  expect runtime.usage() == Usage { plugins: 1, types: 1, code_bytes: 2, globals: 1, objects: 0 }
+  expect runtime.usage() == Usage {
+    plugins: 1,
+    types: 1,
+    code_bytes: 2,
+    globals: 1,
+    objects: 0,
+    call_sites: 0,
+    cached_targets: 0,
+  }
+
   expect runtime.allocate(page_type) fails :stale_type
   expect runtime.function(render) fails :stale_plugin
   expect runtime.global(v1, last_page) fails :stale_plugin
@@ -73,7 +82,15 @@ test "retired plug-ins that hold only each other go together" {
   expect names(runtime.collect().lingering) == ["a v1", "b v1", "c v1"]
   runtime.unpin(pin)
   expect names(runtime.collect().unloaded) == ["a v1", "b v1", "c v1"]
-  expect runtime.usage() == Usage { plugins: 0, types: 0, code_bytes: 0, globals: 0, objects: 0 }
+  expect runtime.usage() == Usage {
+    plugins: 0,
+    types: 0,
+    code_bytes: 0,
+    globals: 0,
+    objects: 0,
+    call_sites: 0,
+    cached_targets: 0,
+  }
 }
 
 test "stale ids are refused, even after their numbers are reused" {

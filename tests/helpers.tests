@@ -1,4 +1,4 @@
-import unload { Function, Manifest, ObjectId, PluginId, Runtime, TypeSpec, Version }
+import unload { Function, Manifest, Method, ObjectId, PluginId, Runtime, TypeSpec, Version }
 
 // Page's fields and layout's global, by position.
 pub const next = 0
@@ -9,7 +9,13 @@ pub fn layout(version: Str, name: Str = "layout") -> Manifest {
   Manifest {
     name,
     version,
-    types: [TypeSpec { name: "Page", fields: ["next", "body"] }],
+    types: [
+      TypeSpec {
+        name: "Page",
+        fields: ["next", "body"],
+        methods: [Method { name: "render", function: "render" }],
+      },
+    ],
     functions: [Function { name: "render", code: copy version.bytes, local_count: 2 }],
     globals: ["last_page"],
   }

@@ -1,0 +1,109 @@
+// The method tables, and the call sites that cache lookups in them. A cache compares bare type
+// numbers, which are reused, so a table and the entries that came from it are removed together.
+
+import bitset { BitSet }
+import ./slots { SlotKey, Slots }
+
+// How many types one site remembers.
+const ways = 4
+
+// A function, by its position in its plug-in.
+pub data Target { plugin: SlotKey, position: u32 }
+
+type Entry { type_number: u32, target: Target }
+
+// A site in a plug-in's code has that plug-in's number as its owner. The newest entry is first.
+type Site { method: Text, owner: u32?, cache: [Entry?; ways] }
+
+pub type Dispatch {
+  // By type number. The table of a number that's not in use is empty.
+  tables: List<Map<Text, Target>>,
+  sites: Slots<Site>,
+  pub readonly misses: Int,
+}
+
+pub fn Dispatch.new() -> Dispatch { Dispatch { tables: [], sites: Slots.new(), misses: 0 } }
+
+// Gives a type its methods. A number that had some has to go through `unload` first.
+pub fn Dispatch.define(edit self, type_number: u32, take methods: Map<Text, Target>) {
+  require type_number >= @tables.size or @tables[type_number].is_empty()
+
+  @tables.grow_to(Int(type_number) + 1, Map())
+  @tables[type_number] = methods
+}
+
+// Returns none if the numbers for sites have run out.
+pub fn Dispatch.add_site(edit self, method: Str, owner: u32?) -> SlotKey? {
+  if not @sites.has_room(1) { return none }
+  @sites.insert(Site { method, owner, cache: [none; ways] })
+}
+
+// Returns false if the site was already gone.
+pub fn Dispatch.remove_site(edit self, key: SlotKey) -> Bool { @sites.remove(key) is not none }
+
+pub fn Dispatch.method_at(self, key: SlotKey) -> Str? { (try @sites.get(key)).method }
+
+// Returns none if the site is gone, or the type lacks its method.
+pub fn Dispatch.resolve(edit self, key: SlotKey, type_number: u32) -> Target? {
+  edit site = try @sites.get(key)
+  for way in site.cache {
+    if way is some(entry) and entry.type_number == type_number { return entry.target }
+  }
+
+  target = try (try @tables.get(type_number)).get(site.method)
+  @misses += 1
+  site.remember(Entry { type_number, target })
+  target
+}
+
+// Moves the newer entries back into the first gap, or over the oldest entry if there's no gap.
+fn Site.remember(edit self, entry: Entry) {
+  gap = @cache.find_where(way => way is none) else ways - 1
+  for at in reverse 0..gap { @cache[at + 1] = @cache[at] }
+  @cache[0] = entry
+}
+
+// Removes these plug-ins' sites and these types' methods, and returns how many cached targets that
+// cleared from the sites that are left.
+//
+// Entries are cleared by their type, and not by their target. A type can borrow a method from an
+// import that outlives it, and that entry would otherwise match the number's next owner. The
+// reverse can't happen, since a type's plug-in holds its imports.
+pub fn Dispatch.unload(edit self, plugins: BitSet, types: BitSet) -> Int {
+  for number in 0..@tables.size {
+    if types.has(number) { @tables[number] = Map() }
+  }
+
+  var cleared = 0
+  for number in 0..@sites.number_limit() {
+    key = @sites.key_at(u32(number))
+    edit site = @sites.get(key) else continue
+    if site.owner is some(owner) and plugins.has(owner) {
+      _ = @sites.remove(key)
+    } else {
+      cleared += site.forget(types)
+    }
+  }
+
+  cleared
+}
+
+fn Site.forget(edit self, types: BitSet) -> Int {
+  var cleared = 0
+  for edit way in @cache {
+    if way is some(entry) and types.has(entry.type_number) {
+      way = none
+      cleared += 1
+    }
+  }
+
+  cleared
+}
+
+pub fn Dispatch.site_count(self) -> Size { @sites.size }
+
+pub fn Dispatch.cached_count(self) -> Int {
+  var count = 0
+  @sites.each((_, site) => { count += site.cache.count(way => way is not none) })
+  count
+}
