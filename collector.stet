@@ -1,28 +1,28 @@
 // The collector. It makes one breadth-first pass from the roots, over objects, types and plug-ins
-// alike, and then frees whatever it didn't reach.
+// alike, and then frees whatever it didn't reach. The pass notes how it first came to each thing,
+// and since it's breadth first, those notes lead back to a root by a shortest path.
 
 part of unload
 
 // Something that can hold another, by its number in its table.
 type Node = pin(u32) | call(u32) | object(u32) | object_type(u32) | plugin(u32)
 
+// `holder` is the place in the queue of what first led here, and a root is its own holder.
+// `position` says which of the holder's fields, globals or locals it was, and is otherwise 0.
+type Visit { node: Node, holder: u32, position: u32 }
+
+// Stands for a call's receiver among the positions of its locals.
+const receiver_position = u32.max_value()
+
 type Trace {
-  // Everything that has been reached, nearest to the roots first.
-  queue: List<Node> = [],
+  // Everything that has been reached, nearest to the roots first. The order is what makes holding
+  // paths shortest, so this can't become a stack.
+  queue: List<Visit> = [],
   objects: BitSet = BitSet.new(),
   types: BitSet = BitSet.new(),
-  plugins: BitSet = BitSet.new(),
+  // The place in the queue of each plug-in that has been reached.
+  plugins: Map<PluginId, u32> = Map(),
   kept_fields: List<u32> = [],
-}
-
-// What one collection did.
-pub type Report {
-  pub readonly unloaded: List<Version>,
-  // The retired versions that are still loaded.
-  pub readonly lingering: List<Version>,
-  pub readonly freed_objects: Size,
-  // How many cached targets were cleared from the call sites that remain.
-  pub readonly cleared_targets: Int,
 }
 
 // Frees the objects that nothing holds, and unloads the retired plug-ins that nothing holds.
@@ -34,48 +34,56 @@ pub fn Runtime.collect(edit self) -> Report {
   var unloaded = List<Version>(), lingering = List<Version>()
   @plugins.each((key, plugin) => {
     if plugin.is_retired {
-      edit versions = if trace.plugins.has(key.number) { lingering } else { unloaded }
-      versions.push(Version { id: PluginId { key }, name: plugin.name, version: plugin.version })
+      id = PluginId { key }
+      edit versions = if trace.plugins.has(id) { lingering } else { unloaded }
+      versions.push(Version { id, name: plugin.name, version: plugin.version })
     }
   })
 
+  paths = @paths_to(lingering, trace)
   objects_before = @objects.size
   @objects.keep_only(trace.objects, take trace.kept_fields)
   cleared_targets = @unload(unloaded)
-  Report { unloaded, lingering, freed_objects: objects_before - @objects.size, cleared_targets }
+  Report {
+    unloaded,
+    lingering,
+    freed_objects: objects_before - @objects.size,
+    cleared_targets,
+    paths,
+  }
 }
 
 fn Runtime.roots(self) -> Trace {
   var trace = Trace {}
-  @pins.each((key, _) => trace.queue.push(:pin(key.number)))
-  @calls.each((key, _) => trace.queue.push(:call(key.number)))
-  for _, id in @current { trace.reach_plugin(id) }
+  @pins.each((key, _) => trace.push(:pin(key.number), trace.end(), 0))
+  @calls.each((key, _) => trace.push(:call(key.number), trace.end(), 0))
+  for _, id in @current { trace.reach_plugin(id, trace.end()) }
   trace
 }
 
 fn Runtime.trace_from_roots(edit self, edit trace: Trace) {
-  var at = 0
+  var at: u32 = 0
   while at < trace.queue.size {
-    match trace.queue[at] {
+    match trace.queue[at].node {
       :object(number) => {
         header = @objects.evacuate(number, edit trace.kept_fields)
-        trace.reach_type(header.type_number)
-        for field in header.first_field..trace.kept_fields.size {
-          trace.reach_object(trace.kept_fields[field])
+        trace.reach_type(header.type_number, at)
+        for position in 0..header.field_count {
+          trace.reach_object(trace.kept_fields[header.first_field + position], at, position)
         }
       }
-      :object_type(number) => trace.reach_plugin(@types.at(number).plugin)
+      :object_type(number) => trace.reach_plugin(@types.at(number).plugin, at)
       :plugin(number) => {
         plugin = @plugins.at(number)
-        for reference in plugin.globals { trace.reach_object(reference) }
-        for imported in plugin.imports { trace.reach_plugin(imported) }
+        trace.reach_objects(plugin.globals, at)
+        for imported in plugin.imports { trace.reach_plugin(imported, at) }
       }
-      :pin(number) => trace.reach_object(@pins.at(number).object)
+      :pin(number) => trace.reach_object(@pins.at(number).object, at, 0)
       :call(number) => {
         call = @calls.at(number)
-        trace.reach_plugin(call.function.plugin)
-        trace.reach_object(call.receiver)
-        for reference in call.locals { trace.reach_object(reference) }
+        trace.reach_plugin(call.function.plugin, at)
+        trace.reach_object(call.receiver, at, receiver_position)
+        trace.reach_objects(call.locals, at)
       }
     }
 
@@ -83,16 +91,31 @@ fn Runtime.trace_from_roots(edit self, edit trace: Trace) {
   }
 }
 
-fn Trace.reach_object(edit self, reference: u32) {
-  if reference != no_object and @objects.add(reference) { @queue.push(:object(reference)) }
+// The place that the next visit will have.
+fn Trace.end(self) -> u32 { u32(@queue.size) }
+
+fn Trace.push(edit self, node: Node, holder: u32, position: u32) {
+  @queue.push(Visit { node, holder, position })
 }
 
-fn Trace.reach_type(edit self, number: u32) {
-  if @types.add(number) { @queue.push(:object_type(number)) }
+fn Trace.reach_object(edit self, reference: u32, holder: u32, position: u32) {
+  if reference != no_object and @objects.add(reference) {
+    @push(:object(reference), holder, position)
+  }
 }
 
-fn Trace.reach_plugin(edit self, id: PluginId) {
-  if @plugins.add(id.key.number) { @queue.push(:plugin(id.key.number)) }
+fn Trace.reach_objects(edit self, references: [u32], holder: u32) {
+  for position, reference in references { @reach_object(reference, holder, u32(position)) }
+}
+
+fn Trace.reach_type(edit self, number: u32, holder: u32) {
+  if @types.add(number) { @push(:object_type(number), holder, 0) }
+}
+
+fn Trace.reach_plugin(edit self, id: PluginId, holder: u32) {
+  if @plugins.has(id) { return }
+  @plugins[id] = @end()
+  @push(:plugin(id.key.number), holder, 0)
 }
 
 // A plug-in's entry owns its code and globals, and this is the only place that removes a type.

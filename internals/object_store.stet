@@ -75,6 +75,8 @@ pub fn ObjectStore.key_at(self, number: u32) -> SlotKey {
   SlotKey { number, generation: @headers[number].generation }
 }
 
+pub fn ObjectStore.type_at(self, number: u32) -> u32 { @headers[number].type_number }
+
 pub fn ObjectStore.fields_of(self, header: Header) -> edit [u32] {
   @fields[header.first_field..Int(header.first_field) + header.field_count]
 }

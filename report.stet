@@ -1,0 +1,194 @@
+// A collection's report, and the holding paths in it.
+
+part of unload
+
+// What one collection did. It has its own copy of all that it mentions, so it still describes that
+// moment after the runtime has changed.
+pub type Report {
+  pub readonly unloaded: List<Version>,
+  // The retired versions that are still loaded. Each has a holding path.
+  pub readonly lingering: List<Version>,
+  pub readonly freed_objects: Size,
+  // How many cached targets were cleared from the call sites that remain.
+  pub readonly cleared_targets: Int,
+  paths: Paths,
+}
+
+// One reference on a holding path. It leads to the next step's holder, and the last step's leads
+// to the lingering version. The text says so in words.
+pub data Step { holder: Holder, link: Link, text: Text }
+
+pub type Holder =
+  | pin(PinId)
+  | call(CallId)
+  | object(ObjectId)
+  | object_type(TypeId)
+  | plugin(PluginId)
+
+pub type Link =
+  | pinned       // from a pin to its object
+  | running      // from a call to its code's plug-in
+  | receiver     // from a call to an object
+  | local(Int)   // from a call to an object
+  | field(Int)   // from an object to an object
+  | instance_of  // from an object to its type
+  | defined_by   // from a type to its plug-in
+  | global(Int)  // from a plug-in to an object
+  | imports      // from a plug-in to a plug-in
+
+// Paths share their common steps. A typical leak is one long list that holds many versions, and
+// separate paths would take the list's length times their number.
+type Paths {
+  steps: List<SharedStep> = [],
+  // Objects of one type share a text, so their key has the type in place of the object.
+  texts: Map<(Node, Link), Text> = Map(),
+  endings: Map<PluginId, Ending> = Map(),
+}
+
+// `text` is a position in `texts`, and `previous` is the step that's one nearer to the root.
+type SharedStep { holder: Holder, link: Link, text: u32, previous: u32? }
+
+type Ending { last_step: u32, title: Text }
+
+// Returns a shortest chain of references from a pin, a running call or a current plug-in to this
+// version, or none if it isn't one of `lingering`.
+pub fn Report.holding_path(self, plugin: PluginId) -> List<Step>? {
+  ending = try @paths.endings.get(plugin)
+  @paths.steps_to(ending).map(at => {
+    step = @paths.steps[at]
+    Step { holder: step.holder, link: step.link, text: @paths.texts.value_at(step.text) }
+  })
+}
+
+// Returns the holding path in words, with a line for each step. Steps in a row that read alike, as
+// along a linked list, share a line.
+pub fn Report.explain(self, plugin: PluginId) -> Text? {
+  ending = try @paths.endings.get(plugin)
+  texts = @paths.steps_to(ending).map(at => @paths.steps[at].text)
+  var lines = "{ending.title} is still loaded, because\n"
+  for run in texts.chunks_by(text => text) {
+    lines.add("  {@paths.texts.value_at(run[0])}")
+    if run.size > 1 { lines.add(" ({run.size.with_commas()} of these in a row)") }
+    lines.add("\n")
+  }
+
+  lines + "  {ending.title}"
+}
+
+fn Paths.steps_to(self, ending: Ending) -> List<u32> {
+  var path: List<u32> = [ending.last_step]
+  while @steps[path[path.size - 1]].previous is some(previous) { path.push(previous) }
+  path.reverse()
+  path
+}
+
+// Copies the paths out of the collector's queue. It follows no field, and stops each walk where it
+// joins an earlier one, so it takes time only for the distinct steps on the paths.
+fn Runtime.paths_to(self, lingering: [Version], trace: Trace) -> Paths {
+  var paths = Paths {}, step_by_visit = Map<u32, u32>()
+  for version in lingering {
+    end = trace.plugins[version.id]
+    var at = end, uncopied = List<u32>()
+    while trace.queue[at].holder != at and not step_by_visit.has(at) {
+      uncopied.push(at)
+      at = trace.queue[at].holder
+    }
+
+    var previous: u32? = step_by_visit.get(at)
+    for place in reverse uncopied {
+      visit = trace.queue[place]
+      step = @add_step(edit paths, trace.queue[visit.holder].node, visit, previous)
+      step_by_visit[place] = step
+      previous = step
+    }
+
+    paths.endings[version.id] = Ending { last_step: step_by_visit[end], title: "{version}" }
+  }
+
+  paths
+}
+
+fn Runtime.add_step(self, edit paths: Paths, holder: Node, held: Visit, previous: u32?) -> u32 {
+  link = link_between(holder, held)
+  subject: Node = if holder is :object(number) {
+    :object_type(@objects.type_at(number))
+  } else {
+    holder
+  }
+
+  text = paths.texts.position((subject, link)) else {
+    paths.texts.position_or_insert((subject, link), @describe(holder, link))
+  }
+
+  paths.steps.push(SharedStep { holder: @holder(holder), link, text: u32(text), previous })
+  u32(paths.steps.size - 1)
+}
+
+fn link_between(holder: Node, held: Visit) -> Link {
+  holds_object = held.node is :object(_)
+  match holder {
+    :pin(_) => :pinned
+    :call(_) if not holds_object => :running
+    :call(_) if held.position == receiver_position => :receiver
+    :call(_) => :local(held.position)
+    :object(_) => if holds_object { :field(held.position) } else { :instance_of }
+    :object_type(_) => :defined_by
+    :plugin(_) => if holds_object { :global(held.position) } else { :imports }
+  }
+}
+
+fn Runtime.holder(self, node: Node) -> Holder {
+  match node {
+    :pin(number) => :pin(PinId { key: @pins.key_at(number) })
+    :call(number) => :call(CallId { key: @calls.key_at(number) })
+    :object(number) => :object(ObjectId { key: @objects.key_at(number) })
+    :object_type(number) => :object_type(TypeId { key: @types.key_at(number) })
+    :plugin(number) => :plugin(PluginId { key: @plugins.key_at(number) })
+  }
+}
+
+// Each text leaves its sentence open, for the next step's text to go on with.
+fn Runtime.describe(self, holder: Node, link: Link) -> Text {
+  match holder {
+    :pin(number) => "the pin \"{@pins.at(number).label}\" holds"
+    :call(number) => {
+      function = @calls.at(number).function
+      name = @plugins.at(function.plugin.key.number).functions[function.position].name
+      match link {
+        :running => "a call of {name} is running in"
+        :local(position) =>
+          "local {position} of a call of {name} in {@title(function.plugin)} holds"
+        else => "a call of {name} in {@title(function.plugin)} is running on"
+      }
+    }
+    :object(number) => {
+      object_type = @types.at(@objects.type_at(number))
+      subject = "an object of type {object_type.name}"
+      :field(position) = link else return "{subject}, which keeps"
+      field = if position < object_type.field_names.size {
+        object_type.field_names[position]
+      } else {
+        "{position}"
+      }
+
+      "{subject} from {@title(object_type.plugin)}, whose field {field} holds"
+    }
+    :object_type(number) => "the type {@types.at(number).name}, which belongs to"
+    :plugin(number) => {
+      plugin = @plugins.at(number)
+      action = if link is :global(position) {
+        "whose global {plugin.global_names[position]} holds"
+      } else {
+        "which imports"
+      }
+
+      clause = "{plugin.name} {plugin.version}, {action}"
+      if plugin.is_retired { clause } else { "the runtime keeps the current {clause}" }
+    }
+  }
+}
+
+fn Runtime.title(self, id: PluginId) -> Text {
+  plugin = @plugins.at(id.key.number)
+  "{plugin.name} {plugin.version}"
+}
