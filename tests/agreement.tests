@@ -1,0 +1,305 @@
+// Runs the same actions on a Runtime and on the plain model, and compares them at each collection.
+
+import random
+import unload {
+  Function, FunctionId, Holder, Manifest, Method, ObjectId, PluginId, Report, Runtime, TypeId,
+  TypeSpec,
+}
+import ./model as plain { Model }
+
+// The numbers choose among the things that exist at that point.
+type Action =
+  | load(u8, u8)
+  | retire(u8)
+  | add_import(u8, u8)
+  | allocate(u8, u8)
+  | set_field(u8, u8, u8)
+  | set_global(u8, u8, u8)
+  | pin(u8)
+  | unpin(u8)
+  | begin_call(u8, u8)
+  | set_local(u8, u8, u8)
+  | end_call(u8)
+  | add_site(u8, u8)
+  | remove_site(u8)
+  | resolve(u8, u8)
+  | collect
+
+type Pair {
+  runtime: Runtime = Runtime.new(),
+  model: Model = Model {},
+  loads: Int = 0,
+  // Every id that has been freed, which has to stay stale for good.
+  freed: Set<Holder> = Set(),
+  longest_path: Int = 0,
+}
+
+fn pick<K: Key + Copy, V>(things: Map<K, V>, choice: u8) -> K? {
+  if things.is_empty() { none } else { things.key_at(Int(choice) % things.size) }
+}
+
+fn pick_or_none<K: Key + Copy, V>(things: Map<K, V>, choice: u8) -> K? {
+  if choice % 5 == 4 { none } else { pick(things, choice / 5) }
+}
+
+fn Pair.apply(edit self, action: Action) {
+  match action {
+    :load(name, imported) => @load(
+      "plug-in {name % 3}",
+      if imported % 2 == 0 { pick(@model.plugins, imported / 2) } else { none },
+    )
+    :retire(choice) => {
+      plugin = pick(@model.plugins, choice) else return
+      @runtime.retire(plugin)
+      @model.plugins[plugin].is_retired = true
+    }
+    :add_import(from, to) => {
+      importer = pick(@model.plugins, from) else return
+      imported = pick(@model.plugins, to) else return
+      @runtime.add_import(importer, imported)
+      @model.plugins[importer].imports.push(imported)
+    }
+    :allocate(choice, value) => {
+      type_id = pick(@model.types, choice) else return
+      object = @runtime.allocate(type_id, value, extra_fields: value % 3)
+      expect not @model.objects.has(object)
+      @model.objects[object] = plain.Object {
+        type_id,
+        value,
+        fields: List.filled(1 + value % 3, none),
+      }
+    }
+    :set_field(from, place, to) => {
+      object = pick(@model.objects, from) else return
+      position = Int(place) % @model.objects[object].fields.size
+      target = pick_or_none(@model.objects, to)
+      @runtime.set_field(object, position, target)
+      @model.objects[object].fields[position] = target
+    }
+    :set_global(from, place, to) => {
+      plugin = pick(@model.plugins, from) else return
+      target = pick_or_none(@model.objects, to)
+      @runtime.set_global(plugin, place % 2, target)
+      @model.plugins[plugin].globals[place % 2] = target
+    }
+    :pin(choice) => {
+      object = pick(@model.objects, choice) else return
+      @model.pins[@runtime.pin("pin", object)] = object
+    }
+    :unpin(choice) => {
+      pin = pick(@model.pins, choice) else return
+      @runtime.unpin(pin)
+      @model.pins.swap_remove(pin)
+    }
+    :begin_call(choice, on) => {
+      plugin = pick(@model.plugins, choice) else return
+      receiver = pick_or_none(@model.objects, on)
+      call = @runtime.begin_call(@model.plugins[plugin].function, receiver)
+      @model.calls[call] = plain.Call { plugin, receiver, locals: [none, none] }
+    }
+    :set_local(from, place, to) => {
+      call = pick(@model.calls, from) else return
+      target = pick_or_none(@model.objects, to)
+      @runtime.set_local(call, place % 2, target)
+      @model.calls[call].locals[place % 2] = target
+    }
+    :end_call(choice) => {
+      call = pick(@model.calls, choice) else return
+      @runtime.end_call(call)
+      @model.calls.swap_remove(call)
+    }
+    :add_site(name, owner) => {
+      method = if name % 2 == 0 { "render" } else { "measure" }
+      inside = if owner % 2 == 0 { none } else { pick(@model.plugins, owner / 2) }
+      @model.sites[@runtime.add_call_site(method, inside)] = plain.Site { method, inside }
+    }
+    :remove_site(choice) => {
+      site = pick(@model.sites, choice) else return
+      @runtime.remove_call_site(site)
+      @model.sites.swap_remove(site)
+    }
+    :resolve(at, on) => {
+      site = pick(@model.sites, at) else return
+      object = pick(@model.objects, on) else return
+      methods = @model.types[@model.objects[object].type_id].methods
+      if methods.get(@model.sites[site].method) is some(function) {
+        expect @runtime.resolve(site, object) == function
+      } else {
+        expect @runtime.resolve(site, object) fails :unknown_name(_)
+      }
+    }
+    :collect => @collect()
+  }
+}
+
+// Page has only `render`. Box also has `measure`, and borrows both from the import if there is one.
+fn Pair.load(edit self, name: Str, imported: PluginId?) {
+  @loads += 1
+  code = copy "code {@loads}".bytes
+  imports = [imported].filter_map(plugin => plugin)
+  box_methods =
+    ["render", "measure"].map(method => Method { name: method, function: "run", from: imported })
+  id = @runtime.load(Manifest {
+    name,
+    version: "v{@loads}",
+    imports,
+    types: [
+      TypeSpec {
+        name: "Page",
+        fields: ["next"],
+        methods: [Method { name: "render", function: "run" }],
+      },
+      TypeSpec { name: "Box", fields: ["next"], methods: box_methods },
+    ],
+    functions: [Function { name: "unused" }, Function { name: "run", code, local_count: 2 }],
+    globals: ["first", "second"],
+  })
+
+  for _, edit plugin in @model.plugins {
+    if plugin.name == name { plugin.is_retired = true }
+  }
+
+  function = @runtime.function_named(id, "run")
+  borrowed = if imported is some(lender) { @model.plugins[lender].function } else { function }
+  @model.plugins[id] = plain.Plugin {
+    name,
+    is_retired: false,
+    imports,
+    globals: [none, none],
+    function,
+    code,
+  }
+
+  @model.types[@runtime.type_named(id, "Page")] = plain.Type {
+    plugin: id,
+    methods: Map.of_pairs([("render", function)]),
+  }
+
+  @model.types[@runtime.type_named(id, "Box")] = plain.Type {
+    plugin: id,
+    methods: Map.of_pairs([("render", borrowed), ("measure", borrowed)]),
+  }
+}
+
+fn Pair.collect(edit self) {
+  before = copy @model
+  @model.collect()
+  report = @runtime.collect()
+  unloaded = before.plugins.keys().filter(id => not @model.plugins.has(id))
+  lingering = @model.plugins.filter((_, plugin) => plugin.is_retired).keys()
+  expect report.unloaded.size == unloaded.size and report.lingering.size == lingering.size
+  expect Set.of(report.unloaded.map(version => version.id)) == Set.of(unloaded)
+  expect Set.of(report.lingering.map(version => version.id)) == Set.of(lingering)
+  expect report.freed_objects == before.objects.size - @model.objects.size
+
+  for id in unloaded { @freed.add(:plugin(id)) }
+  for id, _ in before.types {
+    if not @model.types.has(id) { @freed.add(:object_type(id)) }
+  }
+
+  for id, _ in before.objects {
+    if not @model.objects.has(id) { @freed.add(:object(id)) }
+  }
+
+  @check_paths(report, lingering)
+  @check_contents()
+}
+
+// Ties may be broken either way, so this asks for a real path of the least length.
+fn Pair.check_paths(edit self, report: Report, lingering: [PluginId]) {
+  distances = @model.distances()
+  references = @model.references()
+  for id in lingering {
+    path = report.holding_path(id) else panic("a lingering version has no path")
+    expect path.size == distances[:plugin(id)] and distances[path[0].holder] == 0
+    for at, step in path {
+      to: Holder = if at + 1 < path.size { path[at + 1].holder } else { :plugin(id) }
+      expect references.has(plain.Reference { from: step.holder, link: step.link, to })
+    }
+
+    @longest_path = max(@longest_path, path.size)
+  }
+}
+
+fn Pair.check_contents(self) {
+  usage = @runtime.usage()
+  expect usage.plugins == @model.plugins.size and usage.types == @model.types.size
+  expect usage.objects == @model.objects.size and usage.call_sites == @model.sites.size
+  for id, plugin in @model.plugins {
+    expect @runtime.function(plugin.function).code == plugin.code
+    expect (@runtime.current_version(plugin.name) == id) == not plugin.is_retired
+    for position, target in plugin.globals { expect @runtime.global(id, position) == target }
+  }
+
+  for id, entry in @model.types { expect @runtime.plugin_of(id) == entry.plugin }
+  for id, call in @model.calls {
+    for position, target in call.locals { expect @runtime.local(id, position) == target }
+  }
+
+  for id, object in @model.objects {
+    expect @runtime.type_of(id) == object.type_id and @runtime.value(id) == object.value
+    expect @runtime.field_count(id) == object.fields.size
+    for position, target in object.fields { expect @runtime.field(id, position) == target }
+  }
+
+  for thing in @freed {
+    if thing is :plugin(id) { expect not @runtime.is_loaded(id) }
+    if thing is :object_type(id) { expect @runtime.plugin_of(id) fails :stale_type }
+    if thing is :object(id) { expect not @runtime.is_allocated(id) }
+  }
+}
+
+// However tangled the heap was, nothing may be left once the roots have gone.
+fn Pair.shut_down(edit self) {
+  @collect()
+  while not @model.pins.is_empty() { @apply(:unpin(0)) }
+  while not @model.calls.is_empty() { @apply(:end_call(0)) }
+  for id, _ in @model.plugins { @runtime.retire(id) }
+  _ = @runtime.collect()
+  usage = @runtime.usage()
+  expect usage.plugins == 0 and usage.types == 0 and usage.objects == 0
+  expect usage.code_bytes == 0 and usage.globals == 0 and usage.cached_targets == 0
+}
+
+test "any list of actions agrees with the plain model" (actions: List<Action>) {
+  var pair = Pair {}
+  for action in actions { pair.apply(action) }
+  pair.shut_down()
+}
+
+// Generated lists are short. This mix keeps few roots and many links, so that paths get long and
+// numbers are reused many times.
+fn random_action(edit rng: random.Rng) -> Action {
+  (a, b, c) = (u8(rng.below(256)), u8(rng.below(256)), u8(rng.below(256)))
+  match rng.below(200) {
+    0..=9 => :load(a, b)
+    10 => :retire(a)
+    11 => :add_import(a, b)
+    12..=56 => :allocate(a, b)
+    57..=131 => :set_field(a, b, c)
+    132..=137 => :set_global(a, b, c)
+    138..=140 => :pin(a)
+    141..=144 => :unpin(a)
+    145..=147 => :begin_call(a, b)
+    148..=150 => :set_local(a, b, c)
+    151..=154 => :end_call(a)
+    155..=157 => :add_site(a, b)
+    158 => :remove_site(a)
+    159..=195 => :resolve(a, b)
+    else => :collect
+  }
+}
+
+fn long_run(seed: Int, length: Int) -> Pair {
+  var pair = Pair {}, rng = random.new(seed)
+  for _ in 0..length { pair.apply(random_action(edit rng)) }
+  pair.shut_down()
+  pair
+}
+
+test "a long random run agrees with the plain model" (seed: Int) { _ = long_run(seed, 600) }
+
+test "random runs do reach long paths and unload many versions" {
+  pair = long_run(1, 5000)
+  expect pair.longest_path >= 8 and pair.freed.count(thing => thing is :plugin(_)) >= 100
+}

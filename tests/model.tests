@@ -1,0 +1,103 @@
+// A plain version of the collector, written from the spec. It lists every reference, finds
+// distances by repeating until nothing changes, and has no caches and no numbers to reuse. It uses
+// the package's ids as names, and calls none of its code.
+
+import unload { CallId, CallSiteId, FunctionId, Holder, Link, ObjectId, PinId, PluginId, TypeId }
+
+pub data Plugin {
+  name: Text,
+  is_retired: Bool,
+  imports: List<PluginId>,
+  globals: List<ObjectId?>,
+  function: FunctionId,
+  code: List<u8>,
+}
+
+pub data Type { plugin: PluginId, methods: Map<Text, FunctionId> }
+pub data Object { type_id: TypeId, value: Int, fields: List<ObjectId?> }
+pub data Call { plugin: PluginId, receiver: ObjectId?, locals: List<ObjectId?> }
+pub data Site { method: Text, inside: PluginId? }
+pub data Reference { from: Holder, link: Link, to: Holder }
+
+pub data Model {
+  plugins: Map<PluginId, Plugin> = Map(),
+  types: Map<TypeId, Type> = Map(),
+  objects: Map<ObjectId, Object> = Map(),
+  pins: Map<PinId, ObjectId> = Map(),
+  calls: Map<CallId, Call> = Map(),
+  sites: Map<CallSiteId, Site> = Map(),
+}
+
+pub fn Model.references(self) -> List<Reference> {
+  var all = List<Reference>()
+  for id, object in @pins {
+    all.push(Reference { from: :pin(id), link: :pinned, to: :object(object) })
+  }
+
+  for id, entry in @types {
+    all.push(Reference { from: :object_type(id), link: :defined_by, to: :plugin(entry.plugin) })
+  }
+
+  for id, call in @calls {
+    all.push(Reference { from: :call(id), link: :running, to: :plugin(call.plugin) })
+    add_places(edit all, :call(id), [call.receiver], _ => :receiver)
+    add_places(edit all, :call(id), call.locals, position => :local(position))
+  }
+
+  for id, object in @objects {
+    all.push(Reference { from: :object(id), link: :instance_of, to: :object_type(object.type_id) })
+    add_places(edit all, :object(id), object.fields, position => :field(position))
+  }
+
+  for id, plugin in @plugins {
+    add_places(edit all, :plugin(id), plugin.globals, position => :global(position))
+    for other in plugin.imports {
+      all.push(Reference { from: :plugin(id), link: :imports, to: :plugin(other) })
+    }
+  }
+
+  all
+}
+
+fn add_places(edit all: List<Reference>, from: Holder, places: [ObjectId?], link: fn(Int) -> Link) {
+  for position, place in places {
+    if place is some(object) {
+      all.push(Reference { from, link: link(position), to: :object(object) })
+    }
+  }
+}
+
+// Returns how many steps each thing is from the nearest root. What can't be reached is left out.
+pub fn Model.distances(self) -> Map<Holder, Int> {
+  var distances = Map<Holder, Int>()
+  for id, _ in @pins { distances[:pin(id)] = 0 }
+  for id, _ in @calls { distances[:call(id)] = 0 }
+  for id, plugin in @plugins {
+    if not plugin.is_retired { distances[:plugin(id)] = 0 }
+  }
+
+  references = @references()
+  loop {
+    var has_changed = false
+    for reference in references {
+      distance = distances.get(reference.from) else continue
+      if distances.get(reference.to) is some(known) and known <= distance + 1 { continue }
+      distances[reference.to] = distance + 1
+      has_changed = true
+    }
+
+    if not has_changed { return distances }
+  }
+}
+
+pub fn Model.collect(edit self) {
+  reached = @distances()
+  @objects.retain((id, _) => reached.has(:object(id)))
+  @plugins.retain((id, _) => reached.has(:plugin(id)))
+  @types.retain((_, entry) => reached.has(:plugin(entry.plugin)))
+  @sites.retain((_, site) => if site.inside is some(plugin) {
+    reached.has(:plugin(plugin))
+  } else {
+    true
+  })
+}
