@@ -1,0 +1,164 @@
+// Runs large heaps through the built package, checks the answers and prints the times. An argument
+// sets the number of objects.
+
+import random
+import unload { Function, Manifest, Method, ObjectId, Report, Runtime, TypeId, TypeSpec }
+
+const versions = 1000
+
+data WrongAnswer { rule: Text }
+
+WrongAnswer is Shown {
+  fn text(self) -> Text { "expected that {@rule}" }
+}
+
+fn verify(is_true: Bool, rule: Str) {
+  if not is_true { fail WrongAnswer { rule } }
+}
+
+fn layout(version: Int, name: Str = "layout") -> Manifest {
+  methods: List<Method> = [Method { name: "render", function: "render" }]
+  Manifest {
+    name,
+    version: "v{version}",
+    types: [TypeSpec { name: "Page", fields: ["next", "body"], methods }],
+    functions: [Function { name: "render", code: List.filled(4096, u8(0)) }],
+  }
+}
+
+fn reload(edit runtime: Runtime, version: Int) -> TypeId {
+  runtime.type_named(runtime.load(layout(version)), "Page")
+}
+
+fn print_time(label: Str, start: MonotonicTime, count: Int) {
+  elapsed = Clock.monotonic() - start
+  each_ns = F64(elapsed.micros()) * 1000.0 / F64(count)
+  Console.print(
+    "{label.pad_end(52)}{"{elapsed.ms()}".pad_start(6)} ms{each_ns.to_fixed(1).pad_start(9)} ns each"
+  )
+}
+
+fn timed_collect(edit runtime: Runtime, label: Str) -> Report {
+  count = runtime.usage().objects
+  start = Clock.monotonic()
+  report = runtime.collect()
+  print_time(label, start, count)
+  report
+}
+
+// The worst case for the processor's caches, since each reference leads somewhere far away.
+fn tangle(count: Int) {
+  var runtime = Runtime.new(), rng = random.new(1), pages = List<ObjectId>()
+  types = List.filled_by(versions, version => reload(edit runtime, version))
+  start = Clock.monotonic()
+  for n in 0..count { pages.push(runtime.allocate(types[n % versions])) }
+  print_time("allocate", start, count)
+
+  // The first fields make one ring, so everything can be reached.
+  rng.shuffle(edit pages)
+  for n, page in pages {
+    runtime.set_field(page, 0, pages[(n + 1) % count])
+    runtime.set_field(page, 1, pages[rng.below(count)])
+  }
+
+  pin = runtime.pin("tangle", pages[0])
+  for label in ["collect a random graph", "collect it again"] {
+    report = timed_collect(edit runtime, label)
+    verify(report.freed_objects == 0 and report.lingering.size == versions - 1, "all is held")
+  }
+
+  runtime.unpin(pin)
+  report = timed_collect(edit runtime, "collect it once it's garbage")
+  verify(report.freed_objects == count and report.unloaded.size == versions - 1, "all is freed")
+}
+
+// The worst case for holding paths: one list, with the oldest version at its far end.
+fn history(count: Int) {
+  var runtime = Runtime.new(), head: ObjectId? = none
+  per_version = count / versions
+  for version in 0..versions {
+    page_type = reload(edit runtime, version)
+    for _ in 0..per_version {
+      page = runtime.allocate(page_type)
+      runtime.set_field(page, 0, head)
+      head = page
+    }
+  }
+
+  _ = runtime.pin("history", head else panic("there are pages"))
+  report = timed_collect(edit runtime, "collect one list that holds every version")
+  verify(report.lingering.size == versions - 1, "every old version lingers")
+  oldest = report.lingering[0].id
+  verify(
+    report.holding_path(oldest)?.size == per_version * (versions - 1) + 3,
+    "the path is the list",
+  )
+  verify(report.explain(oldest)?.lines().size == versions + 4, "each version takes one line")
+}
+
+// Each version imports the one before, so one path leads through them all.
+fn import_chain(count: Int) {
+  var runtime = Runtime.new()
+  oldest = runtime.load(Manifest { name: "layout", version: "v0" })
+  var newest = oldest
+  for n in 1..count {
+    newest = runtime.load(Manifest { name: "layout", version: "v{n}", imports: [newest] })
+  }
+
+  start = Clock.monotonic()
+  report = runtime.collect()
+  print_time("collect a chain of {count.with_commas()} imports", start, count)
+  verify(report.holding_path(oldest)?.size == count - 1, "the path is the chain")
+  runtime.retire(newest)
+  verify(runtime.collect().unloaded.size == count, "the chain goes at once")
+}
+
+// Each reload renders 100 pages, and the server keeps one page from each of the last three.
+fn busy_day(count: Int) {
+  var runtime = Runtime.new(), recent = Deque<unload.PinId>()
+  site = runtime.add_call_site("render")
+  start = Clock.monotonic()
+  for version in 0..count / 100 {
+    page_type = reload(edit runtime, version)
+    plugin = runtime.plugin_of(page_type)
+    for n in 0..100 {
+      page = runtime.allocate(page_type)
+      function = runtime.resolve(site, page)
+      verify(function.plugin == plugin, "a page is rendered by its own version")
+      runtime.end_call(runtime.begin_call(function, page))
+      if n == 0 { recent.push_back(runtime.pin("recent page", page)) }
+    }
+
+    if recent.size > 3 and recent.pop_front() is some(pin) { runtime.unpin(pin) }
+    _ = runtime.collect()
+    verify(runtime.usage().plugins <= 3 and page_type.number() < 4, "versions don't pile up")
+  }
+
+  print_time(
+    "render pages over {(count / 100).with_commas()} reloads and collections",
+    start,
+    count,
+  )
+}
+
+fn cached_calls(count: Int) {
+  var runtime = Runtime.new(), found = 0
+  site = runtime.add_call_site("render")
+  pages = List.filled_by(4, version => runtime.allocate(reload(edit runtime, version)))
+  first = runtime.resolve(site, pages[0])
+  start = Clock.monotonic()
+  for n in 0..count { found += Int(runtime.resolve(site, pages[n % 4]) == first) }
+  print_time("resolve calls on four types", start, count)
+  verify(found == count.ceil_div(4) and runtime.cache_misses() == 4, "each type misses once")
+}
+
+fn main() {
+  count = if Env.args().first() is some(arg) { arg.to_int() else 0 } else { 1_000_000 }
+  verify(count >= versions, "the argument is a number of objects, from {versions} up")
+  Console.print("{count.with_commas()} objects")
+  tangle(count)
+  history(count)
+  import_chain(count / 10)
+  busy_day(count)
+  cached_calls(count)
+}
