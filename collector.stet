@@ -14,6 +14,9 @@ type Visit { node: Node, holder: u32, position: u32 }
 // Stands for a call's receiver among the positions of its locals.
 const receiver_position = u32.max_value()
 
+// The queue says which objects come next, so their memory is fetched this many visits early.
+const lookahead = 12
+
 type Trace {
   // Everything that has been reached, nearest to the roots first. The order is what makes holding
   // paths shortest, so this can't become a stack.
@@ -64,6 +67,9 @@ fn Runtime.roots(self) -> Trace {
 fn Runtime.trace_from_roots(edit self, edit trace: Trace) {
   var at: u32 = 0
   while at < trace.queue.size {
+    if trace.object_at(at + 2 * lookahead) is some(number) { @objects.prefetch_header(number) }
+    if trace.object_at(at + lookahead) is some(number) { @objects.prefetch_fields(number) }
+
     match trace.queue[at].node {
       :object(number) => {
         header = @objects.evacuate(number, edit trace.kept_fields)
@@ -89,6 +95,10 @@ fn Runtime.trace_from_roots(edit self, edit trace: Trace) {
 
     at += 1
   }
+}
+
+fn Trace.object_at(self, place: Int) -> u32? {
+  if (try @queue.get(place)).node is :object(number) { number } else { none }
 }
 
 // The place that the next visit will have.

@@ -83,6 +83,13 @@ pub fn ObjectStore.fields_of(self, header: Header) -> edit [u32] {
 
 pub fn ObjectStore.value_at(self, number: u32) -> edit Int { @values[number] }
 
+pub fn ObjectStore.prefetch_header(self, number: u32) { @headers.prefetch(number) }
+
+// This reads the header, so prefetch that some time before.
+pub fn ObjectStore.prefetch_fields(self, number: u32) {
+  @fields.prefetch(@headers[number].first_field)
+}
+
 // A collection calls this once for each object that it reaches, and then calls `keep_only`. It
 // copies the object's fields to the end of `kept_fields`, which leaves the gaps behind, and returns
 // the new header. In between, the object's fields are only found in `kept_fields`.
