@@ -43,7 +43,7 @@ pub fn Runtime.collect(edit self) -> Report {
     }
   })
 
-  paths = @paths_to(lingering, trace)
+  paths = @paths_to(lingering, edit trace)
   objects_before = @objects.size
   @objects.keep_only(trace.objects, take trace.kept_fields)
   cleared_targets = @unload(unloaded)

@@ -82,30 +82,38 @@ fn Paths.steps_to(self, ending: Ending) -> List<u32> {
   path
 }
 
-// Copies the paths out of the collector's queue. It follows no field, and stops each walk where it
+// Moves the paths out of the collector's queue. It follows no field, and stops each walk where it
 // joins an earlier one, so it takes time only for the distinct steps on the paths.
-fn Runtime.paths_to(self, lingering: [Version], trace: Trace) -> Paths {
-  var paths = Paths {}, step_by_visit = Map<u32, u32>()
+fn Runtime.paths_to(self, lingering: [Version], edit trace: Trace) -> Paths {
+  var paths = Paths {}, unmoved = List<u32>()
   for version in lingering {
-    end = trace.plugins[version.id]
-    var at = end, uncopied = List<u32>()
-    while trace.queue[at].holder != at and not step_by_visit.has(at) {
-      uncopied.push(at)
+    var at = trace.plugins[version.id]
+    while trace.queue[at].holder != at {
+      unmoved.push(at)
       at = trace.queue[at].holder
     }
 
-    var previous: u32? = step_by_visit.get(at)
-    for place in reverse uncopied {
+    var last_step = trace.queue[at].moved_to()
+    while unmoved.pop() is some(place) {
       visit = trace.queue[place]
-      step = @add_step(edit paths, trace.queue[visit.holder].node, visit, previous)
-      step_by_visit[place] = step
-      previous = step
+      step = @add_step(edit paths, trace.queue[visit.holder].node, visit, last_step)
+      trace.queue[place] = Visit { node: visit.node, holder: place, position: step + 1 }
+      last_step = step
     }
 
-    paths.endings[version.id] = Ending { last_step: step_by_visit[end], title: "{version}" }
+    paths.endings[version.id] = Ending {
+      last_step: last_step else panic("a retired version is never a root"),
+      title: "{version}",
+    }
   }
 
   paths
+}
+
+// A visit that has become a step is made its own holder, so that later walks stop there as they do
+// at a root. Its position is then one more than the step's number, where a root's is 0.
+fn Visit.moved_to(self) -> u32? {
+  if @position == 0 { none } else { @position - 1 }
 }
 
 fn Runtime.add_step(self, edit paths: Paths, holder: Node, held: Visit, previous: u32?) -> u32 {
