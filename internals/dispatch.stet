@@ -21,12 +21,20 @@ pub type Dispatch {
   sites: Slots<Site>,
   pub readonly misses: Int,
 }
+  // Whatever a site has cached is what the number's present owner would give.
+  claim every key: SlotKey {
+    if @sites.get(key) is some(site) { agrees(site, @tables) }
+  }
 
 pub fn Dispatch.new() -> Dispatch { Dispatch { tables: [], sites: Slots.new(), misses: 0 } }
 
 // Gives a type its methods. A number that had some has to go through `unload` first.
 pub fn Dispatch.define(edit self, type_number: u32, take methods: Map<Text, Target>) {
   require type_number >= @tables.size or @tables[type_number].is_empty()
+  claim identical(@tables[type_number], old methods)
+  claim every number, table_before in old @tables {
+    number == type_number or identical(@tables[number], table_before)
+  }
 
   @tables.grow_to(Int(type_number) + 1, Map())
   @tables[type_number] = methods
@@ -45,6 +53,15 @@ pub fn Dispatch.method_at(self, key: SlotKey) -> Str? { (try @sites.get(key)).me
 
 // Returns none if the site is gone, or the type lacks its method.
 pub fn Dispatch.resolve(edit self, key: SlotKey, type_number: u32) -> Target? {
+  claim result
+    == if (old @sites).get(key) is some(site) {
+      look_up(old @tables, type_number, site.method)
+    } else {
+      none
+    }
+
+  claim identical(@tables, old @tables)
+
   edit site = try @sites.get(key)
   for way in site.cache {
     if way is some(entry) and entry.type_number == type_number { return entry.target }
@@ -70,12 +87,20 @@ fn Site.remember(edit self, entry: Entry) {
 // import that outlives it, and that entry would otherwise match the number's next owner. The
 // reverse can't happen, since a type's plug-in holds its imports.
 pub fn Dispatch.unload(edit self, plugins: BitSet, types: BitSet) -> Int {
-  for number in 0..@tables.size {
-    if types.has(number) { @tables[number] = Map() }
+  claim @tables.size == old @tables.size
+  claim every number, methods in @tables {
+    if types.has(number) { methods.is_empty() } else { identical(methods, (old @tables)[number]) }
   }
 
   var cleared = 0
   for number in 0..@sites.number_limit() {
+    invariant @sites.number_limit() == (old @sites).number_limit()
+    invariant every other: SlotKey {
+      if @sites.get(other) is some(site) {
+        agrees(site, @tables) and (other.number >= number or has_none_of(site, types))
+      }
+    }
+
     key = @sites.key_at(u32(number))
     edit site = @sites.get(key) else continue
     if site.owner is some(owner) and plugins.has(owner) {
@@ -85,10 +110,17 @@ pub fn Dispatch.unload(edit self, plugins: BitSet, types: BitSet) -> Int {
     }
   }
 
+  for number in 0..@tables.size {
+    if types.has(number) { @tables[number] = Map() }
+  }
+
   cleared
 }
 
 fn Site.forget(edit self, types: BitSet) -> Int {
+  claim @method == old @method and has_none_of(self, types)
+  claim every at in 0..ways { @cache[at] is none or @cache[at] == (old @cache)[at] }
+
   var cleared = 0
   for edit way in @cache {
     if way is some(entry) and types.has(entry.type_number) {
@@ -106,4 +138,23 @@ pub fn Dispatch.cached_count(self) -> Int {
   var count = 0
   @sites.each((_, site) => { count += site.cache.count(way => way is not none) })
   count
+}
+
+// What a call would find if there were no caches.
+spec fn look_up(tables: [Map<Text, Target>], type_number: u32, method: Str) -> Target? {
+  if type_number < tables.size { tables[type_number].get(method) } else { none }
+}
+
+spec fn agrees(site: Site, tables: [Map<Text, Target>]) -> Bool {
+  every way in site.cache {
+    if way is some(entry) {
+      look_up(tables, entry.type_number, site.method) == entry.target
+    }
+  }
+}
+
+spec fn has_none_of(site: Site, types: BitSet) -> Bool {
+  every way in site.cache {
+    if way is some(entry) { not types.has(entry.type_number) }
+  }
 }

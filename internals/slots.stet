@@ -13,8 +13,17 @@ pub data SlotKey { number: u32, generation: u32 }
 type Slot<T: Owned> { generation: u32, entry: T? }
 
 pub type Slots<T: Owned> { slots: List<Slot<T>>, vacant: List<u32>, pub readonly size: Size }
+  // A new entry can't land on top of another.
+  claim every number in @vacant { number < @slots.size and @slots[number].entry is none }
+  claim every later in 0..@vacant.size {
+    every earlier in 0..later { @vacant[earlier] != @vacant[later] }
+  }
 
-pub fn Slots.new() -> Slots<T> { Slots { slots: [], vacant: [], size: 0 } }
+pub fn Slots.new() -> Slots<T> {
+  claim every key: SlotKey { result.get(key) is none }
+
+  Slots { slots: [], vacant: [], size: 0 }
+}
 
 // Every entry's number is below this.
 pub fn Slots.number_limit(self) -> Size { @slots.size }
@@ -23,6 +32,11 @@ pub fn Slots.has_room(self, count: Size) -> Bool { count <= @vacant.size + max_s
 
 pub fn Slots.insert(edit self, take entry: T) -> SlotKey {
   require @has_room(1)
+  claim (old self).get(result) is none and identical(@get(result), some(old entry))
+  claim every key: SlotKey { key == result or identical(@get(key), (old self).get(key)) }
+  claim every key: SlotKey {
+    if (old self).is_stale(key) { @is_stale(key) }
+  }
 
   number = @vacant.pop() else {
     @slots.push(Slot { generation: 0, entry: none })
@@ -49,6 +63,16 @@ pub fn Slots.key_at(self, number: u32) -> SlotKey {
 }
 
 pub fn Slots.remove(edit self, key: SlotKey) -> T? {
+  claim identical(result, (old self).get(key)) and @get(key) is none
+  claim if result is not none { @is_stale(key) }
+  claim every other: SlotKey {
+    other == key or identical(@get(other), (old self).get(other))
+  }
+
+  claim every other: SlotKey {
+    if (old self).is_stale(other) { @is_stale(other) }
+  }
+
   edit slot = try @slots.get(key.number)
   if slot.generation != key.generation { return none }
   entry = try slot.entry.take()
@@ -65,4 +89,11 @@ pub fn Slots.each(self, visit: fn(SlotKey, T)) {
       visit(SlotKey { number: u32(number), generation: slot.generation }, entry)
     }
   }
+}
+
+// Whether the key's entry has been removed. No change makes a stale key fresh again.
+pub spec fn Slots.is_stale(self, key: SlotKey) -> Bool {
+  claim if result { @get(key) is none }
+
+  key.number < @slots.size and key.generation < @slots[key.number].generation
 }
