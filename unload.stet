@@ -70,6 +70,9 @@ pub type Runtime {
   calls: Slots<Call>,
   dispatch: Dispatch,
 }
+  claim every pub method {
+    if fails { identical(self, old self) }
+  }
 
 pub fn Runtime.new() -> Runtime {
   Runtime {

@@ -25,12 +25,26 @@ pub type ObjectStore {
   max_objects: Size = 1 << 31,
   max_fields: Size = (1 << 32) - 1,
 }
+  claim every number: Size {
+    if @vacant.has(number) { number < @headers.size }
+  }
 
 pub fn ObjectStore.new() -> ObjectStore { ObjectStore {} }
 
 // Returns none if the slots or the fields have run out.
 pub fn ObjectStore.allocate(edit self, type_number: u32, field_count: Int, value: Int) -> SlotKey? {
   require field_count >= 0
+
+  // The key is new, and no other object is replaced or brought back.
+  claim if result is some(key) {
+    (old self).header(key) is none and not (old self).is_stale(key)
+  }
+
+  claim if result is some(key) { @header(key)?.type_number == type_number }
+  claim every key: SlotKey { result == key or @header(key) == (old self).header(key) }
+  claim every key: SlotKey {
+    if (old self).is_stale(key) { @is_stale(key) }
+  }
 
   if field_count > @max_fields - @fields.size { return none }
   number = try @claim_slot()
@@ -49,10 +63,12 @@ pub fn ObjectStore.allocate(edit self, type_number: u32, field_count: Int, value
 }
 
 fn ObjectStore.claim_slot(edit self) -> u32? {
-  while @search_from < @headers.size {
-    number = @vacant.first_from(@search_from) else break
-    @search_from = number + 1
+  var from = @search_from
+  while from < @headers.size {
+    number = @vacant.first_from(from) else break
+    from = number + 1
     if @headers[number].generation != worn_out {
+      @search_from = from
       @vacant.remove(number)
       return u32(number)
     }
@@ -103,8 +119,23 @@ pub fn ObjectStore.evacuate(edit self, number: u32, edit kept_fields: List<u32>)
 
 // Frees every object that wasn't reached. Only bits change, so a dead object is never read.
 pub fn ObjectStore.keep_only(edit self, reached: BitSet, take kept_fields: List<u32>) {
+  claim every key: SlotKey {
+    if (old self).header(key) is some(header) {
+      if reached.has(key.number) { @header(key) == header } else { @is_stale(key) }
+    }
+  }
+
   @fields = kept_fields
   @vacant = reached.complement(@headers.size)
   @search_from = 0
   @size = reached.count()
+}
+
+// Whether the key's object has been freed.
+spec fn ObjectStore.is_stale(self, key: SlotKey) -> Bool {
+  claim if result { @header(key) is none }
+
+  @headers.get(key.number) is some(header)
+    and (key.generation < header.generation
+      or (key.generation == header.generation and @vacant.has(key.number)))
 }
