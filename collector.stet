@@ -31,6 +31,9 @@ type Trace {
 // Frees the objects that nothing holds, and unloads the retired plug-ins that nothing holds.
 // Nothing is ever freed at any other time.
 pub fn Runtime.collect(edit self) -> Report {
+  // Nothing that's left refers to anything that was freed, and no plug-in is left in part.
+  tested claim @is_sound()
+
   var trace = @roots()
   @trace_from_roots(edit trace)
 

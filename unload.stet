@@ -3,7 +3,7 @@
 
 pub module
 
-part plugins, objects, calls, call_sites, collector, report
+part plugins, objects, calls, call_sites, collector, report, soundness
 
 import bitset { BitSet }
 import ./internals/dispatch { Dispatch, Target }

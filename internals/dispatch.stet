@@ -158,3 +158,9 @@ spec fn has_none_of(site: Site, types: BitSet) -> Bool {
     if way is some(entry) { not types.has(entry.type_number) }
   }
 }
+
+pub spec fn Dispatch.all_cached(self, passes: fn(u32, Target) -> Bool) -> Bool {
+  @sites.all(site => every way in site.cache {
+    if way is some(entry) { passes(entry.type_number, entry.target) }
+  })
+}

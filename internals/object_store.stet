@@ -139,3 +139,16 @@ spec fn ObjectStore.is_stale(self, key: SlotKey) -> Bool {
     and (key.generation < header.generation
       or (key.generation == header.generation and @vacant.has(key.number)))
 }
+
+pub spec fn ObjectStore.is_live(self, number: Int) -> Bool {
+  0 <= number < @headers.size and not @vacant.has(number)
+}
+
+// Whether every live object's fields exist, and its header passes the test.
+pub spec fn ObjectStore.all(self, passes: fn(Header) -> Bool) -> Bool {
+  every number, header in @headers {
+    if @is_live(number) {
+      header.first_field + header.field_count <= @fields.size and passes(header)
+    }
+  }
+}

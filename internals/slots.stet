@@ -97,3 +97,13 @@ pub spec fn Slots.is_stale(self, key: SlotKey) -> Bool {
 
   key.number < @slots.size and key.generation < @slots[key.number].generation
 }
+
+pub spec fn Slots.has_number(self, number: u32) -> Bool {
+  number < @slots.size and @slots[number].entry is not none
+}
+
+pub spec fn Slots.all(self, passes: fn(T) -> Bool) -> Bool {
+  every slot in @slots {
+    if slot.entry is some(entry) { passes(entry) }
+  }
+}
