@@ -12,3 +12,15 @@
 4. A call never runs the wrong code. No cached target points into an unloaded plug-in, and a reused type number never matches a call cached for its former owner.
 5. Every retired version that lingers has a holding path that's real and as short as any, and finding it takes no second scan of the heap.
 6. An id of something that was freed never finds what took its place.
+
+## Other rules
+- Loading a plug-in retires the current version of the same name. A version is only a label, so two loads may share one.
+- Retiring a version twice does nothing, and a retired version never becomes current again.
+- An import is of one version, and doesn't move to its successor. It lasts until the importer is unloaded.
+- A method may run a function of another plug-in only if the manifest imports that plug-in.
+- A manifest is refused if it repeats a name among its types, its functions, its globals, or one type's fields or methods.
+- A call site that's inside a plug-in is freed with it. A full cache drops its oldest entry.
+- Calls may end in any order. `begin_call` doesn't check that the receiver's type has that function.
+- Of several shortest paths, the report gives one. The same calls on a new runtime give the same one.
+- Numbers are 32 bits, so a runtime has room for 2^31 objects, 2^32 - 1 fields in all, and 2^29 each of plug-ins, types, pins, calls and call sites. Past that a call fails with `full`.
+- Object slots and table entries are reused but never given back, so that stale ids can be recognized.
