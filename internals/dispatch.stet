@@ -94,7 +94,6 @@ pub fn Dispatch.unload(edit self, plugins: BitSet, types: BitSet) -> Int {
 
   var cleared = 0
   for number in 0..@sites.number_limit() {
-    invariant @sites.number_limit() == (old @sites).number_limit()
     invariant every other: SlotKey {
       if @sites.get(other) is some(site) {
         agrees(site, @tables) and (other.number >= number or has_none_of(site, types))
