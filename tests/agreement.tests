@@ -7,9 +7,10 @@ import unload {
 }
 import ./model as plain { Model }
 
-// The numbers choose among the things that exist at that point.
+// The numbers choose among the things that exist at that point. A load's are its name and the seed
+// of its shape.
 type Action =
-  | load(u8, u8)
+  | load(u8, u16)
   | retire(u8)
   | add_import(u8, u8)
   | allocate(u8, u8)
@@ -17,13 +18,15 @@ type Action =
   | set_global(u8, u8, u8)
   | pin(u8)
   | unpin(u8)
-  | begin_call(u8, u8)
+  | begin_call(u8, u8, u8)
   | set_local(u8, u8, u8)
   | end_call(u8)
   | add_site(u8, u8)
   | remove_site(u8)
   | resolve(u8, u8)
   | collect
+
+const method_names: List<Text> = ["render", "measure", "wrap", "print"]
 
 type Pair {
   runtime: Runtime = Runtime.new(),
@@ -42,12 +45,13 @@ fn pick_or_none<K: Key + Copy, V>(things: Map<K, V>, choice: u8) -> K? {
   if choice % 5 == 4 { none } else { pick(things, choice / 5) }
 }
 
+fn pick_position(places: [ObjectId?], choice: u8) -> Int? {
+  if places.is_empty() { none } else { Int(choice) % places.size }
+}
+
 fn Pair.apply(edit self, action: Action) {
   match action {
-    :load(name, imported) => @load(
-      "plug-in {name % 3}",
-      if imported % 2 == 0 { pick(@model.plugins, imported / 2) } else { none },
-    )
+    :load(name, shape) => @load(@random_manifest("plug-in {name % 3}", shape))
     :retire(choice) => {
       plugin = pick(@model.plugins, choice) else return
       @runtime.retire(plugin)
@@ -66,21 +70,22 @@ fn Pair.apply(edit self, action: Action) {
       @model.objects[object] = plain.Object {
         type_id,
         value,
-        fields: List.filled(1 + value % 3, none),
+        fields: List.filled(@model.types[type_id].field_count + value % 3, none),
       }
     }
     :set_field(from, place, to) => {
       object = pick(@model.objects, from) else return
-      position = Int(place) % @model.objects[object].fields.size
+      position = pick_position(@model.objects[object].fields, place) else return
       target = pick_or_none(@model.objects, to)
       @runtime.set_field(object, position, target)
       @model.objects[object].fields[position] = target
     }
     :set_global(from, place, to) => {
       plugin = pick(@model.plugins, from) else return
+      position = pick_position(@model.plugins[plugin].globals, place) else return
       target = pick_or_none(@model.objects, to)
-      @runtime.set_global(plugin, place % 2, target)
-      @model.plugins[plugin].globals[place % 2] = target
+      @runtime.set_global(plugin, position, target)
+      @model.plugins[plugin].globals[position] = target
     }
     :pin(choice) => {
       object = pick(@model.objects, choice) else return
@@ -91,17 +96,20 @@ fn Pair.apply(edit self, action: Action) {
       @runtime.unpin(pin)
       @model.pins.swap_remove(pin)
     }
-    :begin_call(choice, on) => {
+    :begin_call(choice, which, on) => {
       plugin = pick(@model.plugins, choice) else return
+      function = pick(@model.plugins[plugin].functions, which) else return
       receiver = pick_or_none(@model.objects, on)
-      call = @runtime.begin_call(@model.plugins[plugin].function, receiver)
-      @model.calls[call] = plain.Call { plugin, receiver, locals: [none, none] }
+      local_count = @model.plugins[plugin].functions[function].local_count
+      call = @runtime.begin_call(function, receiver)
+      @model.calls[call] = plain.Call { plugin, receiver, locals: List.filled(local_count, none) }
     }
     :set_local(from, place, to) => {
       call = pick(@model.calls, from) else return
+      position = pick_position(@model.calls[call].locals, place) else return
       target = pick_or_none(@model.objects, to)
-      @runtime.set_local(call, place % 2, target)
-      @model.calls[call].locals[place % 2] = target
+      @runtime.set_local(call, position, target)
+      @model.calls[call].locals[position] = target
     }
     :end_call(choice) => {
       call = pick(@model.calls, choice) else return
@@ -109,7 +117,7 @@ fn Pair.apply(edit self, action: Action) {
       @model.calls.swap_remove(call)
     }
     :add_site(name, owner) => {
-      method = if name % 2 == 0 { "render" } else { "measure" }
+      method = method_names[Int(name) % method_names.size]
       inside = if owner % 2 == 0 { none } else { pick(@model.plugins, owner / 2) }
       @model.sites[@runtime.add_call_site(method, inside)] = plain.Site { method, inside }
     }
@@ -132,52 +140,78 @@ fn Pair.apply(edit self, action: Action) {
   }
 }
 
-// Page has only `render`. Box also has `measure`, and borrows both from the import if there is one.
-fn Pair.load(edit self, name: Str, imported: PluginId?) {
+// Mostly a few, sometimes none, and now and then many.
+fn random_count(edit rng: random.Rng) -> Int {
+  if rng.below(8) == 0 { rng.below(12) } else { rng.below(4) }
+}
+
+fn numbered(noun: Str, count: Int) -> List<Text> { List.filled_by(count, n => "{noun} {n}") }
+
+// Each version has a shape of its own. The same names come up in each, but at other positions.
+fn Pair.random_manifest(edit self, name: Str, seed: Int) -> Manifest {
   @loads += 1
-  code = copy "code {@loads}".bytes
-  imports = [imported].filter_map(plugin => plugin)
-  box_methods =
-    ["render", "measure"].map(method => Method { name: method, function: "run", from: imported })
-  id = @runtime.load(Manifest {
-    name,
-    version: "v{@loads}",
-    imports,
-    types: [
-      TypeSpec {
-        name: "Page",
-        fields: ["next"],
-        methods: [Method { name: "render", function: "run" }],
-      },
-      TypeSpec { name: "Box", fields: ["next"], methods: box_methods },
-    ],
-    functions: [Function { name: "unused" }, Function { name: "run", code, local_count: 2 }],
-    globals: ["first", "second"],
-  })
+  var rng = random.new(seed), manifest = Manifest { name, version: "v{@loads}" }
+  while rng.below(3) == 0 and pick(@model.plugins, u8(rng.below(256))) is some(imported) {
+    manifest.imports.push(imported)
+  }
 
+  for function in numbered("function", random_count(edit rng)) {
+    code = copy "{function} of v{@loads}".bytes
+    local_count = u32(random_count(edit rng))
+    manifest.functions.push(Function { name: function, code, local_count })
+  }
+
+  rng.shuffle(edit manifest.functions)
+  for type_name in numbered("type", random_count(edit rng)) {
+    fields = numbered("field", random_count(edit rng))
+    methods = method_names.filter_map(method => @random_method(edit rng, method, manifest))
+    manifest.types.push(TypeSpec { name: type_name, fields, methods })
+  }
+
+  manifest.globals = numbered("global", random_count(edit rng))
+  manifest
+}
+
+// A type lacks some methods, and borrows some from its imports.
+fn Pair.random_method(self, edit rng: random.Rng, name: Str, manifest: Manifest) -> Method? {
+  if rng.below(4) == 0 { return none }
+  from = manifest.imports.get(rng.below(manifest.imports.size + 1))
+  functions = if from is some(lender) {
+    @model.plugins[lender].functions.values()
+  } else {
+    manifest.functions
+  }
+
+  Method { name, function: (try rng.choice(functions)).name, from }
+}
+
+fn Pair.load(edit self, manifest: Manifest) {
+  id = @runtime.load(manifest)
   for _, edit plugin in @model.plugins {
-    if plugin.name == name { plugin.is_retired = true }
+    if plugin.name == manifest.name { plugin.is_retired = true }
   }
 
-  function = @runtime.function_named(id, "run")
-  borrowed = if imported is some(lender) { @model.plugins[lender].function } else { function }
   @model.plugins[id] = plain.Plugin {
-    name,
+    name: manifest.name,
     is_retired: false,
-    imports,
-    globals: [none, none],
-    function,
-    code,
+    imports: manifest.imports,
+    globals: List.filled(manifest.globals.size, none),
+    functions: Map.of(
+      manifest.functions,
+      function => (@runtime.function_named(id, function.name), function),
+    ),
   }
 
-  @model.types[@runtime.type_named(id, "Page")] = plain.Type {
-    plugin: id,
-    methods: Map.of_pairs([("render", function)]),
-  }
+  for type_spec in manifest.types {
+    methods = Map.of(type_spec.methods, method => {
+      (method.name, @model.function_named(method.from else id, method.function))
+    })
 
-  @model.types[@runtime.type_named(id, "Box")] = plain.Type {
-    plugin: id,
-    methods: Map.of_pairs([("render", borrowed), ("measure", borrowed)]),
+    @model.types[@runtime.type_named(id, type_spec.name)] = plain.Type {
+      plugin: id,
+      field_count: type_spec.fields.size,
+      methods,
+    }
   }
 }
 
@@ -225,8 +259,16 @@ fn Pair.check_contents(self) {
   usage = @runtime.usage()
   expect usage.plugins == @model.plugins.size and usage.types == @model.types.size
   expect usage.objects == @model.objects.size and usage.call_sites == @model.sites.size
+  plugins = @model.plugins.values()
+  expect usage.globals == plugins.sum(plugin => plugin.globals.size)
+  expect usage.code_bytes
+    == plugins.sum(plugin => plugin.functions.values().sum(function => function.code.size))
+
   for id, plugin in @model.plugins {
-    expect @runtime.function(plugin.function).code == plugin.code
+    for function_id, function in plugin.functions {
+      expect @runtime.function(function_id) == function
+    }
+
     expect (@runtime.current_version(plugin.name) == id) == not plugin.is_retired
     for position, target in plugin.globals { expect @runtime.global(id, position) == target }
   }
@@ -272,7 +314,7 @@ test "any list of actions agrees with the plain model" (actions: List<Action>) {
 fn random_action(edit rng: random.Rng) -> Action {
   (a, b, c) = (u8(rng.below(256)), u8(rng.below(256)), u8(rng.below(256)))
   match rng.below(200) {
-    0..=9 => :load(a, b)
+    0..=9 => :load(a, u16(rng.below(1 << 16)))
     10 => :retire(a)
     11 => :add_import(a, b)
     12..=56 => :allocate(a, b)
@@ -280,7 +322,7 @@ fn random_action(edit rng: random.Rng) -> Action {
     132..=137 => :set_global(a, b, c)
     138..=140 => :pin(a)
     141..=144 => :unpin(a)
-    145..=147 => :begin_call(a, b)
+    145..=147 => :begin_call(a, b, c)
     148..=150 => :set_local(a, b, c)
     151..=154 => :end_call(a)
     155..=157 => :add_site(a, b)

@@ -2,18 +2,19 @@
 // distances by repeating until nothing changes, and has no caches and no numbers to reuse. It uses
 // the package's ids as names, and calls none of its code.
 
-import unload { CallId, CallSiteId, FunctionId, Holder, Link, ObjectId, PinId, PluginId, TypeId }
+import unload {
+  CallId, CallSiteId, Function, FunctionId, Holder, Link, ObjectId, PinId, PluginId, TypeId,
+}
 
 pub data Plugin {
   name: Text,
   is_retired: Bool,
   imports: List<PluginId>,
   globals: List<ObjectId?>,
-  function: FunctionId,
-  code: List<u8>,
+  functions: Map<FunctionId, Function>,
 }
 
-pub data Type { plugin: PluginId, methods: Map<Text, FunctionId> }
+pub data Type { plugin: PluginId, field_count: Int, methods: Map<Text, FunctionId> }
 pub data Object { type_id: TypeId, value: Int, fields: List<ObjectId?> }
 pub data Call { plugin: PluginId, receiver: ObjectId?, locals: List<ObjectId?> }
 pub data Site { method: Text, inside: PluginId? }
@@ -26,6 +27,14 @@ pub data Model {
   pins: Map<PinId, ObjectId> = Map(),
   calls: Map<CallId, Call> = Map(),
   sites: Map<CallSiteId, Site> = Map(),
+}
+
+pub fn Model.function_named(self, plugin: PluginId, name: Str) -> FunctionId {
+  for id, function in @plugins[plugin].functions {
+    if function.name == name { return id }
+  }
+
+  panic("the plug-in has that function")
 }
 
 pub fn Model.references(self) -> List<Reference> {
