@@ -34,6 +34,11 @@ pub fn Runtime.collect(edit self) -> Report {
   // Nothing that's left refers to anything that was freed, and no plug-in is left in part.
   tested claim @is_sound()
 
+  // There's one pass over the heap, and nothing else reads a field from it.
+  claim Runtime.trace_from_roots.calls.size == 1
+  claim never uses ObjectStore.evacuate except [Runtime.trace_from_roots]
+  claim never uses ObjectStore.fields_of except [ObjectStore.evacuate]
+
   var trace = @roots()
   @trace_from_roots(edit trace)
 

@@ -48,7 +48,8 @@ pub fn Runtime.set_field(edit self, object: ObjectId, position: Int, target: Obj
     fails Problem {
   header = @header(object)
   reference = @reference_to(target)
-  store(edit @objects.fields_of(header), position, reference)
+  if not 0 <= position < header.field_count { fail :out_of_range(position) }
+  @objects.set_field(header, position, reference)
 }
 
 pub fn Runtime.global(self, plugin: PluginId, position: Int) -> ObjectId? fails Problem {

@@ -93,8 +93,16 @@ pub fn ObjectStore.key_at(self, number: u32) -> SlotKey {
 
 pub fn ObjectStore.type_at(self, number: u32) -> u32 { @headers[number].type_number }
 
-pub fn ObjectStore.fields_of(self, header: Header) -> edit [u32] {
+// This is the only way to read a field. It doesn't lend them for editing, since a claim can't limit
+// who calls a function that does.
+pub fn ObjectStore.fields_of(self, header: Header) -> [u32] {
   @fields[header.first_field..Int(header.first_field) + header.field_count]
+}
+
+pub fn ObjectStore.set_field(edit self, header: Header, position: Int, reference: u32) {
+  require 0 <= position < header.field_count
+
+  @fields[header.first_field + position] = reference
 }
 
 pub fn ObjectStore.value_at(self, number: u32) -> edit Int { @values[number] }
