@@ -10,13 +10,13 @@ pub fn Runtime.begin_call(edit self, function: FunctionId, receiver: ObjectId? =
     fails Problem {
   local_count = @function(function).local_count
   reference = @reference_to(receiver)
-  if not @calls.has_room(1) { fail :full }
+  if not @graph.calls.has_room(1) { fail :full }
   call = Call { function, receiver: reference, locals: List.filled(local_count, no_object) }
-  CallId { key: @calls.insert(call) }
+  CallId { key: @graph.calls.insert(call) }
 }
 
 pub fn Runtime.end_call(edit self, call: CallId) fails Problem {
-  if @calls.remove(call.key) is none { fail :stale_call }
+  if @graph.calls.remove(call.key) is none { fail :stale_call }
 }
 
 pub fn Runtime.local(self, call: CallId, position: Int) -> ObjectId? fails Problem {
@@ -29,5 +29,5 @@ pub fn Runtime.set_local(edit self, call: CallId, position: Int, target: ObjectI
 }
 
 fn Runtime.call(self, id: CallId) -> edit Call fails Problem {
-  @calls.get(id.key) else fail :stale_call
+  @graph.calls.get(id.key) else fail :stale_call
 }

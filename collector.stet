@@ -35,15 +35,15 @@ pub fn Runtime.collect(edit self) -> Report {
   tested claim @is_sound()
 
   // There's one pass over the heap, and nothing else reads a field from it.
-  claim Runtime.trace_from_roots.calls.size == 1
-  claim never uses ObjectStore.evacuate except [Runtime.trace_from_roots]
+  claim Graph.trace_from_roots.calls.size == 1
+  claim never uses ObjectStore.evacuate except [Graph.trace_from_roots]
   claim never uses ObjectStore.fields_of except [ObjectStore.evacuate]
 
-  var trace = @roots()
-  @trace_from_roots(edit trace)
+  var trace = @graph.roots()
+  @graph.trace_from_roots(edit trace)
 
   var unloaded = List<Version>(), lingering = List<Version>()
-  @plugins.each((key, plugin) => {
+  @graph.plugins.each((key, plugin) => {
     if plugin.is_retired {
       id = PluginId { key }
       edit versions = if trace.plugins.has(id) { lingering } else { unloaded }
@@ -51,20 +51,20 @@ pub fn Runtime.collect(edit self) -> Report {
     }
   })
 
-  paths = @paths_to(lingering, edit trace)
-  objects_before = @objects.size
-  @objects.keep_only(trace.objects, take trace.kept_fields)
-  cleared_targets = @unload(unloaded)
+  paths = @graph.paths_to(lingering, edit trace)
+  objects_before = @graph.objects.size
+  @graph.objects.keep_only(trace.objects, take trace.kept_fields)
+  cleared_targets = @graph.unload(unloaded, edit @dispatch)
   Report {
     unloaded,
     lingering,
-    freed_objects: objects_before - @objects.size,
+    freed_objects: objects_before - @graph.objects.size,
     cleared_targets,
     paths,
   }
 }
 
-fn Runtime.roots(self) -> Trace {
+fn Graph.roots(self) -> Trace {
   var trace = Trace {}
   @pins.each((key, _) => trace.push(:pin(key.number), trace.end(), 0))
   @calls.each((key, _) => trace.push(:call(key.number), trace.end(), 0))
@@ -72,7 +72,7 @@ fn Runtime.roots(self) -> Trace {
   trace
 }
 
-fn Runtime.trace_from_roots(edit self, edit trace: Trace) {
+fn Graph.trace_from_roots(edit self, edit trace: Trace) {
   var at: u32 = 0
   while at < trace.queue.size {
     if trace.object_at(at + 2 * lookahead) is some(number) { @objects.prefetch_header(number) }
@@ -138,7 +138,7 @@ fn Trace.reach_plugin(edit self, id: PluginId, holder: u32) {
 
 // A plug-in's entry owns its code and globals, and this is the only place that removes a type.
 // Returns how many cached targets were cleared.
-fn Runtime.unload(edit self, versions: [Version]) -> Int {
+fn Graph.unload(edit self, versions: [Version], edit dispatch: Dispatch) -> Int {
   if versions.is_empty() { return 0 }
   var plugins = BitSet.new(), types = BitSet.new()
   for version in versions {
@@ -150,5 +150,5 @@ fn Runtime.unload(edit self, versions: [Version]) -> Int {
     }
   }
 
-  @dispatch.unload(plugins, types)
+  dispatch.unload(plugins, types)
 }

@@ -13,27 +13,27 @@ pub fn Runtime.allocate(
   extra_fields: Size = 0,
 ) -> ObjectId fails Problem {
   field_count = @type_entry(type_id).field_names.size + extra_fields
-  key = @objects.allocate(type_id.key.number, field_count, value) else fail :full
+  key = @graph.objects.allocate(type_id.key.number, field_count, value) else fail :full
   ObjectId { key }
 }
 
 pub fn Runtime.is_allocated(self, object: ObjectId) -> Bool {
-  @objects.header(object.key) is not none
+  @graph.objects.header(object.key) is not none
 }
 
 pub fn Runtime.type_of(self, object: ObjectId) -> TypeId fails Problem {
-  TypeId { key: @types.key_at(@header(object).type_number) }
+  TypeId { key: @graph.types.key_at(@header(object).type_number) }
 }
 
 // Each object carries one number for the host's own use.
 pub fn Runtime.value(self, object: ObjectId) -> Int fails Problem {
   _ = @header(object)
-  @objects.value_at(object.key.number)
+  @graph.objects.value_at(object.key.number)
 }
 
 pub fn Runtime.set_value(edit self, object: ObjectId, value: Int) fails Problem {
   _ = @header(object)
-  @objects.value_at(object.key.number) = value
+  @graph.objects.value_at(object.key.number) = value
 }
 
 pub fn Runtime.field_count(self, object: ObjectId) -> Size fails Problem {
@@ -41,7 +41,7 @@ pub fn Runtime.field_count(self, object: ObjectId) -> Size fails Problem {
 }
 
 pub fn Runtime.field(self, object: ObjectId, position: Int) -> ObjectId? fails Problem {
-  @object_in(@objects.fields_of(@header(object)), position)
+  @object_in(@graph.objects.fields_of(@header(object)), position)
 }
 
 pub fn Runtime.set_field(edit self, object: ObjectId, position: Int, target: ObjectId?)
@@ -49,7 +49,7 @@ pub fn Runtime.set_field(edit self, object: ObjectId, position: Int, target: Obj
   header = @header(object)
   reference = @reference_to(target)
   if not 0 <= position < header.field_count { fail :out_of_range(position) }
-  @objects.set_field(header, position, reference)
+  @graph.objects.set_field(header, position, reference)
 }
 
 pub fn Runtime.global(self, plugin: PluginId, position: Int) -> ObjectId? fails Problem {
@@ -65,16 +65,16 @@ pub fn Runtime.set_global(edit self, plugin: PluginId, position: Int, target: Ob
 // Keeps an object alive for the host until `unpin`. The label names the pin in holding paths.
 pub fn Runtime.pin(edit self, label: Str, object: ObjectId) -> PinId fails Problem {
   _ = @header(object)
-  if not @pins.has_room(1) { fail :full }
-  PinId { key: @pins.insert(Pin { label, object: object.key.number }) }
+  if not @graph.pins.has_room(1) { fail :full }
+  PinId { key: @graph.pins.insert(Pin { label, object: object.key.number }) }
 }
 
 pub fn Runtime.unpin(edit self, pin: PinId) fails Problem {
-  if @pins.remove(pin.key) is none { fail :stale_pin }
+  if @graph.pins.remove(pin.key) is none { fail :stale_pin }
 }
 
 fn Runtime.header(self, object: ObjectId) -> Header fails Problem {
-  @objects.header(object.key) else fail :stale_object
+  @graph.objects.header(object.key) else fail :stale_object
 }
 
 // A stored reference needs no generation, since its object lives for as long as its holder does.
@@ -86,7 +86,7 @@ fn Runtime.reference_to(self, target: ObjectId?) -> u32 fails Problem {
 
 fn Runtime.object_in(self, references: [u32], position: Int) -> ObjectId? fails Problem {
   reference = references.get(position) else fail :out_of_range(position)
-  if reference == no_object { none } else { ObjectId { key: @objects.key_at(reference) } }
+  if reference == no_object { none } else { ObjectId { key: @graph.objects.key_at(reference) } }
 }
 
 fn store(edit references: [u32], position: Int, reference: u32) fails Problem {

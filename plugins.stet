@@ -56,11 +56,11 @@ pub fn Runtime.load(edit self, take manifest: Manifest) -> PluginId fails Proble
     for method in type_spec.methods { @check_method(method, imports, function_positions) }
   }
 
-  if not @plugins.has_room(1) or not @types.has_room(manifest.types.size) { fail :full }
+  if not @graph.plugins.has_room(1) or not @graph.types.has_room(manifest.types.size) { fail :full }
 
   Manifest { name, version, types, functions, globals, .. } = take manifest
   id = PluginId {
-    key: @plugins.insert(Plugin {
+    key: @graph.plugins.insert(Plugin {
       name,
       version,
       is_retired: false,
@@ -74,12 +74,20 @@ pub fn Runtime.load(edit self, take manifest: Manifest) -> PluginId fails Proble
   }
 
   for type_spec in take types {
-    key = @types.insert(Type { name: type_spec.name, plugin: id, field_names: type_spec.fields })
-    @plugins.at(id.key.number).types[type_spec.name] = TypeId { key }
-    @dispatch.define(key.number, @method_table(id, type_spec.methods))
+    key = @graph.types.insert(Type {
+      name: type_spec.name,
+      plugin: id,
+      field_names: type_spec.fields,
+    })
+
+    @graph.plugins.at(id.key.number).types[type_spec.name] = TypeId { key }
+    @dispatch.define(key.number, @graph.method_table(id, type_spec.methods))
   }
 
-  if @current.put(name, id) is some(replaced) { @plugins.at(replaced.key.number).is_retired = true }
+  if @graph.current.put(name, id) is some(replaced) {
+    @graph.plugins.at(replaced.key.number).is_retired = true
+  }
+
   id
 }
 
@@ -95,7 +103,7 @@ fn Runtime.check_method(self, method: Method, imports: Set<PluginId>, own_functi
 }
 
 // The methods have to have passed `check_method`.
-fn Runtime.method_table(self, owner: PluginId, methods: [Method]) -> Map<Text, Target> {
+fn Graph.method_table(self, owner: PluginId, methods: [Method]) -> Map<Text, Target> {
   Map.of(methods, method => {
     plugin = (method.from else owner).key
     position = @plugins.at(plugin.number).function_positions[method.function]
@@ -118,7 +126,7 @@ pub fn Runtime.retire(edit self, id: PluginId) fails Problem {
   edit plugin = @plugin(id)
   if plugin.is_retired { return }
   plugin.is_retired = true
-  @current.swap_remove(plugin.name)
+  @graph.current.swap_remove(plugin.name)
 }
 
 // Adds an import after loading, which is how two plug-ins come to import each other. An import
@@ -128,9 +136,9 @@ pub fn Runtime.add_import(edit self, importer: PluginId, imported: PluginId) fai
   @plugin(importer).imports.add(imported)
 }
 
-pub fn Runtime.current_version(self, name: Str) -> PluginId? { @current.get(name) }
+pub fn Runtime.current_version(self, name: Str) -> PluginId? { @graph.current.get(name) }
 
-pub fn Runtime.is_loaded(self, id: PluginId) -> Bool { @plugins.get(id.key) is not none }
+pub fn Runtime.is_loaded(self, id: PluginId) -> Bool { @graph.plugins.get(id.key) is not none }
 
 pub fn Runtime.version(self, id: PluginId) -> Version fails Problem {
   plugin = @plugin(id)
@@ -156,9 +164,9 @@ pub fn Runtime.plugin_of(self, id: TypeId) -> PluginId fails Problem { @type_ent
 pub fn TypeId.number(self) -> u32 { @key.number }
 
 fn Runtime.plugin(self, id: PluginId) -> edit Plugin fails Problem {
-  @plugins.get(id.key) else fail :stale_plugin
+  @graph.plugins.get(id.key) else fail :stale_plugin
 }
 
 fn Runtime.type_entry(self, id: TypeId) -> read Type fails Problem {
-  @types.get(id.key) else fail :stale_type
+  @graph.types.get(id.key) else fail :stale_type
 }

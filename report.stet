@@ -84,7 +84,7 @@ fn Paths.steps_to(self, ending: Ending) -> List<u32> {
 
 // Moves the paths out of the collector's queue. It follows no field, and stops each walk where it
 // joins an earlier one, so it takes time only for the distinct steps on the paths.
-fn Runtime.paths_to(self, lingering: [Version], edit trace: Trace) -> Paths {
+fn Graph.paths_to(self, lingering: [Version], edit trace: Trace) -> Paths {
   var paths = Paths {}, unmoved = List<u32>()
   for version in lingering {
     var at = trace.plugins[version.id]
@@ -116,7 +116,7 @@ fn Visit.moved_to(self) -> u32? {
   if @position == 0 { none } else { @position - 1 }
 }
 
-fn Runtime.add_step(self, edit paths: Paths, holder: Node, held: Visit, previous: u32?) -> u32 {
+fn Graph.add_step(self, edit paths: Paths, holder: Node, held: Visit, previous: u32?) -> u32 {
   link = link_between(holder, held)
   subject: Node = if holder is :object(number) {
     :object_type(@objects.type_at(number))
@@ -145,7 +145,7 @@ fn link_between(holder: Node, held: Visit) -> Link {
   }
 }
 
-fn Runtime.holder(self, node: Node) -> Holder {
+fn Graph.holder(self, node: Node) -> Holder {
   match node {
     :pin(number) => :pin(PinId { key: @pins.key_at(number) })
     :call(number) => :call(CallId { key: @calls.key_at(number) })
@@ -156,7 +156,7 @@ fn Runtime.holder(self, node: Node) -> Holder {
 }
 
 // Each text leaves its sentence open, for the next step's text to go on with.
-fn Runtime.describe(self, holder: Node, link: Link) -> Text {
+fn Graph.describe(self, holder: Node, link: Link) -> Text {
   match holder {
     :pin(number) => "the pin \"{@pins.at(number).label}\" holds"
     :call(number) => {
@@ -196,7 +196,7 @@ fn Runtime.describe(self, holder: Node, link: Link) -> Text {
   }
 }
 
-fn Runtime.title(self, id: PluginId) -> Text {
+fn Graph.title(self, id: PluginId) -> Text {
   plugin = @plugins.at(id.key.number)
   "{plugin.name} {plugin.version}"
 }

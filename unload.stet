@@ -60,7 +60,14 @@ Problem is Shown {
   }
 }
 
-pub type Runtime {
+pub type Runtime { graph: Graph, dispatch: Dispatch }
+  claim every pub method {
+    if fails { identical(self, old self) }
+  }
+
+// Everything that can hold or be held. A Runtime's claims have to be true whenever it's passed to a
+// function, so a helper that runs in the middle of a load or a collection takes only this.
+type Graph {
   plugins: Slots<Plugin>,
   // The version of each plug-in that hasn't been retired, by its name.
   current: Map<Text, PluginId>,
@@ -68,22 +75,19 @@ pub type Runtime {
   objects: ObjectStore,
   pins: Slots<Pin>,
   calls: Slots<Call>,
-  dispatch: Dispatch,
 }
-  claim every pub method {
-    if fails { identical(self, old self) }
-  }
 
 pub fn Runtime.new() -> Runtime {
-  Runtime {
+  graph = Graph {
     plugins: Slots.new(),
     current: Map(),
     types: Slots.new(),
     objects: ObjectStore.new(),
     pins: Slots.new(),
     calls: Slots.new(),
-    dispatch: Dispatch.new(),
   }
+
+  Runtime { graph, dispatch: Dispatch.new() }
 }
 
 // What a runtime holds, including what the next collection will free.
@@ -99,17 +103,17 @@ pub data Usage {
 
 pub fn Runtime.usage(self) -> Usage {
   var code_bytes = 0, globals = 0
-  @plugins.each((_, plugin) => {
+  @graph.plugins.each((_, plugin) => {
     code_bytes += plugin.functions.sum(function => function.code.size)
     globals += plugin.global_names.size
   })
 
   Usage {
-    plugins: @plugins.size,
-    types: @types.size,
+    plugins: @graph.plugins.size,
+    types: @graph.types.size,
     code_bytes,
     globals,
-    objects: @objects.size,
+    objects: @graph.objects.size,
     call_sites: @dispatch.site_count(),
     cached_targets: @dispatch.cached_count(),
   }

@@ -16,7 +16,7 @@ test "a list that holds many versions is visited once, and stored once in their 
   }
 
   _ = runtime.pin("history", head else panic("there are pages"))
-  var traced = copy runtime
+  var traced = copy runtime.graph
   var trace = traced.roots()
   traced.trace_from_roots(edit trace)
   expect trace.queue.size == 1 + 500 + 50 + 50
