@@ -23,8 +23,8 @@ type Trace {
   queue: List<Visit> = [],
   objects: BitSet = BitSet.new(),
   types: BitSet = BitSet.new(),
-  // The place in the queue of each plug-in that has been reached.
-  plugins: Map<PluginId, u32> = Map(),
+  // The place in the queue of each plug-in that has been reached, by its number.
+  plugins: Map<u32, u32> = Map(),
   kept_fields: List<u32> = [],
 }
 
@@ -42,15 +42,7 @@ pub fn Runtime.collect(edit self) -> Report {
   var trace = @graph.roots()
   @graph.trace_from_roots(edit trace)
 
-  var unloaded = List<Version>(), lingering = List<Version>()
-  @graph.plugins.each((key, plugin) => {
-    if plugin.is_retired {
-      id = PluginId { key }
-      edit versions = if trace.plugins.has(id) { lingering } else { unloaded }
-      versions.push(Version { id, name: plugin.name, version: plugin.version })
-    }
-  })
-
+  (lingering, unloaded) = @graph.retired_versions(trace)
   paths = @graph.paths_to(lingering, edit trace)
   objects_before = @graph.objects.size
   @graph.objects.keep_only(trace.objects, take trace.kept_fields)
@@ -131,17 +123,53 @@ fn Trace.reach_type(edit self, number: u32, holder: u32) {
 }
 
 fn Trace.reach_plugin(edit self, id: PluginId, holder: u32) {
-  if @plugins.has(id) { return }
-  @plugins[id] = @end()
+  if @plugins.has(id.key.number) { return }
+  @plugins[id.key.number] = @end()
   @push(:plugin(id.key.number), holder, 0)
+}
+
+// Returns the retired versions that were reached, and then those that weren't.
+fn Graph.retired_versions(self, trace: Trace) -> (List<Version>, List<Version>) {
+  claim every key: SlotKey {
+    lists(result.0, key) == (@is_retired(key) and trace.plugins.has(key.number))
+  }
+
+  claim every key: SlotKey {
+    lists(result.1, key) == (@is_retired(key) and not trace.plugins.has(key.number))
+  }
+
+  var reached = List<Version>(), unreached = List<Version>()
+  @plugins.each((key, plugin) => {
+    if plugin.is_retired {
+      edit versions = if trace.plugins.has(key.number) { reached } else { unreached }
+      versions.push(Version { id: PluginId { key }, name: plugin.name, version: plugin.version })
+    }
+  })
+
+  (reached, unreached)
+}
+
+spec fn Graph.is_retired(self, key: SlotKey) -> Bool {
+  @plugins.get(key) is some(plugin) and plugin.is_retired
 }
 
 // A plug-in's entry owns its code and globals, and this is the only place that removes a type.
 // Returns how many cached targets were cleared.
 fn Graph.unload(edit self, versions: [Version], edit dispatch: Dispatch) -> Int {
+  claim every key: SlotKey {
+    identical(@plugins.get(key), if lists(versions, key) { none } else { (old @plugins).get(key) })
+  }
+
   if versions.is_empty() { return 0 }
   var plugins = BitSet.new(), types = BitSet.new()
-  for version in versions {
+  for done, version in versions {
+    invariant every key: SlotKey {
+      identical(
+        @plugins.get(key),
+        if lists(versions[..done], key) { none } else { (old @plugins).get(key) },
+      )
+    }
+
     plugin = @plugins.remove(version.id.key) else panic("a plug-in is unloaded only once")
     plugins.add(version.id.key.number)
     for _, type_id in plugin.types {
@@ -151,4 +179,8 @@ fn Graph.unload(edit self, versions: [Version], edit dispatch: Dispatch) -> Int 
   }
 
   dispatch.unload(plugins, types)
+}
+
+spec fn lists(versions: [Version], key: SlotKey) -> Bool {
+  any version in versions { version.id.key == key }
 }

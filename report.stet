@@ -87,7 +87,7 @@ fn Paths.steps_to(self, ending: Ending) -> List<u32> {
 fn Graph.paths_to(self, lingering: [Version], edit trace: Trace) -> Paths {
   var paths = Paths {}, unmoved = List<u32>()
   for version in lingering {
-    var at = trace.plugins[version.id]
+    var at = trace.plugins[version.id.key.number]
     while trace.queue[at].holder != at {
       unmoved.push(at)
       at = trace.queue[at].holder

@@ -32,3 +32,15 @@ spec fn Runtime.is_whole(self, plugin: Plugin) -> Bool {
 spec fn Runtime.can_follow(self, references: [u32]) -> Bool {
   every reference in references { reference == no_object or @graph.objects.is_live(reference) }
 }
+
+// `current` has each plug-in that isn't retired, under its own name, and nothing else.
+spec fn Graph.lists_current_versions(self) -> Bool {
+  (every name, id in @current {
+    @plugins.get(id.key) is some(plugin) and plugin.name == name and not plugin.is_retired
+  })
+    and (every key: SlotKey {
+      if @plugins.get(key) is some(plugin) and not plugin.is_retired {
+        @current.get(plugin.name) == PluginId { key }
+      }
+    })
+}

@@ -61,6 +61,7 @@ Problem is Shown {
 }
 
 pub type Runtime { graph: Graph, dispatch: Dispatch }
+  claim @graph.lists_current_versions()
   claim every pub method {
     if fails { identical(self, old self) }
   }

@@ -98,9 +98,12 @@ pub spec fn Slots.is_stale(self, key: SlotKey) -> Bool {
   key.number < @slots.size and key.generation < @slots[key.number].generation
 }
 
-pub spec fn Slots.has_number(self, number: u32) -> Bool {
-  number < @slots.size and @slots[number].entry is not none
+// The entry that has this number now, whatever its generation.
+pub spec fn Slots.numbered(self, number: u32) -> T? {
+  if number < @slots.size { @slots[number].entry } else { none }
 }
+
+pub spec fn Slots.has_number(self, number: u32) -> Bool { @numbered(number) is not none }
 
 pub spec fn Slots.all(self, passes: fn(T) -> Bool) -> Bool {
   every slot in @slots {
