@@ -3,6 +3,8 @@
 part of unload
 
 type Call { function: FunctionId, receiver: u32, locals: List<u32> }
+  // No local has the position that stands for the receiver.
+  claim @locals.size <= receiver_position
 
 // Records that a function is running, until `end_call`. Calls may end in any order, as those of
 // different requests do.

@@ -27,10 +27,28 @@ type Trace {
   plugins: Map<u32, u32> = Map(),
   kept_fields: List<u32> = [],
 }
+  // The marks say just what's in the queue, and no object is there twice.
+  claim every number: u32 { @objects.has(number) == has_node(@queue, :object(number)) }
+  claim every number: u32 { @types.has(number) == has_node(@queue, :object_type(number)) }
+  claim every number: u32 { @plugins.has(number) == has_node(@queue, :plugin(number)) }
+  claim every number, place in @plugins { @queue.get(place)?.node == :plugin(number) }
+  claim has_no_object_twice(@queue)
 
 // Frees the objects that nothing holds, and unloads the retired plug-ins that nothing holds.
 // Nothing is ever freed at any other time.
 pub fn Runtime.collect(edit self) -> Report {
+  spec before = old @graph
+
+  // A plug-in stays exactly if it can be reached, and the report says which retired ones did.
+  claim every id: PluginId {
+    @is_loaded(id) == ((old self).is_loaded(id) and before.is_reachable(:plugin(id.key.number)))
+  }
+
+  claim every id: PluginId {
+    lists(result.unloaded, id.key) == ((old self).is_loaded(id) and not @is_loaded(id))
+      and lists(result.lingering, id.key) == @graph.is_retired(id.key)
+  }
+
   // Nothing that's left refers to anything that was freed, and no plug-in is left in part.
   tested claim @is_sound()
 
@@ -41,9 +59,14 @@ pub fn Runtime.collect(edit self) -> Report {
 
   var trace = @graph.roots()
   @graph.trace_from_roots(edit trace)
+  proof search_finds_the_reachable(before, trace.queue)
+  prove every n: u32 { trace.plugins.has(n) == before.is_reachable(:plugin(n)) }
+  prove every n: u32 {
+    if before.is_root(:plugin(n)) { trace.plugins.has(n) }
+  }
 
   (lingering, unloaded) = @graph.retired_versions(trace)
-  paths = @graph.paths_to(lingering, edit trace)
+  paths = @graph.paths_to(lingering, take trace.queue, trace.plugins)
   objects_before = @graph.objects.size
   @graph.objects.keep_only(trace.objects, take trace.kept_fields)
   cleared_targets = @graph.unload(unloaded, edit @dispatch)
@@ -57,44 +80,139 @@ pub fn Runtime.collect(edit self) -> Report {
 }
 
 fn Graph.roots(self) -> Trace {
+  proved require @lists_current_versions()
+  claim @is_search(result.queue, 0)
+
   var trace = Trace {}
-  @pins.each((key, _) => trace.push(:pin(key.number), trace.end(), 0))
-  @calls.each((key, _) => trace.push(:call(key.number), trace.end(), 0))
+  @pins.each((key, _) => trace.add_root(:pin(key.number)))
+  prove every n: u32 {
+    if @pins.has_number(n) { has_node(trace.queue, :pin(n)) }
+  }
+
+  @calls.each((key, _) => trace.add_root(:call(key.number)))
+  prove every n: u32 {
+    if @pins.has_number(n) { has_node(trace.queue, :pin(n)) }
+  }
+
+  prove every n: u32 {
+    if @calls.has_number(n) { has_node(trace.queue, :call(n)) }
+  }
+
   for _, id in @current { trace.reach_plugin(id, trace.end()) }
+  prove every n: u32 {
+    if @pins.has_number(n) { has_node(trace.queue, :pin(n)) }
+  }
+
+  prove every n: u32 {
+    if @calls.has_number(n) { has_node(trace.queue, :call(n)) }
+  }
+
+  prove every _, id in @current { trace.plugins.has(id.key.number) }
+  prove every n: u32 {
+    if @is_root(:plugin(n)) { trace.plugins.has(n) }
+  } by {
+    root_is_current(self, n)
+  }
+
+  prove every place, visit in trace.queue { visit.holder == place and visit.position == 0 }
+  prove every visit in trace.queue { @is_root(visit.node) }
+  prove every node: Node {
+    if @is_root(node) { has_node(trace.queue, node) }
+  }
+
   trace
 }
 
 fn Graph.trace_from_roots(edit self, edit trace: Trace) {
+  proved require @is_search(trace.queue, 0)
+  claim (old self).is_search(trace.queue, trace.queue.size)
+  claim @is_evacuated(old self, trace, trace.queue.size)
+
   var at: u32 = 0
   while at < trace.queue.size {
+    invariant at <= trace.queue.size and (old self).is_search(trace.queue, at)
+    invariant @is_evacuated(old self, trace, at)
+
     if trace.object_at(at + 2 * lookahead) is some(number) { @objects.prefetch_header(number) }
     if trace.object_at(at + lookahead) is some(number) { @objects.prefetch_fields(number) }
 
-    match trace.queue[at].node {
-      :object(number) => {
-        header = @objects.evacuate(number, edit trace.kept_fields)
-        trace.reach_type(header.type_number, at)
-        for position in 0..header.field_count {
-          trace.reach_object(trace.kept_fields[header.first_field + position], at, position)
-        }
-      }
-      :object_type(number) => trace.reach_plugin(@types.at(number).plugin, at)
-      :plugin(number) => {
-        plugin = @plugins.at(number)
-        trace.reach_objects(plugin.globals, at)
-        for imported in plugin.imports { trace.reach_plugin(imported, at) }
-      }
-      :pin(number) => trace.reach_object(@pins.at(number).object, at, 0)
-      :call(number) => {
-        call = @calls.at(number)
-        trace.reach_plugin(call.function.plugin, at)
-        trace.reach_object(call.receiver, at, receiver_position)
-        trace.reach_objects(call.locals, at)
-      }
-    }
-
+    spec graph = self
+    spec earlier = trace
+    @visit(edit trace, at)
+    proof visit_advances(old self, graph, self, earlier, trace, at)
     at += 1
   }
+}
+
+// Adds all that the node at this place holds to the queue.
+inline fn Graph.visit(edit self, edit trace: Trace, at: u32) {
+  require at < trace.queue.size
+  spec node = (old trace.queue)[at].node
+  claim has_grown(old trace.queue, trace.queue, at)
+  claim (old self).has_followed(node, trace.queue, old trace.queue.size)
+  claim @has_evacuated(old self, node, old trace.kept_fields, trace.kept_fields)
+
+  match trace.queue[at].node {
+    :object(number) => {
+      header = @objects.evacuate(number, edit trace.kept_fields)
+      trace.reach_from_object(header, at)
+    }
+    :object_type(number) => trace.reach_plugin(@types.at(number).plugin, at)
+    :plugin(number) => trace.reach_from_plugin(@plugins.at(number), at)
+    :pin(number) => trace.reach_object(@pins.at(number).object, at, 0)
+    :call(number) => trace.reach_from_call(@calls.at(number), at)
+  }
+}
+
+inline fn Trace.reach_from_object(edit self, header: Header, holder: u32) {
+  spec fields = fields_in(old @kept_fields, header)
+  claim has_grown(old @queue, @queue, holder) and @kept_fields == old @kept_fields
+  claim has_node(@queue, :object_type(header.type_number)) and has_all(@queue, fields)
+  claim every place in old @queue.size..@queue.size {
+    @queue[place].node == :object_type(header.type_number) or is_from(fields, @queue[place])
+  }
+
+  proved require header.first_field + header.field_count <= @kept_fields.size
+
+  @reach_type(header.type_number, holder)
+  for position in 0..header.field_count {
+    invariant has_grown(old @queue, @queue, holder) and @kept_fields == old @kept_fields
+    invariant has_node(@queue, :object_type(header.type_number))
+    invariant has_all(@queue, fields[..position])
+    invariant every place in old @queue.size..@queue.size {
+      @queue[place].node == :object_type(header.type_number) or is_from(fields, @queue[place])
+    }
+
+    @reach_object(@kept_fields[header.first_field + position], holder, position)
+  }
+}
+
+fn Trace.reach_from_plugin(edit self, plugin: Plugin, holder: u32) {
+  claim has_grown(old @queue, @queue, holder) and has_all(@queue, plugin.globals)
+  claim every imported in plugin.imports { has_node(@queue, :plugin(imported.key.number)) }
+  claim every place in old @queue.size..@queue.size {
+    is_from(plugin.globals, @queue[place]) or plugin.holds(:imports, @queue[place].node)
+  }
+
+  @reach_objects(plugin.globals, holder)
+  for imported in plugin.imports { @reach_plugin(imported, holder) }
+}
+
+fn Trace.reach_from_call(edit self, call: Call, holder: u32) {
+  claim has_grown(old @queue, @queue, holder)
+  claim every link: Link {
+    every to: Node {
+      if call.holds(link, to) { has_node(@queue, to) }
+    }
+  }
+
+  claim every place in old @queue.size..@queue.size {
+    call.holds(link_between(:call(0), @queue[place]), @queue[place].node)
+  }
+
+  @reach_plugin(call.function.plugin, holder)
+  @reach_object(call.receiver, holder, receiver_position)
+  @reach_objects(call.locals, holder)
 }
 
 fn Trace.object_at(self, place: Int) -> u32? {
@@ -104,28 +222,36 @@ fn Trace.object_at(self, place: Int) -> u32? {
 // The place that the next visit will have.
 fn Trace.end(self) -> u32 { u32(@queue.size) }
 
-fn Trace.push(edit self, node: Node, holder: u32, position: u32) {
-  @queue.push(Visit { node, holder, position })
+fn Trace.add_root(edit self, node: Node) {
+  proved require node is :pin(_) | :call(_)
+
+  @queue.push(Visit { node, holder: @end(), position: 0 })
 }
 
 fn Trace.reach_object(edit self, reference: u32, holder: u32, position: u32) {
   if reference != no_object and @objects.add(reference) {
-    @push(:object(reference), holder, position)
+    @queue.push(Visit { node: :object(reference), holder, position })
   }
 }
 
 fn Trace.reach_objects(edit self, references: [u32], holder: u32) {
+  claim has_grown(old @queue, @queue, holder) and has_all(@queue, references)
+  claim every place in old @queue.size..@queue.size { is_from(references, @queue[place]) }
+
   for position, reference in references { @reach_object(reference, holder, u32(position)) }
 }
 
 fn Trace.reach_type(edit self, number: u32, holder: u32) {
-  if @types.add(number) { @push(:object_type(number), holder, 0) }
+  if @types.add(number) {
+    @queue.push(Visit { node: :object_type(number), holder, position: 0 })
+  }
 }
 
 fn Trace.reach_plugin(edit self, id: PluginId, holder: u32) {
-  if @plugins.has(id.key.number) { return }
-  @plugins[id.key.number] = @end()
-  @push(:plugin(id.key.number), holder, 0)
+  number = id.key.number
+  if @plugins.has(number) { return }
+  @plugins[number] = @end()
+  @queue.push(Visit { node: :plugin(number), holder, position: 0 })
 }
 
 // Returns the retired versions that were reached, and then those that weren't.

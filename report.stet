@@ -84,20 +84,25 @@ fn Paths.steps_to(self, ending: Ending) -> List<u32> {
 
 // Moves the paths out of the collector's queue. It follows no field, and stops each walk where it
 // joins an earlier one, so it takes time only for the distinct steps on the paths.
-fn Graph.paths_to(self, lingering: [Version], edit trace: Trace) -> Paths {
+fn Graph.paths_to(
+  self,
+  lingering: [Version],
+  take queue: List<Visit>,
+  places: Map<u32, u32>,
+) -> Paths {
   var paths = Paths {}, unmoved = List<u32>()
   for version in lingering {
-    var at = trace.plugins[version.id.key.number]
-    while trace.queue[at].holder != at {
+    var at = places[version.id.key.number]
+    while queue[at].holder != at {
       unmoved.push(at)
-      at = trace.queue[at].holder
+      at = queue[at].holder
     }
 
-    var last_step = trace.queue[at].moved_to()
+    var last_step = queue[at].moved_to()
     while unmoved.pop() is some(place) {
-      visit = trace.queue[place]
-      step = @add_step(edit paths, trace.queue[visit.holder].node, visit, last_step)
-      trace.queue[place] = Visit { node: visit.node, holder: place, position: step + 1 }
+      visit = queue[place]
+      step = @add_step(edit paths, queue[visit.holder].node, visit, last_step)
+      queue[place] = Visit { node: visit.node, holder: place, position: step + 1 }
       last_step = step
     }
 

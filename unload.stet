@@ -3,11 +3,12 @@
 
 pub module
 
-part plugins, objects, calls, call_sites, collector, report, soundness
+part plugins, objects, calls, call_sites, collector, report, soundness, holding
+part proofs/search, proofs/tracing
 
 import bitset { BitSet }
 import ./internals/dispatch { Dispatch, Target }
-import ./internals/object_store { Header, ObjectStore, no_object }
+import ./internals/object_store { Header, ObjectStore, fields_in, no_object }
 import ./internals/slots { SlotKey, Slots }
 
 // An id doesn't keep anything alive. Once what it names is freed, it's refused as stale, even if

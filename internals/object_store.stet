@@ -118,6 +118,10 @@ pub fn ObjectStore.prefetch_fields(self, number: u32) {
 // copies the object's fields to the end of `kept_fields`, which leaves the gaps behind, and returns
 // the new header. In between, the object's fields are only found in `kept_fields`.
 pub fn ObjectStore.evacuate(edit self, number: u32, edit kept_fields: List<u32>) -> Header {
+  claim @has_objects_of(old self) and @has_moved(old self, number, kept_fields)
+  claim @slot(number) == result and (old kept_fields).is_prefix_of(kept_fields)
+  claim every other: u32 { other == number or @slot(other) == (old self).slot(other) }
+
   header = @headers[number]
   moved = Header { ..header, first_field: u32(kept_fields.size) }
   kept_fields.extend(@fields_of(header))
@@ -159,4 +163,43 @@ pub spec fn ObjectStore.all(self, passes: fn(Header) -> Bool) -> Bool {
       header.first_field + header.field_count <= @fields.size and passes(header)
     }
   }
+}
+
+pub spec fn ObjectStore.type_number(self, number: u32) -> u32? {
+  if number < @headers.size { @headers[number].type_number } else { none }
+}
+
+// What the fields of the object in this slot hold.
+pub spec fn ObjectStore.references(self, number: u32) -> [u32] {
+  if number < @headers.size { fields_in(@fields, @headers[number]) } else { [] }
+}
+
+pub spec fn fields_in(fields: [u32], header: Header) -> [u32] {
+  end = header.first_field + header.field_count
+  if end <= fields.size { fields[header.first_field..end] } else { [] }
+}
+
+// Whether nothing has changed but where some objects' fields start.
+pub spec fn ObjectStore.has_objects_of(self, before: ObjectStore) -> Bool {
+  @headers.size == before.headers.size
+    and @values == before.values
+    and @fields == before.fields
+    and identical(@vacant, before.vacant)
+    and every number, header in @headers {
+      header == Header { ..before.headers[number], first_field: header.first_field }
+    }
+}
+
+pub spec fn ObjectStore.slot(self, number: u32) -> Header? { @headers.get(number) }
+
+// Whether this object's header now finds its fields in `kept_fields`.
+pub spec fn ObjectStore.has_moved(
+  self,
+  before: ObjectStore,
+  number: u32,
+  kept_fields: [u32],
+) -> Bool {
+  @slot(number) is some(header)
+    and header.first_field + header.field_count <= kept_fields.size
+    and fields_in(kept_fields, header) == before.references(number)
 }

@@ -1,0 +1,80 @@
+// What holds what, as the spec has it. Only claims use this, and it calls nothing of the
+// collector's.
+
+part of unload
+
+// Pins, running calls and the plug-ins that aren't retired are alive by themselves.
+spec fn Graph.is_root(self, node: Node) -> Bool {
+  match node {
+    :pin(number) => @pins.has_number(number)
+    :call(number) => @calls.has_number(number)
+    :plugin(number) => @plugins.numbered(number) is some(plugin) and not plugin.is_retired
+    :object(_) | :object_type(_) => false
+  }
+}
+
+// Whether `from` has a reference of this kind to `to`.
+spec fn Graph.holds(self, from: Node, link: Link, to: Node) -> Bool {
+  opaque
+  match from {
+    :pin(number) => @pins.numbered(number) is some(pin) and pin.holds(link, to)
+    :call(number) => @calls.numbered(number) is some(call) and call.holds(link, to)
+    :object(number) => object_holds(@objects, number, link, to)
+    :object_type(number) => @types.numbered(number) is some(entry) and entry.holds(link, to)
+    :plugin(number) => @plugins.numbered(number) is some(plugin) and plugin.holds(link, to)
+  }
+}
+
+spec fn Pin.holds(self, link: Link, to: Node) -> Bool { link is :pinned and refers(@object, to) }
+
+spec fn Call.holds(self, link: Link, to: Node) -> Bool {
+  match link {
+    :running => to == :plugin(@function.plugin.key.number)
+    :receiver => refers(@receiver, to)
+    :local(position) => refers_at(@locals, position, to)
+    else => false
+  }
+}
+
+spec fn object_holds(objects: ObjectStore, number: u32, link: Link, to: Node) -> Bool {
+  match link {
+    :instance_of => to is :object_type(type_number) and objects.type_number(number) == type_number
+    :field(position) => refers_at(objects.references(number), position, to)
+    else => false
+  }
+}
+
+spec fn Type.holds(self, link: Link, to: Node) -> Bool {
+  link is :defined_by and to == :plugin(@plugin.key.number)
+}
+
+spec fn Plugin.holds(self, link: Link, to: Node) -> Bool {
+  match link {
+    :global(position) => refers_at(@globals, position, to)
+    :imports => any imported in @imports { to == :plugin(imported.key.number) }
+    else => false
+  }
+}
+
+spec fn refers(reference: u32, to: Node) -> Bool {
+  reference != no_object and to == :object(reference)
+}
+
+spec fn refers_at(references: [u32], position: Int, to: Node) -> Bool {
+  0 <= position < references.size and refers(references[position], to)
+}
+
+// Whether a chain of at most this many references leads from a root to the node.
+spec fn Graph.is_within(self, steps: Int, node: Node) -> Bool {
+  decreases max(steps, 0)
+
+  if steps < 0 { return false }
+  @is_root(node)
+    or (steps > 0 and any from: Node {
+      any link: Link { @holds(from, link, node) and @is_within(steps - 1, from) }
+    })
+}
+
+spec fn Graph.is_reachable(self, node: Node) -> Bool {
+  any steps: Size { @is_within(steps, node) }
+}

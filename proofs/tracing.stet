@@ -1,0 +1,94 @@
+// What the collector's pass has done partway through. It moves each object's fields as it comes to
+// them, so the graph that it reads isn't quite the one that it began with.
+
+part of unload
+
+spec fn has_no_object_twice(queue: [Visit]) -> Bool {
+  every later in 0..queue.size {
+    every earlier in 0..later {
+      queue[later].node is not :object(_) or queue[earlier].node != queue[later].node
+    }
+  }
+}
+
+spec fn has_all(queue: [Visit], references: [u32]) -> Bool {
+  every reference in references {
+    reference == no_object or has_node(queue, :object(reference))
+  }
+}
+
+spec fn is_from(references: [u32], visit: Visit) -> Bool {
+  refers_at(references, visit.position, visit.node)
+}
+
+spec fn Graph.has_tables_of(self, before: Graph) -> Bool {
+  identical(self, Graph { ..before, objects: @objects }) and @objects.has_objects_of(before.objects)
+}
+
+// The objects among the first `done` visits have moved, and no others have.
+spec fn Graph.is_evacuated(self, before: Graph, trace: Trace, done: Int) -> Bool {
+  require 0 <= done <= trace.queue.size
+
+  @has_tables_of(before) and every number: u32 {
+    if any place in 0..done { trace.queue[place].node == :object(number) } {
+      @objects.has_moved(before.objects, number, trace.kept_fields)
+    } else {
+      @objects.slot(number) == before.objects.slot(number)
+    }
+  }
+}
+
+// This node has moved if it's an object, and no other has.
+spec fn Graph.has_evacuated(
+  self,
+  before: Graph,
+  node: Node,
+  kept_before: [u32],
+  kept: [u32],
+) -> Bool {
+  @has_tables_of(before) and kept_before.is_prefix_of(kept) and every number: u32 {
+    if node == :object(number) {
+      @objects.has_moved(before.objects, number, kept)
+    } else {
+      @objects.slot(number) == before.objects.slot(number)
+    }
+  }
+}
+
+// `start` is the graph that the pass began with, and the others are before and after one visit.
+proof fn visit_advances(
+  start: Graph,
+  before: Graph,
+  after: Graph,
+  earlier: Trace,
+  trace: Trace,
+  at: u32,
+) {
+  require at < earlier.queue.size, has_grown(earlier.queue, trace.queue, at)
+  require start.is_search(earlier.queue, at), before.is_evacuated(start, earlier, at)
+  require before.has_followed(earlier.queue[at].node, trace.queue, earlier.queue.size)
+  require after.has_evacuated(
+    before,
+    earlier.queue[at].node,
+    earlier.kept_fields,
+    trace.kept_fields,
+  )
+  claim start.is_search(trace.queue, at + 1), after.is_evacuated(start, trace, at + 1)
+
+  node = earlier.queue[at].node
+  prove if node is :object(number) { before.objects.slot(number) == start.objects.slot(number) }
+  prove every link: Link {
+    every to: Node { before.holds(node, link, to) == start.holds(node, link, to) }
+  }
+
+  search_advances(start, earlier.queue, trace.queue, at)
+}
+
+proof fn root_is_current(graph: Graph, number: u32) {
+  require graph.lists_current_versions(), graph.is_root(:plugin(number))
+  claim any _, id in graph.current { id.key.number == number }
+
+  key = graph.plugins.key_at(number)
+  prove graph.plugins.get(key) is some(plugin)
+    and graph.current.get(plugin.name) == PluginId { key }
+}
