@@ -49,8 +49,36 @@ pub fn Runtime.collect(edit self) -> Report {
       and lists(result.lingering, id.key) == @graph.is_retired(id.key)
   }
 
-  // Nothing that's left refers to anything that was freed, and no plug-in is left in part.
-  tested claim @is_sound()
+  // A plug-in that stays keeps all of its code, globals and types, and one that goes leaves no
+  // type.
+  claim every id: PluginId {
+    if @is_loaded(id) {
+      identical(@graph.plugins.get(id.key), before.plugins.get(id.key))
+    }
+  }
+
+  claim every key: SlotKey {
+    if before.types.get(key) is some(entry) and @is_loaded(entry.plugin) {
+      identical(@graph.types.get(key), some(entry))
+    } else {
+      @graph.types.get(key) is none
+    }
+  }
+
+  // An object stays exactly if it can be reached, and keeps its type, its value and its fields.
+  claim every id: ObjectId {
+    @is_allocated(id)
+      == ((old self).is_allocated(id) and before.is_reachable(:object(id.key.number)))
+  }
+
+  claim every id: ObjectId {
+    if @is_allocated(id) {
+      @graph.objects.has_same_object(before.objects, id.key.number)
+    }
+  }
+
+  claim identical(@graph.pins, before.pins) and identical(@graph.calls, before.calls)
+  tested claim @has_no_stale_target()
 
   // There's one pass over the heap, and nothing else reads a field from it.
   claim Graph.trace_from_roots.calls.size == 1
@@ -59,17 +87,21 @@ pub fn Runtime.collect(edit self) -> Report {
 
   var trace = @graph.roots()
   @graph.trace_from_roots(edit trace)
-  proof search_finds_the_reachable(before, trace.queue)
-  prove every n: u32 { trace.plugins.has(n) == before.is_reachable(:plugin(n)) }
-  prove every n: u32 {
-    if before.is_root(:plugin(n)) { trace.plugins.has(n) }
-  }
+  spec queue = trace.queue
+  proof search_finds_the_reachable(before, queue)
+  proof reached_objects_are_live(before, queue)
 
   (lingering, unloaded) = @graph.retired_versions(trace)
+  spec traced = @graph
+  spec finished = trace
   paths = @graph.paths_to(lingering, take trace.queue, trace.plugins)
   objects_before = @graph.objects.size
   @graph.objects.keep_only(trace.objects, take trace.kept_fields)
+  spec swept = @graph
+  proof objects_are_swept(before, traced, swept, finished)
   cleared_targets = @graph.unload(unloaded, edit @dispatch)
+  proof plugins_are_swept(before, @graph, finished, unloaded)
+  proof sweep_is_sound(before, @graph, queue)
   Report {
     unloaded,
     lingering,
@@ -84,43 +116,37 @@ fn Graph.roots(self) -> Trace {
   claim @is_search(result.queue, 0)
 
   var trace = Trace {}
-  @pins.each((key, _) => trace.add_root(:pin(key.number)))
-  prove every n: u32 {
-    if @pins.has_number(n) { has_node(trace.queue, :pin(n)) }
-  }
-
-  @calls.each((key, _) => trace.add_root(:call(key.number)))
-  prove every n: u32 {
-    if @pins.has_number(n) { has_node(trace.queue, :pin(n)) }
-  }
-
-  prove every n: u32 {
-    if @calls.has_number(n) { has_node(trace.queue, :call(n)) }
-  }
-
-  for _, id in @current { trace.reach_plugin(id, trace.end()) }
-  prove every n: u32 {
-    if @pins.has_number(n) { has_node(trace.queue, :pin(n)) }
-  }
-
-  prove every n: u32 {
-    if @calls.has_number(n) { has_node(trace.queue, :call(n)) }
-  }
-
-  prove every _, id in @current { trace.plugins.has(id.key.number) }
-  prove every n: u32 {
-    if @is_root(:plugin(n)) { trace.plugins.has(n) }
-  } by {
-    root_is_current(self, n)
-  }
-
-  prove every place, visit in trace.queue { visit.holder == place and visit.position == 0 }
-  prove every visit in trace.queue { @is_root(visit.node) }
-  prove every node: Node {
-    if @is_root(node) { has_node(trace.queue, node) }
-  }
-
+  trace.add_pins(self)
+  trace.add_calls(self)
+  trace.add_current_versions(self)
+  proof search_starts(self, trace.queue)
   trace
+}
+
+fn Trace.add_pins(edit self, graph: Graph) {
+  claim graph.adds_roots(old @queue, @queue)
+  claim every number: u32 {
+    if graph.pins.has_number(number) { has_node(@queue, :pin(number)) }
+  }
+
+  graph.pins.each((key, _) => @add_root(:pin(key.number)))
+}
+
+fn Trace.add_calls(edit self, graph: Graph) {
+  claim graph.adds_roots(old @queue, @queue)
+  claim every number: u32 {
+    if graph.calls.has_number(number) { has_node(@queue, :call(number)) }
+  }
+
+  graph.calls.each((key, _) => @add_root(:call(key.number)))
+}
+
+fn Trace.add_current_versions(edit self, graph: Graph) {
+  proved require graph.lists_current_versions()
+  claim graph.adds_roots(old @queue, @queue)
+  claim every _, id in graph.current { @plugins.has(id.key.number) }
+
+  for _, id in graph.current { @reach_plugin(id, @end()) }
 }
 
 fn Graph.trace_from_roots(edit self, edit trace: Trace) {
@@ -282,29 +308,34 @@ spec fn Graph.is_retired(self, key: SlotKey) -> Bool {
 // A plug-in's entry owns its code and globals, and this is the only place that removes a type.
 // Returns how many cached targets were cleared.
 fn Graph.unload(edit self, versions: [Version], edit dispatch: Dispatch) -> Int {
-  claim every key: SlotKey {
-    identical(@plugins.get(key), if lists(versions, key) { none } else { (old @plugins).get(key) })
-  }
+  proved require @owns_its_types()
+  claim @has_unloaded(old self, versions)
 
   if versions.is_empty() { return 0 }
   var plugins = BitSet.new(), types = BitSet.new()
   for done, version in versions {
-    invariant every key: SlotKey {
-      identical(
-        @plugins.get(key),
-        if lists(versions[..done], key) { none } else { (old @plugins).get(key) },
-      )
-    }
+    invariant @has_unloaded(old self, versions[..done])
 
     plugin = @plugins.remove(version.id.key) else panic("a plug-in is unloaded only once")
     plugins.add(version.id.key.number)
-    for _, type_id in plugin.types {
-      _ = @types.remove(type_id.key)
-      types.add(type_id.key.number)
-    }
+    remove_types(edit @types, plugin, edit types)
   }
 
   dispatch.unload(plugins, types)
+}
+
+fn remove_types(edit types: Slots<Type>, plugin: Plugin, edit numbers: BitSet) {
+  claim every key: SlotKey {
+    identical(
+      types.get(key),
+      if any _, id in plugin.types { id.key == key } { none } else { (old types).get(key) },
+    )
+  }
+
+  for _, type_id in plugin.types {
+    _ = types.remove(type_id.key)
+    numbers.add(type_id.key.number)
+  }
 }
 
 spec fn lists(versions: [Version], key: SlotKey) -> Bool {

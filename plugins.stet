@@ -46,6 +46,35 @@ type Type { name: Text, plugin: PluginId, field_names: List<Text> }
 pub fn Runtime.load(edit self, take manifest: Manifest) -> PluginId fails Problem {
   // Everything is checked first, so that a bad manifest leaves the old version in service.
   imports = Set.of(manifest.imports)
+  function_positions = @check_manifest(manifest, imports)
+  if not @graph.plugins.has_room(1) or not @graph.types.has_room(manifest.types.size) { fail :full }
+
+  Manifest { name, version, types, functions, globals, .. } = take manifest
+  id = @graph.add_plugin(Plugin {
+    name,
+    version,
+    is_retired: false,
+    imports,
+    types: Map(),
+    functions,
+    function_positions,
+    globals: List.filled(globals.size, no_object),
+    global_names: globals,
+  })
+
+  @graph.add_types(id, types, edit @dispatch)
+  id
+}
+
+// Returns the position of each of the manifest's functions.
+fn Runtime.check_manifest(self, manifest: Manifest, imports: Set<PluginId>) -> Map<Text, u32>
+    fails Problem {
+  claim if succeeds {
+    every imported in imports { @is_loaded(imported) }
+  }
+
+  claim if succeeds { has_no_name_twice(manifest.types) }
+
   for imported in imports { _ = @plugin(imported) }
   function_positions = positions_by_name(manifest.functions.map(function => function.name))
   _ = positions_by_name(manifest.types.map(type_spec => type_spec.name))
@@ -56,39 +85,54 @@ pub fn Runtime.load(edit self, take manifest: Manifest) -> PluginId fails Proble
     for method in type_spec.methods { @check_method(method, imports, function_positions) }
   }
 
-  if not @graph.plugins.has_room(1) or not @graph.types.has_room(manifest.types.size) { fail :full }
+  function_positions
+}
 
-  Manifest { name, version, types, functions, globals, .. } = take manifest
-  id = PluginId {
-    key: @graph.plugins.insert(Plugin {
-      name,
-      version,
-      is_retired: false,
-      imports,
-      types: Map(),
-      functions,
-      function_positions,
-      globals: List.filled(globals.size, no_object),
-      global_names: globals,
-    }),
+spec fn has_no_name_twice(types: [TypeSpec]) -> Bool {
+  every later in 0..types.size {
+    every earlier in 0..later { types[earlier].name != types[later].name }
   }
+}
 
-  for type_spec in take types {
-    key = @graph.types.insert(Type {
-      name: type_spec.name,
-      plugin: id,
-      field_names: type_spec.fields,
-    })
+// Makes the plug-in current, in place of any other version of it.
+fn Graph.add_plugin(edit self, take plugin: Plugin) -> PluginId {
+  proved require @is_sound() and @lists_current_versions()
+  proved require not plugin.is_retired and plugin.types.is_empty() and @is_whole(plugin)
+  claim @is_sound() and @lists_current_versions()
+  claim identical(@plugins.get(result.key), some(plugin)) and (old @plugins).get(result.key) is none
 
-    @graph.plugins.at(id.key.number).types[type_spec.name] = TypeId { key }
-    @dispatch.define(key.number, @graph.method_table(id, type_spec.methods))
-  }
-
-  if @graph.current.put(name, id) is some(replaced) {
-    @graph.plugins.at(replaced.key.number).is_retired = true
-  }
-
+  name = plugin.name
+  id = PluginId { key: @plugins.insert(plugin) }
+  if @current.put(name, id) is some(replaced) { @plugins.at(replaced.key.number).is_retired = true }
   id
+}
+
+fn Graph.add_types(edit self, id: PluginId, take types: List<TypeSpec>, edit dispatch: Dispatch) {
+  proved require @is_sound() and @lists_current_versions() and has_no_name_twice(types)
+  proved require @plugins.get(id.key) is some(plugin) and plugin.types.is_empty()
+  claim @is_sound() and @lists_current_versions()
+
+  for done, type_spec in take types {
+    invariant @is_sound() and @lists_current_versions()
+    invariant @plugins.get(id.key) is some(plugin)
+      and every later in done..(old types).size { not plugin.types.has((old types)[later].name) }
+
+    key = @add_type(Type { name: type_spec.name, plugin: id, field_names: type_spec.fields })
+    dispatch.define(key.number, @method_table(id, type_spec.methods))
+  }
+}
+
+fn Graph.add_type(edit self, take entry: Type) -> SlotKey {
+  proved require @is_sound() and @lists_current_versions()
+  proved require @plugins.get(entry.plugin.key) is some(plugin) and not plugin.types.has(entry.name)
+  claim @is_sound() and @lists_current_versions()
+  claim @has_added_type(old self, result, entry)
+
+  (name, owner) = (entry.name, entry.plugin)
+  key = @types.insert(entry)
+  @plugins.at(owner.key.number).types[name] = TypeId { key }
+  proof adding_a_type_is_sound(old self, self, key, old entry)
+  key
 }
 
 // Without an import, nothing would keep a borrowed function loaded for as long as the type.
@@ -112,6 +156,14 @@ fn Graph.method_table(self, owner: PluginId, methods: [Method]) -> Map<Text, Tar
 }
 
 fn positions_by_name(names: [Text]) -> Map<Text, u32> fails Problem {
+  claim if succeeds {
+    every position, name in names { result.get(name) == position }
+  }
+
+  claim if succeeds {
+    every name, position in result { names.get(position) == name }
+  }
+
   var positions = Map<Text, u32>()
   for position, name in names {
     number = u32.of(position) else fail :full

@@ -3,34 +3,66 @@
 
 part of unload
 
-spec fn Runtime.is_sound(self) -> Bool {
-  @graph.pins.all(pin => @graph.objects.is_live(pin.object))
-    and @graph.calls.all(
-      call => @is_loaded(call.function.plugin)
-        and @can_follow([call.receiver])
-        and @can_follow(call.locals)
-    )
-    and @graph.objects.all(
-      header => @graph.types.has_number(header.type_number)
-        and @can_follow(@graph.objects.fields_of(header))
-    )
-    and @graph.types.all(entry => @is_loaded(entry.plugin))
-    and @graph.plugins.all(plugin => @is_whole(plugin))
-    and @graph.current.all((_, id) => @is_loaded(id))
-    and @dispatch.all_cached(
-      (number, target) => @graph.types.has_number(number)
-        and @graph.plugins.get(target.plugin) is not none
-    )
+spec fn Graph.is_sound(self) -> Bool {
+  (every key: SlotKey {
+    if @pins.get(key) is some(pin) { @objects.is_live(pin.object) }
+  })
+    and (every key: SlotKey {
+      if @calls.get(key) is some(call) { @can_run(call) }
+    })
+    and (every number: u32 {
+      if @objects.is_live(number) { @can_read(number) }
+    })
+    and @owns_its_types()
+    and (every key: SlotKey {
+      if @plugins.get(key) is some(plugin) { @is_whole(plugin) }
+    })
 }
 
-spec fn Runtime.is_whole(self, plugin: Plugin) -> Bool {
-  plugin.types.all((_, id) => @graph.types.get(id.key) is not none)
-    and plugin.imports.all(id => @is_loaded(id))
-    and @can_follow(plugin.globals)
+// Each type and its plug-in name each other.
+spec fn Graph.owns_its_types(self) -> Bool {
+  (every key: SlotKey {
+    if @types.get(key) is some(entry) {
+      @plugins.get(entry.plugin.key) is some(plugin)
+        and plugin.types.get(entry.name) == TypeId { key }
+    }
+  })
+    and (every key: SlotKey {
+      if @plugins.get(key) is some(plugin) {
+        every _, id in plugin.types {
+          @types.get(id.key) is some(entry) and entry.plugin.key == key
+        }
+      }
+    })
 }
 
-spec fn Runtime.can_follow(self, references: [u32]) -> Bool {
-  every reference in references { reference == no_object or @graph.objects.is_live(reference) }
+spec fn Graph.can_run(self, call: Call) -> Bool {
+  @plugins.get(call.function.plugin.key) is not none
+    and (call.receiver == no_object or @objects.is_live(call.receiver))
+    and can_follow(@objects, call.locals)
+}
+
+spec fn Graph.can_read(self, object: u32) -> Bool {
+  @objects.has_its_fields(object)
+    and @objects.type_number(object) is some(number)
+    and @types.has_number(number)
+    and can_follow(@objects, @objects.references(object))
+}
+
+spec fn Graph.is_whole(self, plugin: Plugin) -> Bool {
+  (every id in plugin.imports { @plugins.get(id.key) is not none })
+    and can_follow(@objects, plugin.globals)
+}
+
+spec fn can_follow(objects: ObjectStore, references: [u32]) -> Bool {
+  every reference in references { reference == no_object or objects.is_live(reference) }
+}
+
+spec fn Runtime.has_no_stale_target(self) -> Bool {
+  @dispatch.all_cached(
+    (number, target) => @graph.types.has_number(number)
+      and @graph.plugins.get(target.plugin) is not none
+  )
 }
 
 // `current` has each plug-in that isn't retired, under its own name, and nothing else.

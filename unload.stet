@@ -4,7 +4,7 @@
 pub module
 
 part plugins, objects, calls, call_sites, collector, report, soundness, holding
-part proofs/search, proofs/tracing
+part proofs/search, proofs/tracing, proofs/sweeping, proofs/loading
 
 import bitset { BitSet }
 import ./internals/dispatch { Dispatch, Target }
@@ -63,6 +63,8 @@ Problem is Shown {
 
 pub type Runtime { graph: Graph, dispatch: Dispatch }
   claim @graph.lists_current_versions()
+  // Nothing refers to anything that was freed, and no plug-in is loaded in part.
+  claim @graph.is_sound()
   claim every pub method {
     if fails { identical(self, old self) }
   }

@@ -25,6 +25,7 @@ pub type ObjectStore {
   max_objects: Size = 1 << 31,
   max_fields: Size = (1 << 32) - 1,
 }
+  claim @headers.size == @values.size <= @max_objects <= 1 << 31
   claim every number: Size {
     if @vacant.has(number) { number < @headers.size }
   }
@@ -41,6 +42,21 @@ pub fn ObjectStore.allocate(edit self, type_number: u32, field_count: Int, value
   }
 
   claim if result is some(key) { @header(key)?.type_number == type_number }
+  claim if result is some(key) {
+    @has_its_fields(key.number)
+      and every reference in @references(key.number) { reference == no_object }
+  }
+
+  claim every number: u32 {
+    @is_live(number) == ((old self).is_live(number) or result?.number == number)
+  }
+
+  claim every number: u32 {
+    if (old self).is_live(number) and (old self).has_its_fields(number) {
+      @has_same_object(old self, number)
+    }
+  }
+
   claim every key: SlotKey { result == key or @header(key) == (old self).header(key) }
   claim every key: SlotKey {
     if (old self).is_stale(key) { @is_stale(key) }
@@ -131,6 +147,7 @@ pub fn ObjectStore.evacuate(edit self, number: u32, edit kept_fields: List<u32>)
 
 // Frees every object that wasn't reached. Only bits change, so a dead object is never read.
 pub fn ObjectStore.keep_only(edit self, reached: BitSet, take kept_fields: List<u32>) {
+  claim @has_kept(old self, reached, kept_fields)
   claim every key: SlotKey {
     if (old self).header(key) is some(header) {
       if reached.has(key.number) { @header(key) == header } else { @is_stale(key) }
@@ -156,13 +173,32 @@ pub spec fn ObjectStore.is_live(self, number: Int) -> Bool {
   0 <= number < @headers.size and not @vacant.has(number)
 }
 
-// Whether every live object's fields exist, and its header passes the test.
-pub spec fn ObjectStore.all(self, passes: fn(Header) -> Bool) -> Bool {
-  every number, header in @headers {
-    if @is_live(number) {
-      header.first_field + header.field_count <= @fields.size and passes(header)
+pub spec fn ObjectStore.has_its_fields(self, number: u32) -> Bool {
+  @slot(number) is some(header) and header.first_field + header.field_count <= @fields.size
+}
+
+// Whether this slot has the generation, the type, the value and the fields that it had.
+pub spec fn ObjectStore.has_same_object(self, before: ObjectStore, number: u32) -> Bool {
+  @has_its_fields(number)
+    and @slot(number)?.generation == before.slot(number)?.generation
+    and @type_number(number) == before.type_number(number)
+    and @values.get(number) == before.values.get(number)
+    and @references(number) == before.references(number)
+}
+
+// Whether this is the store that `keep_only` makes of `before`.
+pub spec fn ObjectStore.has_kept(
+  self,
+  before: ObjectStore,
+  reached: BitSet,
+  kept_fields: [u32],
+) -> Bool {
+  @headers == before.headers
+    and @values == before.values
+    and @fields == kept_fields
+    and every number: u32 {
+      @is_live(number) == (number < @headers.size and reached.has(number))
     }
-  }
 }
 
 pub spec fn ObjectStore.type_number(self, number: u32) -> u32? {

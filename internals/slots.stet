@@ -110,3 +110,10 @@ pub spec fn Slots.all(self, passes: fn(T) -> Bool) -> Bool {
     if slot.entry is some(entry) { passes(entry) }
   }
 }
+
+// The key of the entry that has this number now.
+pub spec fn Slots.key_for(self, number: u32) -> SlotKey {
+  claim result.number == number and identical(@get(result), @numbered(number))
+
+  SlotKey { number, generation: @slots.get(number)?.generation else 0 }
+}

@@ -92,3 +92,29 @@ proof fn root_is_current(graph: Graph, number: u32) {
   prove graph.plugins.get(key) is some(plugin)
     and graph.current.get(plugin.name) == PluginId { key }
 }
+
+spec fn Graph.adds_roots(self, before: [Visit], queue: [Visit]) -> Bool {
+  before.is_prefix_of(queue) and every place in before.size..queue.size {
+    queue[place].holder == place and queue[place].position == 0 and @is_root(queue[place].node)
+  }
+}
+
+proof fn search_starts(graph: Graph, queue: [Visit]) {
+  require graph.lists_current_versions(), graph.adds_roots([], queue)
+  require every number: u32 {
+    if graph.pins.has_number(number) { has_node(queue, :pin(number)) }
+  }
+
+  require every number: u32 {
+    if graph.calls.has_number(number) { has_node(queue, :call(number)) }
+  }
+
+  require every _, id in graph.current { has_node(queue, :plugin(id.key.number)) }
+  claim graph.is_search(queue, 0)
+
+  prove every node: Node {
+    if graph.is_root(node) { has_node(queue, node) }
+  } by {
+    if node is :plugin(number) { root_is_current(graph, number) }
+  }
+}

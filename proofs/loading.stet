@@ -1,0 +1,42 @@
+// Why loading a plug-in keeps the runtime's claims.
+
+part of unload
+
+// The type has been added under this key and listed in its plug-in, and nothing else has changed.
+spec fn Graph.has_added_type(self, before: Graph, key: SlotKey, entry: Type) -> Bool {
+  identical(self, Graph { ..before, plugins: @plugins, types: @types })
+    and before.types.get(key) is none
+    and not before.types.has_number(key.number)
+    and identical(@types.get(key), some(entry))
+    and (every other: SlotKey {
+      other == key or identical(@types.get(other), before.types.get(other))
+    })
+    and (every number: u32 {
+      if before.types.has_number(number) { @types.has_number(number) }
+    })
+    and (every other: SlotKey {
+      other == entry.plugin.key or identical(@plugins.get(other), before.plugins.get(other))
+    })
+    and before.plugins.get(entry.plugin.key) is some(was)
+    and @plugins.get(entry.plugin.key) is some(plugin)
+    and identical(plugin, Plugin { ..was, types: plugin.types })
+    and every name: Text {
+      plugin.types.get(name)
+        == if name == entry.name { some(TypeId { key }) } else { was.types.get(name) }
+    }
+}
+
+proof fn adding_a_type_is_sound(before: Graph, after: Graph, key: SlotKey, entry: Type) {
+  require before.is_sound(),
+    before.lists_current_versions(),
+    after.has_added_type(before, key, entry)
+  require before.plugins.get(entry.plugin.key) is some(plugin) and not plugin.types.has(entry.name)
+  claim after.is_sound() and after.lists_current_versions()
+
+  prove every other: SlotKey {
+    (after.plugins.get(other) is none) == (before.plugins.get(other) is none)
+  }
+
+  prove after.owns_its_types()
+  prove after.lists_current_versions()
+}
