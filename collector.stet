@@ -78,6 +78,15 @@ pub fn Runtime.collect(edit self) -> Report {
   }
 
   claim identical(@graph.pins, before.pins) and identical(@graph.calls, before.calls)
+
+  // Each version that lingers has a holding path that's real, and as short as any.
+  claim every id: PluginId {
+    if result.holding_path(id) returns found {
+      (found is not none) == @graph.is_retired(id.key)
+        and if found is some(path) { before.is_shortest_path(path, id) }
+    }
+  }
+
   tested claim @has_no_stale_target()
 
   // There's one pass over the heap, and nothing else reads a field from it.
@@ -94,7 +103,7 @@ pub fn Runtime.collect(edit self) -> Report {
   (lingering, unloaded) = @graph.retired_versions(trace)
   spec traced = @graph
   spec finished = trace
-  paths = @graph.paths_to(lingering, take trace.queue, trace.plugins)
+  paths = @graph.paths_to(lingering, take trace.queue, trace.plugins, proof_only(before))
   objects_before = @graph.objects.size
   @graph.objects.keep_only(trace.objects, take trace.kept_fields)
   spec swept = @graph

@@ -78,3 +78,41 @@ spec fn Graph.is_within(self, steps: Int, node: Node) -> Bool {
 spec fn Graph.is_reachable(self, node: Node) -> Bool {
   any steps: Size { @is_within(steps, node) }
 }
+
+// Whether the steps lead from a root to the plug-in, and no chain of references is shorter.
+spec fn Graph.is_shortest_path(self, path: [Step], plugin: PluginId) -> Bool {
+  end: Node = :plugin(plugin.key.number)
+  @is_path(path, end) and not @is_within(path.size - 1, end)
+}
+
+spec fn Graph.is_path(self, path: [Step], end: Node) -> Bool {
+  path.size > 0 and @is_root(path[0].holder.node()) and every at, step in path {
+    @has(step.holder)
+      and @holds(
+        step.holder.node(),
+        step.link,
+        if at + 1 < path.size { path[at + 1].holder.node() } else { end },
+      )
+  }
+}
+
+// Whether the id is of something that hasn't been freed.
+spec fn Graph.has(self, holder: Holder) -> Bool {
+  match holder {
+    :pin(id) => @pins.get(id.key) is not none
+    :call(id) => @calls.get(id.key) is not none
+    :object(id) => @objects.header(id.key) is not none
+    :object_type(id) => @types.get(id.key) is not none
+    :plugin(id) => @plugins.get(id.key) is not none
+  }
+}
+
+spec fn Holder.node(self) -> Node {
+  match self {
+    :pin(id) => :pin(id.key.number)
+    :call(id) => :call(id.key.number)
+    :object(id) => :object(id.key.number)
+    :object_type(id) => :object_type(id.key.number)
+    :plugin(id) => :plugin(id.key.number)
+  }
+}

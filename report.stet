@@ -43,7 +43,16 @@ type Paths {
   // Objects of one type share a text, so their key has the type in place of the object.
   texts: Map<(Node, Link), Text> = Map(),
   endings: Map<PluginId, Ending> = Map(),
+  // For proofs: the heap as the collection found it, and where each step leads.
+  graph: ProofOnly<Graph>,
+  arrivals: ProofOnly<List<Arrival>> = proof_only([]),
 }
+  claim @arrivals.size == @steps.size
+  claim every at in 0..@steps.size { is_real_step(@graph, @steps, @arrivals, at) }
+  claim every id, ending in @endings {
+    ending.last_step < @arrivals.size
+      and is_nearest_arrival(@graph, @arrivals[ending.last_step], id)
+  }
 
 // `text` is a position in `texts`, and `previous` is the step that's one nearer to the root.
 type SharedStep { holder: Holder, link: Link, text: u32, previous: u32? }
@@ -53,11 +62,18 @@ type Ending { last_step: u32, title: Text }
 // Returns a shortest chain of references from a pin, a running call or a current plug-in to this
 // version, or none if it isn't one of `lingering`.
 pub fn Report.holding_path(self, plugin: PluginId) -> List<Step>? {
+  claim (result is not none) == @paths.endings.has(plugin)
+  claim if result is some(path) { @paths.graph.is_shortest_path(path, plugin) }
+
   ending = try @paths.endings.get(plugin)
-  @paths.steps_to(ending).map(at => {
+  chain = @paths.steps_to(ending)
+  path = chain.map(at => {
     step = @paths.steps[at]
     Step { holder: step.holder, link: step.link, text: @paths.texts.value_at(step.text) }
   })
+
+  proof chain_is_a_path(@paths, chain, path)
+  path
 }
 
 // Returns the holding path in words, with a line for each step. Steps in a row that read alike, as
@@ -76,8 +92,20 @@ pub fn Report.explain(self, plugin: PluginId) -> Text? {
 }
 
 fn Paths.steps_to(self, ending: Ending) -> List<u32> {
+  proved require ending.last_step < @steps.size
+  claim @is_chain(result) and result.last() == ending.last_step
+  claim result.size == @arrivals[ending.last_step].distance
+
   var path: List<u32> = [ending.last_step]
-  while @steps[path[path.size - 1]].previous is some(previous) { path.push(previous) }
+  while @steps[path[path.size - 1]].previous is some(previous) {
+    invariant path.size > 0 and path[0] == ending.last_step
+    invariant every at in path { at < @steps.size }
+    invariant every at in 1..path.size { @steps[path[at - 1]].previous == path[at] }
+    invariant @arrivals[path[path.size - 1]].distance + path.size - 1 == @arrivals[path[0]].distance
+
+    path.push(previous)
+  }
+
   path.reverse()
   path
 }
@@ -89,23 +117,22 @@ fn Graph.paths_to(
   lingering: [Version],
   take queue: List<Visit>,
   places: Map<u32, u32>,
+  before: ProofOnly<Graph>,
 ) -> Paths {
-  var paths = Paths {}, unmoved = List<u32>()
-  for version in lingering {
-    var at = places[version.id.key.number]
-    while queue[at].holder != at {
-      unmoved.push(at)
-      at = queue[at].holder
-    }
+  proved require @has_tables_of(before) and before.is_finished_search(queue)
+  proved require every number, place in places { queue.get(place)?.node == :plugin(number) }
+  claim identical(result.graph, before)
+  claim every id: PluginId { result.endings.has(id) == lists(lingering, id.key) }
 
-    var last_step = queue[at].moved_to()
-    while unmoved.pop() is some(place) {
-      visit = queue[place]
-      step = @add_step(edit paths, queue[visit.holder].node, visit, last_step)
-      queue[place] = Visit { node: visit.node, holder: place, position: step + 1 }
-      last_step = step
-    }
+  var paths = Paths { graph: before }, unmoved = List<u32>()
+  for done, version in lingering {
+    invariant identical(paths.graph, before) and unmoved.is_empty()
+    invariant paths.has_moved(old queue, queue)
+    invariant every id: PluginId { paths.endings.has(id) == lists(lingering[..done], id.key) }
 
+    place = places[version.id.key.number]
+    last_step = @move_path(edit paths, edit queue, edit unmoved, place, proof_only(old queue))
+    proof no_arrival_is_nearer(before, old queue, place)
     paths.endings[version.id] = Ending {
       last_step: last_step else panic("a retired version is never a root"),
       title: "{version}",
@@ -115,6 +142,53 @@ fn Graph.paths_to(
   paths
 }
 
+// Returns the last step of the path to the visit at `end`, or none if that's a root. `unmoved` is
+// scratch space, and `visits` is the queue as the pass left it.
+fn Graph.move_path(
+  self,
+  edit paths: Paths,
+  edit queue: List<Visit>,
+  edit unmoved: List<u32>,
+  end: u32,
+  visits: ProofOnly<List<Visit>>,
+) -> u32? {
+  proved require @has_tables_of(paths.graph) and paths.graph.is_finished_search(visits)
+  proved require paths.has_moved(visits, queue) and unmoved.is_empty() and end < queue.size
+  claim paths.has_moved(visits, queue) and unmoved.is_empty()
+  claim paths.arrives_at(result, visits, end)
+  claim identical(paths.graph, old paths.graph) and identical(paths.endings, old paths.endings)
+
+  proof holders_come_first(paths.graph, visits)
+  var at = end
+  while queue[at].holder != at {
+    invariant at < queue.size and is_walk(queue, unmoved, end, at)
+
+    unmoved.push(at)
+    at = queue[at].holder
+  }
+
+  var last_step = queue[at].moved_to()
+  spec var reached = at
+  while unmoved.pop() is some(place) {
+    invariant identical(paths.graph, old paths.graph)
+      and identical(paths.endings, old paths.endings)
+    invariant reached < queue.size and is_walk(queue, unmoved, end, reached)
+    invariant paths.has_moved(visits, queue) and paths.arrives_at(last_step, visits, reached)
+
+    visit = queue[place]
+    prove visit == visits[place] and visit.holder == reached and reached < place
+    prove paths.graph.is_explained(visits, place) and paths.graph.is_explained(visits, reached)
+    proof holder_exists(paths.graph, visits, place)
+    step = @add_step(edit paths, queue[visit.holder].node, visit, last_step)
+    prove paths.arrives_at(step, visits, place)
+    queue[place] = Visit { node: visit.node, holder: place, position: step + 1 }
+    last_step = step
+    spec reached = place
+  }
+
+  last_step
+}
+
 // A visit that has become a step is made its own holder, so that later walks stop there as they do
 // at a root. Its position is then one more than the step's number, where a root's is 0.
 fn Visit.moved_to(self) -> u32? {
@@ -122,6 +196,14 @@ fn Visit.moved_to(self) -> u32? {
 }
 
 fn Graph.add_step(self, edit paths: Paths, holder: Node, held: Visit, previous: u32?) -> u32 {
+  spec distance = distance_after(old paths.arrivals, previous)
+  proved require @has_tables_of(paths.graph) and paths.graph.has_numbered(holder)
+  proved require paths.graph.leads_to(holder, held)
+    and can_precede(paths.graph, paths.arrivals, previous, holder)
+  claim paths.arrivals == old paths.arrivals + [Arrival { node: held.node, distance }]
+  claim result == old paths.arrivals.size
+  claim identical(paths.graph, old paths.graph) and identical(paths.endings, old paths.endings)
+
   link = link_between(holder, held)
   subject: Node = if holder is :object(number) {
     :object_type(@objects.type_at(number))
@@ -134,6 +216,7 @@ fn Graph.add_step(self, edit paths: Paths, holder: Node, held: Visit, previous: 
   }
 
   paths.steps.push(SharedStep { holder: @holder(holder), link, text: u32(text), previous })
+  paths.arrivals = proof_only(paths.arrivals + [Arrival { node: held.node, distance }])
   u32(paths.steps.size - 1)
 }
 
@@ -151,6 +234,11 @@ fn link_between(holder: Node, held: Visit) -> Link {
 }
 
 fn Graph.holder(self, node: Node) -> Holder {
+  claim result.node() == node
+  claim every before: Graph {
+    if @has_tables_of(before) and before.has_numbered(node) { before.has(result) }
+  }
+
   match node {
     :pin(number) => :pin(PinId { key: @pins.key_at(number) })
     :call(number) => :call(CallId { key: @calls.key_at(number) })

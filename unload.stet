@@ -4,7 +4,7 @@
 pub module
 
 part plugins, objects, calls, call_sites, collector, report, soundness, holding
-part proofs/search, proofs/tracing, proofs/sweeping, proofs/loading
+part proofs/search, proofs/tracing, proofs/sweeping, proofs/loading, proofs/paths
 
 import bitset { BitSet }
 import ./internals/dispatch { Dispatch, Target }
