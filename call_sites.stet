@@ -18,6 +18,26 @@ pub fn Runtime.remove_call_site(edit self, site: CallSiteId) fails Problem {
 // Returns the function that this site calls for this receiver, to pass to `begin_call`.
 pub fn Runtime.resolve(edit self, site: CallSiteId, receiver: ObjectId) -> FunctionId
     fails Problem {
+  spec name = (old @dispatch).method_at(site.key)
+  spec receiver_type = (old @graph).type_entry_of(receiver)
+
+  // It succeeds exactly if both ids are good, and the receiver's manifest gave it that method.
+  claim succeeds
+    == (receiver_type is some(entry) and any method in entry.methods { method.name == name })
+
+  // The result is the function that the manifest names, and its plug-in is loaded.
+  claim if succeeds and receiver_type is some(entry) {
+    every method in entry.methods {
+      if method.name == name {
+        result.plugin == (method.from else entry.plugin)
+          and @graph.plugins.get(result.plugin.key) is some(plugin)
+          and result.position < plugin.functions.size
+          and plugin.functions[result.position].name == method.function
+      }
+    }
+  }
+
+  proof tables_answer_for(@graph, @dispatch, receiver)
   target = @dispatch.resolve(site.key, @header(receiver).type_number) else {
     method = @dispatch.method_at(site.key) else fail :stale_call_site
     fail :unknown_name(method)

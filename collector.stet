@@ -87,7 +87,8 @@ pub fn Runtime.collect(edit self) -> Report {
     }
   }
 
-  tested claim @has_no_stale_target()
+  // No cached target is for a type that has gone, or points into a plug-in that has.
+  claim @has_no_stale_target()
 
   // There's one pass over the heap, and nothing else reads a field from it.
   claim Graph.trace_from_roots.calls.size == 1
@@ -111,6 +112,8 @@ pub fn Runtime.collect(edit self) -> Report {
   cleared_targets = @graph.unload(unloaded, edit @dispatch)
   proof plugins_are_swept(before, @graph, finished, unloaded)
   proof sweep_is_sound(before, @graph, queue)
+  proof tables_match_after_sweep(before, @graph, old @dispatch, @dispatch, queue)
+  proof no_target_is_stale(self)
   Report {
     unloaded,
     lingering,
@@ -319,11 +322,13 @@ spec fn Graph.is_retired(self, key: SlotKey) -> Bool {
 fn Graph.unload(edit self, versions: [Version], edit dispatch: Dispatch) -> Int {
   proved require @owns_its_types()
   claim @has_unloaded(old self, versions)
+  claim has_cleared(old dispatch, dispatch, old @types, @types)
 
   if versions.is_empty() { return 0 }
   var plugins = BitSet.new(), types = BitSet.new()
   for done, version in versions {
     invariant @has_unloaded(old self, versions[..done])
+    invariant notes_removals(old @types, @types, BitSet.new(), types)
 
     plugin = @plugins.remove(version.id.key) else panic("a plug-in is unloaded only once")
     plugins.add(version.id.key.number)
@@ -334,6 +339,7 @@ fn Graph.unload(edit self, versions: [Version], edit dispatch: Dispatch) -> Int 
 }
 
 fn remove_types(edit types: Slots<Type>, plugin: Plugin, edit numbers: BitSet) {
+  proved require every _, id in plugin.types { types.get(id.key) is not none }
   claim every key: SlotKey {
     identical(
       types.get(key),
@@ -341,7 +347,30 @@ fn remove_types(edit types: Slots<Type>, plugin: Plugin, edit numbers: BitSet) {
     )
   }
 
+  claim notes_removals(old types, types, old numbers, numbers)
+
   for _, type_id in plugin.types {
+    invariant every key: SlotKey {
+      identical(
+        types.get(key),
+        if any name, id in plugin.types { id.key == key and not _rest.has(name) } {
+          none
+        } else {
+          (old types).get(key)
+        },
+      )
+    }
+
+    invariant notes_removals(old types, types, old numbers, numbers)
+
+    prove (old types).get(type_id.key) is not none
+    prove types.has_number(type_id.key.number) == (types.get(type_id.key) is not none) by {
+      prove identical(
+        types.get(types.key_for(type_id.key.number)),
+        types.numbered(type_id.key.number),
+      )
+    }
+
     _ = types.remove(type_id.key)
     numbers.add(type_id.key.number)
   }

@@ -39,11 +39,27 @@ type Plugin {
   global_names: List<Text>,
   globals: List<u32>,
 }
+  claim are_positions_of(@function_positions, @functions)
 
-type Type { name: Text, plugin: PluginId, field_names: List<Text> }
+// Calls use the table that Dispatch has. `methods` is what the manifest said, for proofs.
+type Type {
+  name: Text,
+  plugin: PluginId,
+  field_names: List<Text>,
+  methods: ProofOnly<List<Method>>,
+}
 
 // Loads a plug-in, and retires the current version of the same name if there is one.
 pub fn Runtime.load(edit self, take manifest: Manifest) -> PluginId fails Problem {
+  // The plug-in has the functions and the imports that the manifest declares, and each of its
+  // types.
+  claim if succeeds {
+    @graph.plugins.get(result.key) is some(plugin)
+      and plugin.functions == manifest.functions
+      and (every imported in manifest.imports { plugin.imports.has(imported) })
+      and every type_spec in manifest.types { @graph.declares(result, type_spec) }
+  }
+
   // Everything is checked first, so that a bad manifest leaves the old version in service.
   imports = Set.of(manifest.imports)
   function_positions = @check_manifest(manifest, imports)
@@ -62,6 +78,7 @@ pub fn Runtime.load(edit self, take manifest: Manifest) -> PluginId fails Proble
     global_names: globals,
   })
 
+  proof tables_still_match(old @graph, @graph, @dispatch)
   @graph.add_types(id, types, edit @dispatch)
   id
 }
@@ -74,6 +91,10 @@ fn Runtime.check_manifest(self, manifest: Manifest, imports: Set<PluginId>) -> M
   }
 
   claim if succeeds { has_no_name_twice(manifest.types) }
+  claim if succeeds { are_positions_of(result, manifest.functions) }
+  claim if succeeds {
+    every type_spec in manifest.types { are_checked(type_spec.methods, imports) }
+  }
 
   for imported in imports { _ = @plugin(imported) }
   function_positions = positions_by_name(manifest.functions.map(function => function.name))
@@ -99,6 +120,7 @@ fn Graph.add_plugin(edit self, take plugin: Plugin) -> PluginId {
   proved require @is_sound() and @lists_current_versions()
   proved require not plugin.is_retired and plugin.types.is_empty() and @is_whole(plugin)
   claim @is_sound() and @lists_current_versions()
+  claim @keeps_plugins_of(old self) and identical(@types, old @types)
   claim identical(@plugins.get(result.key), some(plugin)) and (old @plugins).get(result.key) is none
 
   name = plugin.name
@@ -108,17 +130,32 @@ fn Graph.add_plugin(edit self, take plugin: Plugin) -> PluginId {
 }
 
 fn Graph.add_types(edit self, id: PluginId, take types: List<TypeSpec>, edit dispatch: Dispatch) {
-  proved require @is_sound() and @lists_current_versions() and has_no_name_twice(types)
-  proved require @plugins.get(id.key) is some(plugin) and plugin.types.is_empty()
-  claim @is_sound() and @lists_current_versions()
+  proved require @is_sound() and @lists_current_versions() and @matches(dispatch)
+  proved require has_no_name_twice(types) and @can_add(id, types)
+  claim @is_sound() and @lists_current_versions() and @matches(dispatch)
+  claim @keeps_plugins_of(old self) and every type_spec in types { @declares(id, type_spec) }
 
   for done, type_spec in take types {
-    invariant @is_sound() and @lists_current_versions()
-    invariant @plugins.get(id.key) is some(plugin)
-      and every later in done..(old types).size { not plugin.types.has((old types)[later].name) }
+    invariant @is_sound() and @lists_current_versions() and @matches(dispatch)
+    invariant @keeps_plugins_of(old self) and @can_add(id, (old types)[done..])
+    invariant every earlier in 0..done { @declares(id, (old types)[earlier]) }
 
-    key = @add_type(Type { name: type_spec.name, plugin: id, field_names: type_spec.fields })
-    dispatch.define(key.number, @method_table(id, type_spec.methods))
+    spec before = self
+    spec dispatch_before = dispatch
+    entry = Type {
+      name: type_spec.name,
+      plugin: id,
+      field_names: type_spec.fields,
+      methods: proof_only(type_spec.methods),
+    }
+
+    spec added = entry
+    key = @add_type(entry)
+    table = @method_table(id, type_spec.methods)
+    spec defined = table
+    dispatch.define(key.number, table)
+    proof new_table_matches(before, self, dispatch_before, dispatch, key, added, defined)
+    proof next_type_can_be_added(before, self, key, added, old types, done)
   }
 }
 
@@ -126,7 +163,7 @@ fn Graph.add_type(edit self, take entry: Type) -> SlotKey {
   proved require @is_sound() and @lists_current_versions()
   proved require @plugins.get(entry.plugin.key) is some(plugin) and not plugin.types.has(entry.name)
   claim @is_sound() and @lists_current_versions()
-  claim @has_added_type(old self, result, entry)
+  claim @has_added_type(old self, result, entry) and @keeps_plugins_of(old self)
 
   (name, owner) = (entry.name, entry.plugin)
   key = @types.insert(entry)
@@ -148,11 +185,35 @@ fn Runtime.check_method(self, method: Method, imports: Set<PluginId>, own_functi
 
 // The methods have to have passed `check_method`.
 fn Graph.method_table(self, owner: PluginId, methods: [Method]) -> Map<Text, Target> {
-  Map.of(methods, method => {
+  proved require @is_sound()
+    and @plugins.get(owner.key) is some(plugin)
+    and are_checked(methods, plugin.imports)
+  claim every method in methods {
+    result.get(method.name) is some(target) and @is_target(owner, method, target)
+  }
+
+  claim every name, _ in result {
+    any method in methods { method.name == name }
+  }
+
+  var table = Map<Text, Target>()
+  for done, method in methods {
+    invariant every at in 0..done {
+      table.get(methods[at].name) is some(target) and @is_target(owner, methods[at], target)
+    }
+
+    invariant every name, _ in table {
+      any at in 0..done { methods[at].name == name }
+    }
+
     plugin = (method.from else owner).key
+    prove @plugins.get(plugin) is not none
     position = @plugins.at(plugin.number).function_positions[method.function]
-    (method.name, Target { plugin, position })
-  })
+    prove @is_target(owner, method, Target { plugin, position })
+    table[method.name] = Target { plugin, position }
+  }
+
+  table
 }
 
 fn positions_by_name(names: [Text]) -> Map<Text, u32> fails Problem {

@@ -58,13 +58,6 @@ spec fn can_follow(objects: ObjectStore, references: [u32]) -> Bool {
   every reference in references { reference == no_object or objects.is_live(reference) }
 }
 
-spec fn Runtime.has_no_stale_target(self) -> Bool {
-  @dispatch.all_cached(
-    (number, target) => @graph.types.has_number(number)
-      and @graph.plugins.get(target.plugin) is not none
-  )
-}
-
 // `current` has each plug-in that isn't retired, under its own name, and nothing else.
 spec fn Graph.lists_current_versions(self) -> Bool {
   (every name, id in @current {

@@ -3,8 +3,8 @@
 
 pub module
 
-part plugins, objects, calls, call_sites, collector, report, soundness, holding
-part proofs/search, proofs/tracing, proofs/sweeping, proofs/loading, proofs/paths
+part plugins, objects, calls, call_sites, collector, report, soundness, holding, methods
+part proofs/search, proofs/tracing, proofs/sweeping, proofs/loading, proofs/paths, proofs/tables
 
 import bitset { BitSet }
 import ./internals/dispatch { Dispatch, Target }
@@ -65,6 +65,8 @@ pub type Runtime { graph: Graph, dispatch: Dispatch }
   claim @graph.lists_current_versions()
   // Nothing refers to anything that was freed, and no plug-in is loaded in part.
   claim @graph.is_sound()
+  // Each type number's method table is what its present owner's manifest says.
+  claim @graph.matches(@dispatch)
   claim every pub method {
     if fails { identical(self, old self) }
   }

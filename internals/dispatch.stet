@@ -31,7 +31,14 @@ pub fn Dispatch.new() -> Dispatch { Dispatch { tables: [], sites: Slots.new(), m
 // Gives a type its methods. A number that had some has to go through `unload` first.
 pub fn Dispatch.define(edit self, type_number: u32, take methods: Map<Text, Target>) {
   require type_number >= @tables.size or @tables[type_number].is_empty()
-  claim identical(@tables[type_number], old methods)
+  claim identical(@tables[type_number], old methods) and identical(@sites, old @sites)
+  claim every number: u32 {
+    every name: Text {
+      @target(number, name)
+        == if number == type_number { methods.get(name) } else { (old self).target(number, name) }
+    }
+  }
+
   claim every number, table_before in old @tables {
     number == type_number or identical(@tables[number], table_before)
   }
@@ -87,6 +94,13 @@ fn Site.remember(edit self, entry: Entry) {
 // import that outlives it, and that entry would otherwise match the number's next owner. The
 // reverse can't happen, since a type's plug-in holds its imports.
 pub fn Dispatch.unload(edit self, plugins: BitSet, types: BitSet) -> Int {
+  claim every number: u32 {
+    every name: Text {
+      @target(number, name)
+        == if types.has(number) { none } else { (old self).target(number, name) }
+    }
+  }
+
   claim @tables.size == old @tables.size
   claim every number, methods in @tables {
     if types.has(number) { methods.is_empty() } else { identical(methods, (old @tables)[number]) }
@@ -139,6 +153,10 @@ pub fn Dispatch.cached_count(self) -> Int {
   count
 }
 
+pub spec fn Dispatch.target(self, type_number: u32, method: Str) -> Target? {
+  look_up(@tables, type_number, method)
+}
+
 // What a call would find if there were no caches.
 spec fn look_up(tables: [Map<Text, Target>], type_number: u32, method: Str) -> Target? {
   if type_number < tables.size { tables[type_number].get(method) } else { none }
@@ -158,8 +176,11 @@ spec fn has_none_of(site: Site, types: BitSet) -> Bool {
   }
 }
 
-pub spec fn Dispatch.all_cached(self, passes: fn(u32, Target) -> Bool) -> Bool {
-  @sites.all(site => every way in site.cache {
-    if way is some(entry) { passes(entry.type_number, entry.target) }
-  })
+// Whether this site has cached this target for this type number.
+pub spec fn Dispatch.has_cached(self, key: SlotKey, type_number: u32, target: Target) -> Bool {
+  claim if result {
+    @method_at(key) is some(method) and @target(type_number, method) == target
+  }
+
+  @sites.get(key) is some(site) and any way in site.cache { way == Entry { type_number, target } }
 }

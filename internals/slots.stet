@@ -65,6 +65,11 @@ pub fn Slots.key_at(self, number: u32) -> SlotKey {
 pub fn Slots.remove(edit self, key: SlotKey) -> T? {
   claim identical(result, (old self).get(key)) and @get(key) is none
   claim if result is not none { @is_stale(key) }
+  claim every number: u32 {
+    @has_number(number)
+      == ((old self).has_number(number) and (result is none or number != key.number))
+  }
+
   claim every other: SlotKey {
     other == key or identical(@get(other), (old self).get(other))
   }
@@ -104,12 +109,6 @@ pub spec fn Slots.numbered(self, number: u32) -> T? {
 }
 
 pub spec fn Slots.has_number(self, number: u32) -> Bool { @numbered(number) is not none }
-
-pub spec fn Slots.all(self, passes: fn(T) -> Bool) -> Bool {
-  every slot in @slots {
-    if slot.entry is some(entry) { passes(entry) }
-  }
-}
 
 // The key of the entry that has this number now.
 pub spec fn Slots.key_for(self, number: u32) -> SlotKey {

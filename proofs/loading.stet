@@ -40,3 +40,43 @@ proof fn adding_a_type_is_sound(before: Graph, after: Graph, key: SlotKey, entry
   prove after.owns_its_types()
   prove after.lists_current_versions()
 }
+
+spec fn are_positions_of(positions: Map<Text, u32>, functions: [Function]) -> Bool {
+  every name, position in positions {
+    position < functions.size and functions[position].name == name
+  }
+}
+
+// No two of the methods have one name, and they only borrow from these imports.
+spec fn are_checked(methods: [Method], imports: Set<PluginId>) -> Bool {
+  (every method in methods {
+    if method.from is some(lender) { imports.has(lender) }
+  })
+    and every later in 0..methods.size {
+      every earlier in 0..later { methods[earlier].name != methods[later].name }
+    }
+}
+
+spec fn Graph.can_add(self, id: PluginId, types: [TypeSpec]) -> Bool {
+  @plugins.get(id.key) is some(plugin) and every type_spec in types {
+    not plugin.types.has(type_spec.name) and are_checked(type_spec.methods, plugin.imports)
+  }
+}
+
+proof fn next_type_can_be_added(
+  before: Graph,
+  after: Graph,
+  key: SlotKey,
+  entry: Type,
+  types: [TypeSpec],
+  done: Size,
+) {
+  require done < types.size, has_no_name_twice(types), after.has_added_type(before, key, entry)
+  require entry.name == types[done].name,
+    entry.field_names == types[done].fields,
+    entry.methods == types[done].methods
+  require before.can_add(entry.plugin, types[done..])
+  require every earlier in 0..done { before.declares(entry.plugin, types[earlier]) }
+  claim after.can_add(entry.plugin, types[done + 1..])
+  claim every earlier in 0..done + 1 { after.declares(entry.plugin, types[earlier]) }
+}

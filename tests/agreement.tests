@@ -342,7 +342,6 @@ fn long_run(seed: Int, length: Int) -> Pair {
 test "a long random run agrees with the plain model" (seed: Int) { _ = long_run(seed, 600) }
 
 test "random runs do reach long paths and unload many versions" {
-  set_max_claim_steps(100_000_000)
   pair = long_run(1, 5000)
   expect pair.longest_path >= 8 and pair.freed.count(thing => thing is :plugin(_)) >= 100
 }

@@ -1,0 +1,64 @@
+// What a manifest's methods mean. Only claims use this.
+
+part of unload
+
+// The plug-in has a type of this name, with these fields and methods.
+spec fn Graph.declares(self, id: PluginId, type_spec: TypeSpec) -> Bool {
+  @plugins.get(id.key) is some(plugin)
+    and plugin.types.get(type_spec.name) is some(type_id)
+    and @types.get(type_id.key) is some(entry)
+    and entry.plugin == id
+    and entry.field_names == type_spec.fields
+    and entry.methods == type_spec.methods
+}
+
+spec fn Graph.type_entry_of(self, object: ObjectId) -> Type? {
+  if @objects.header(object.key) is some(header) {
+    @types.numbered(header.type_number)
+  } else {
+    none
+  }
+}
+
+// Each type's table has the methods of its manifest, and no table has anything else.
+spec fn Graph.matches(self, dispatch: Dispatch) -> Bool {
+  (every key: SlotKey {
+    if @types.get(key) is some(entry) {
+      every method in entry.methods {
+        dispatch.target(key.number, method.name) is some(target)
+          and @is_target(entry.plugin, method, target)
+      }
+    }
+  })
+    and (every number: u32 {
+      every name: Text {
+        if dispatch.target(number, name) is not none {
+          @types.numbered(number) is some(entry)
+            and any method in entry.methods { method.name == name }
+        }
+      }
+    })
+}
+
+// The target is the function that the method names, in its owner or in a plug-in that that imports.
+spec fn Graph.is_target(self, owner: PluginId, method: Method, target: Target) -> Bool {
+  target.plugin == (method.from else owner).key
+    and @plugins.get(target.plugin) is some(plugin)
+    and target.position < plugin.functions.size
+    and plugin.functions[target.position].name == method.function
+    and if method.from is some(lender) {
+      @plugins.get(owner.key) is some(borrower) and borrower.imports.has(lender)
+    }
+}
+
+spec fn Runtime.has_no_stale_target(self) -> Bool {
+  every site: SlotKey {
+    every number: u32 {
+      every target: Target {
+        if @dispatch.has_cached(site, number, target) {
+          @graph.types.has_number(number) and @graph.plugins.get(target.plugin) is not none
+        }
+      }
+    }
+  }
+}

@@ -1,0 +1,191 @@
+// Why the method tables go on matching the manifests as plug-ins come and go.
+
+part of unload
+
+// Each plug-in is still loaded, with the same functions and at least the same imports.
+spec fn Graph.keeps_plugins_of(self, before: Graph) -> Bool {
+  every key: SlotKey {
+    if before.plugins.get(key) is some(was) {
+      @plugins.get(key) is some(plugin)
+        and plugin.functions == was.functions
+        and every imported in was.imports { plugin.imports.has(imported) }
+    }
+  }
+}
+
+proof fn tables_still_match(before: Graph, after: Graph, dispatch: Dispatch) {
+  require before.matches(dispatch),
+    after.keeps_plugins_of(before),
+    identical(after.types, before.types)
+  claim after.matches(dispatch)
+}
+
+proof fn new_table_matches(
+  before: Graph,
+  after: Graph,
+  was: Dispatch,
+  dispatch: Dispatch,
+  key: SlotKey,
+  entry: Type,
+  table: Map<Text, Target>,
+) {
+  require before.matches(was),
+    after.keeps_plugins_of(before),
+    after.has_added_type(before, key, entry)
+  require every method in entry.methods {
+    table.get(method.name) is some(target) and after.is_target(entry.plugin, method, target)
+  }
+
+  require every name, _ in table {
+    any method in entry.methods { method.name == name }
+  }
+
+  require every number: u32 {
+    every name: Text {
+      dispatch.target(number, name)
+        == if number == key.number { table.get(name) } else { was.target(number, name) }
+    }
+  }
+
+  claim after.matches(dispatch)
+
+  prove every number: u32 {
+    if before.types.has_number(number) {
+      identical(after.types.numbered(number), before.types.numbered(number))
+    }
+  } by {
+    prove before.types.key_for(number) != key
+      and after.types.get(before.types.key_for(number)) is not none
+  }
+}
+
+// The tables of the types that were removed are empty, and the others are as they were.
+spec fn has_cleared(
+  was: Dispatch,
+  dispatch: Dispatch,
+  before: Slots<Type>,
+  after: Slots<Type>,
+) -> Bool {
+  every number: u32 {
+    every name: Text {
+      dispatch.target(number, name)
+        == if before.has_number(number) and not after.has_number(number) {
+          none
+        } else {
+          was.target(number, name)
+        }
+    }
+  }
+}
+
+proof fn tables_match_after_sweep(
+  before: Graph,
+  after: Graph,
+  was: Dispatch,
+  dispatch: Dispatch,
+  queue: [Visit],
+) {
+  require before.matches(was), before.owns_its_types(), after.is_sound()
+  require after.has_only_plugins_in(before, queue),
+    has_cleared(was, dispatch, before.types, after.types)
+  claim after.matches(dispatch)
+
+  prove every key: SlotKey {
+    if after.types.get(key) is some(entry) { identical(before.types.get(key), some(entry)) }
+  }
+
+  prove every key: SlotKey {
+    if after.plugins.get(key) is some(plugin) { identical(before.plugins.get(key), some(plugin)) }
+  }
+
+  prove every number: u32 {
+    if after.types.has_number(number) {
+      identical(after.types.numbered(number), before.types.numbered(number))
+    }
+  } by {
+    prove before.types.get(after.types.key_for(number)) is not none
+  }
+
+  prove every key: SlotKey {
+    if after.types.get(key) is some(entry) {
+      every method in entry.methods {
+        dispatch.target(key.number, method.name) is some(target)
+          and after.is_target(entry.plugin, method, target)
+      }
+    }
+  } by {
+    if after.types.get(key) is some(entry) {
+      prove every method in entry.methods {
+        dispatch.target(key.number, method.name) is some(target)
+          and after.is_target(entry.plugin, method, target)
+      } by {
+        if was.target(key.number, method.name) is some(target) {
+          target_stays(before, after, entry.plugin, method, target)
+        }
+      }
+    }
+  }
+}
+
+// A borrowed function stays for as long as its borrower, which imports it.
+proof fn target_stays(
+  before: Graph,
+  after: Graph,
+  owner: PluginId,
+  method: Method,
+  target: Target,
+) {
+  require before.is_target(owner, method, target)
+  require after.plugins.get(owner.key) is some(plugin) and after.is_whole(plugin)
+  require every key: SlotKey {
+    if after.plugins.get(key) is some(plugin) { identical(before.plugins.get(key), some(plugin)) }
+  }
+
+  claim after.is_target(owner, method, target)
+}
+
+proof fn no_target_is_stale(runtime: Runtime) {
+  claim runtime.has_no_stale_target()
+
+  prove every number: u32 {
+    every name: Text {
+      if runtime.dispatch.target(number, name) is some(target) {
+        runtime.graph.plugins.get(target.plugin) is not none
+      }
+    }
+  } by {
+    prove runtime.graph.types.get(runtime.graph.types.key_for(number)) is not none
+  }
+}
+
+proof fn tables_answer_for(graph: Graph, dispatch: Dispatch, object: ObjectId) {
+  require graph.matches(dispatch)
+  claim if graph.objects.header(object.key) is some(header)
+      and graph.types.numbered(header.type_number) is some(entry) {
+    every method in entry.methods {
+      dispatch.target(header.type_number, method.name) is some(target)
+        and graph.is_target(entry.plugin, method, target)
+    }
+  }
+
+  if graph.objects.header(object.key) is some(header) {
+    prove identical(
+      graph.types.get(graph.types.key_for(header.type_number)),
+      graph.types.numbered(header.type_number),
+    )
+  }
+}
+
+// No type was added, and the set has gained the numbers of just those that were removed.
+spec fn notes_removals(
+  before: Slots<Type>,
+  after: Slots<Type>,
+  noted: BitSet,
+  numbers: BitSet,
+) -> Bool {
+  every number: u32 {
+    (before.has_number(number) or not after.has_number(number))
+      and numbers.has(number)
+        == (noted.has(number) or (before.has_number(number) and not after.has_number(number)))
+  }
+}
