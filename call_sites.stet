@@ -6,6 +6,8 @@ part of unload
 // that plug-in, and any other lasts until it's removed. Neither it nor its cache holds anything.
 pub fn Runtime.add_call_site(edit self, method: Str, inside: PluginId? = none) -> CallSiteId
     fails Problem {
+  claim if succeeds { @dispatch.method_at(result.key) == method }
+
   if inside is some(plugin) { _ = @plugin(plugin) }
   key = @dispatch.add_site(method, inside?.key.number) else fail :full
   CallSiteId { key }

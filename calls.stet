@@ -10,6 +10,12 @@ type Call { function: FunctionId, receiver: u32, locals: List<u32> }
 // different requests do.
 pub fn Runtime.begin_call(edit self, function: FunctionId, receiver: ObjectId? = none) -> CallId
     fails Problem {
+  claim if succeeds {
+    @graph.calls.get(result.key) is some(call)
+      and call.function == function
+      and call.receiver == (receiver?.key.number else no_object)
+  }
+
   local_count = @function(function).local_count
   reference = @reference_to(receiver)
   if not @graph.calls.has_room(1) { fail :full }
@@ -18,6 +24,11 @@ pub fn Runtime.begin_call(edit self, function: FunctionId, receiver: ObjectId? =
 }
 
 pub fn Runtime.end_call(edit self, call: CallId) fails Problem {
+  claim @graph.calls.get(call.key) is none
+  claim every other: SlotKey {
+    other == call.key or @graph.calls.get(other) == (old @graph.calls).get(other)
+  }
+
   if @graph.calls.remove(call.key) is none { fail :stale_call }
 }
 

@@ -109,6 +109,7 @@ pub fn Runtime.collect(edit self) -> Report {
   @graph.objects.keep_only(trace.objects, take trace.kept_fields)
   spec swept = @graph
   proof objects_are_swept(before, traced, swept, finished)
+  prove swept.objects.revives_none_of(before.objects)
   cleared_targets = @graph.unload(unloaded, edit @dispatch)
   proof plugins_are_swept(before, @graph, finished, unloaded)
   proof sweep_is_sound(before, @graph, queue)
@@ -323,11 +324,14 @@ fn Graph.unload(edit self, versions: [Version], edit dispatch: Dispatch) -> Int 
   proved require @owns_its_types()
   claim @has_unloaded(old self, versions)
   claim has_cleared(old dispatch, dispatch, old @types, @types)
+  claim @plugins.revives_none_of(old @plugins) and @types.revives_none_of(old @types)
+  claim dispatch.keeps_sites_of(old dispatch)
 
   if versions.is_empty() { return 0 }
   var plugins = BitSet.new(), types = BitSet.new()
   for done, version in versions {
     invariant @has_unloaded(old self, versions[..done])
+    invariant @plugins.revives_none_of(old @plugins) and @types.revives_none_of(old @types)
     invariant notes_removals(old @types, @types, BitSet.new(), types)
 
     plugin = @plugins.remove(version.id.key) else panic("a plug-in is unloaded only once")
@@ -347,7 +351,7 @@ fn remove_types(edit types: Slots<Type>, plugin: Plugin, edit numbers: BitSet) {
     )
   }
 
-  claim notes_removals(old types, types, old numbers, numbers)
+  claim notes_removals(old types, types, old numbers, numbers) and types.revives_none_of(old types)
 
   for _, type_id in plugin.types {
     invariant every key: SlotKey {
@@ -362,6 +366,7 @@ fn remove_types(edit types: Slots<Type>, plugin: Plugin, edit numbers: BitSet) {
     }
 
     invariant notes_removals(old types, types, old numbers, numbers)
+    invariant types.revives_none_of(old types)
 
     prove (old types).get(type_id.key) is not none
     prove types.has_number(type_id.key.number) == (types.get(type_id.key) is not none) by {

@@ -12,6 +12,10 @@ pub fn Runtime.allocate(
   value: Int = 0,
   extra_fields: Size = 0,
 ) -> ObjectId fails Problem {
+  claim if succeeds {
+    @is_allocated(result) and identical(@graph.type_entry_of(result), @graph.types.get(type_id.key))
+  }
+
   field_count = @type_entry(type_id).field_names.size + extra_fields
   key = @graph.objects.allocate(type_id.key.number, field_count, value) else fail :full
   ObjectId { key }
@@ -64,12 +68,19 @@ pub fn Runtime.set_global(edit self, plugin: PluginId, position: Int, target: Ob
 
 // Keeps an object alive for the host until `unpin`. The label names the pin in holding paths.
 pub fn Runtime.pin(edit self, label: Str, object: ObjectId) -> PinId fails Problem {
+  claim if succeeds { @graph.pins.get(result.key)?.object == object.key.number }
+
   _ = @header(object)
   if not @graph.pins.has_room(1) { fail :full }
   PinId { key: @graph.pins.insert(Pin { label, object: object.key.number }) }
 }
 
 pub fn Runtime.unpin(edit self, pin: PinId) fails Problem {
+  claim @graph.pins.get(pin.key) is none
+  claim every other: SlotKey {
+    other == pin.key or @graph.pins.get(other) == (old @graph.pins).get(other)
+  }
+
   if @graph.pins.remove(pin.key) is none { fail :stale_pin }
 }
 

@@ -120,7 +120,7 @@ fn Graph.add_plugin(edit self, take plugin: Plugin) -> PluginId {
   proved require @is_sound() and @lists_current_versions()
   proved require not plugin.is_retired and plugin.types.is_empty() and @is_whole(plugin)
   claim @is_sound() and @lists_current_versions()
-  claim @keeps_plugins_of(old self) and identical(@types, old @types)
+  claim @has_only_added_to(old self) and identical(@types, old @types)
   claim identical(@plugins.get(result.key), some(plugin)) and (old @plugins).get(result.key) is none
 
   name = plugin.name
@@ -133,11 +133,13 @@ fn Graph.add_types(edit self, id: PluginId, take types: List<TypeSpec>, edit dis
   proved require @is_sound() and @lists_current_versions() and @matches(dispatch)
   proved require has_no_name_twice(types) and @can_add(id, types)
   claim @is_sound() and @lists_current_versions() and @matches(dispatch)
-  claim @keeps_plugins_of(old self) and every type_spec in types { @declares(id, type_spec) }
+  claim dispatch.has_sites_of(old dispatch)
+  claim @has_only_added_to(old self) and every type_spec in types { @declares(id, type_spec) }
 
   for done, type_spec in take types {
     invariant @is_sound() and @lists_current_versions() and @matches(dispatch)
-    invariant @keeps_plugins_of(old self) and @can_add(id, (old types)[done..])
+    invariant dispatch.has_sites_of(old dispatch)
+    invariant @has_only_added_to(old self) and @can_add(id, (old types)[done..])
     invariant every earlier in 0..done { @declares(id, (old types)[earlier]) }
 
     spec before = self
@@ -163,7 +165,7 @@ fn Graph.add_type(edit self, take entry: Type) -> SlotKey {
   proved require @is_sound() and @lists_current_versions()
   proved require @plugins.get(entry.plugin.key) is some(plugin) and not plugin.types.has(entry.name)
   claim @is_sound() and @lists_current_versions()
-  claim @has_added_type(old self, result, entry) and @keeps_plugins_of(old self)
+  claim @has_added_type(old self, result, entry) and @has_only_added_to(old self)
 
   (name, owner) = (entry.name, entry.plugin)
   key = @types.insert(entry)
@@ -245,6 +247,11 @@ pub fn Runtime.retire(edit self, id: PluginId) fails Problem {
 // Adds an import after loading, which is how two plug-ins come to import each other. An import
 // lasts until the importer is unloaded.
 pub fn Runtime.add_import(edit self, importer: PluginId, imported: PluginId) fails Problem {
+  claim succeeds == ((old self).is_loaded(importer) and (old self).is_loaded(imported))
+  claim if succeeds {
+    @graph.plugins.get(importer.key) is some(plugin) and plugin.imports.has(imported)
+  }
+
   _ = @plugin(imported)
   @plugin(importer).imports.add(imported)
 }

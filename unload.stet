@@ -3,7 +3,8 @@
 
 pub module
 
-part plugins, objects, calls, call_sites, collector, report, soundness, holding, methods
+part plugins, objects, calls, call_sites, collector, report
+part soundness, holding, methods, changes
 part proofs/search, proofs/tracing, proofs/sweeping, proofs/loading, proofs/paths, proofs/tables
 
 import bitset { BitSet }
@@ -70,6 +71,16 @@ pub type Runtime { graph: Graph, dispatch: Dispatch }
   claim every pub method {
     if fails { identical(self, old self) }
   }
+  // An id never comes to name something else.
+  claim every pub method {
+    @graph.keeps_ids_of(old @graph) and @dispatch.keeps_sites_of(old @dispatch)
+  }
+  // Only a collection frees a plug-in or an object, and only the host lets go of a call or a pin.
+  claim every pub method except [collect] {
+    @graph.keeps_plugins_of(old @graph) and @graph.keeps_objects_of(old @graph)
+  }
+  claim every pub method except [end_call] { @graph.keeps_calls_of(old @graph) }
+  claim every pub method except [unpin] { @graph.keeps_pins_of(old @graph) }
 
 // Everything that can hold or be held. A Runtime's claims have to be true whenever it's passed to a
 // function, so a helper that runs in the middle of a load or a collection takes only this.

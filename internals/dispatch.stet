@@ -67,7 +67,7 @@ pub fn Dispatch.resolve(edit self, key: SlotKey, type_number: u32) -> Target? {
       none
     }
 
-  claim identical(@tables, old @tables)
+  claim identical(@tables, old @tables) and @keeps_sites_of(old self)
 
   edit site = try @sites.get(key)
   for way in site.cache {
@@ -101,6 +101,7 @@ pub fn Dispatch.unload(edit self, plugins: BitSet, types: BitSet) -> Int {
     }
   }
 
+  claim @keeps_sites_of(old self)
   claim @tables.size == old @tables.size
   claim every number, methods in @tables {
     if types.has(number) { methods.is_empty() } else { identical(methods, (old @tables)[number]) }
@@ -108,6 +109,7 @@ pub fn Dispatch.unload(edit self, plugins: BitSet, types: BitSet) -> Int {
 
   var cleared = 0
   for number in 0..@sites.number_limit() {
+    invariant @keeps_sites_of(old self)
     invariant every other: SlotKey {
       if @sites.get(other) is some(site) {
         agrees(site, @tables) and (other.number >= number or has_none_of(site, types))
@@ -155,6 +157,19 @@ pub fn Dispatch.cached_count(self) -> Int {
 
 pub spec fn Dispatch.target(self, type_number: u32, method: Str) -> Target? {
   look_up(@tables, type_number, method)
+}
+
+pub spec fn Dispatch.has_sites_of(self, before: Dispatch) -> Bool {
+  identical(@sites, before.sites)
+}
+
+// No site has come back, and each one that's left calls the same method.
+pub spec fn Dispatch.keeps_sites_of(self, before: Dispatch) -> Bool {
+  @sites.revives_none_of(before.sites) and every key: SlotKey {
+    if before.sites.get(key) is some(was) and @sites.get(key) is some(site) {
+      site.method == was.method
+    }
+  }
 }
 
 // What a call would find if there were no caches.

@@ -169,6 +169,15 @@ spec fn ObjectStore.is_stale(self, key: SlotKey) -> Bool {
       or (key.generation == header.generation and @vacant.has(key.number)))
 }
 
+// A key that was stale still is, and so is that of any object that has gone since.
+pub spec fn ObjectStore.revives_none_of(self, before: ObjectStore) -> Bool {
+  every key: SlotKey {
+    if before.is_stale(key) or (before.header(key) is not none and @header(key) is none) {
+      @is_stale(key)
+    }
+  }
+}
+
 pub spec fn ObjectStore.is_live(self, number: Int) -> Bool {
   0 <= number < @headers.size and not @vacant.has(number)
 }

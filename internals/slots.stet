@@ -116,3 +116,12 @@ pub spec fn Slots.key_for(self, number: u32) -> SlotKey {
 
   SlotKey { number, generation: @slots.get(number)?.generation else 0 }
 }
+
+// A key that was stale still is, and so is that of any entry that has gone since.
+pub spec fn Slots.revives_none_of(self, before: Slots<T>) -> Bool {
+  every key: SlotKey {
+    if before.is_stale(key) or (before.get(key) is not none and @get(key) is none) {
+      @is_stale(key)
+    }
+  }
+}

@@ -80,3 +80,12 @@ proof fn next_type_can_be_added(
   claim after.can_add(entry.plugin, types[done + 1..])
   claim every earlier in 0..done + 1 { after.declares(entry.plugin, types[earlier]) }
 }
+
+spec fn Graph.has_only_added_to(self, before: Graph) -> Bool {
+  @keeps_plugins_of(before)
+    and @plugins.revives_none_of(before.plugins)
+    and @types.revives_none_of(before.types)
+    and every key: SlotKey {
+      if before.types.get(key) is some(entry) { identical(@types.get(key), some(entry)) }
+    }
+}

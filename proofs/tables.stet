@@ -2,17 +2,6 @@
 
 part of unload
 
-// Each plug-in is still loaded, with the same functions and at least the same imports.
-spec fn Graph.keeps_plugins_of(self, before: Graph) -> Bool {
-  every key: SlotKey {
-    if before.plugins.get(key) is some(was) {
-      @plugins.get(key) is some(plugin)
-        and plugin.functions == was.functions
-        and every imported in was.imports { plugin.imports.has(imported) }
-    }
-  }
-}
-
 proof fn tables_still_match(before: Graph, after: Graph, dispatch: Dispatch) {
   require before.matches(dispatch),
     after.keeps_plugins_of(before),

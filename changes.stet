@@ -1,0 +1,55 @@
+// What a call may not change. Only claims use this.
+
+part of unload
+
+// The id of what has been freed stays stale, and any other names the same thing as before.
+internal spec fn Graph.keeps_ids_of(self, before: Graph) -> Bool {
+  @plugins.revives_none_of(before.plugins)
+    and @types.revives_none_of(before.types)
+    and @objects.revives_none_of(before.objects)
+    and @pins.revives_none_of(before.pins)
+    and @calls.revives_none_of(before.calls)
+    and (every key: SlotKey {
+      if before.types.get(key) is some(was) and @types.get(key) is some(entry) {
+        identical(entry, was)
+      }
+    })
+    and every key: SlotKey {
+      if before.objects.header(key) is some(was) and @objects.header(key) is some(header) {
+        header.type_number == was.type_number
+      }
+    }
+}
+
+// Each plug-in is still loaded, with the same functions and at least the same imports.
+internal spec fn Graph.keeps_plugins_of(self, before: Graph) -> Bool {
+  every key: SlotKey {
+    if before.plugins.get(key) is some(was) {
+      @plugins.get(key) is some(plugin)
+        and plugin.functions == was.functions
+        and every imported in was.imports { plugin.imports.has(imported) }
+    }
+  }
+}
+
+internal spec fn Graph.keeps_objects_of(self, before: Graph) -> Bool {
+  every key: SlotKey {
+    if before.objects.header(key) is not none { @objects.header(key) is not none }
+  }
+}
+
+internal spec fn Graph.keeps_calls_of(self, before: Graph) -> Bool {
+  every key: SlotKey {
+    if before.calls.get(key) is some(was) {
+      @calls.get(key) is some(call)
+        and call.function == was.function
+        and call.receiver == was.receiver
+    }
+  }
+}
+
+internal spec fn Graph.keeps_pins_of(self, before: Graph) -> Bool {
+  every key: SlotKey {
+    if before.pins.get(key) is some(was) { @pins.get(key) == was }
+  }
+}
