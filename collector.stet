@@ -167,10 +167,14 @@ fn Graph.trace_from_roots(edit self, edit trace: Trace) {
   claim (old self).is_search(trace.queue, trace.queue.size)
   claim @is_evacuated(old self, trace, trace.queue.size)
 
+  // It reads the fields of each object that it reaches just once.
+  claim ObjectStore.evacuate.calls.size == object_count(trace.queue)
+
   var at: u32 = 0
   while at < trace.queue.size {
     invariant at <= trace.queue.size and (old self).is_search(trace.queue, at)
     invariant @is_evacuated(old self, trace, at)
+    invariant ObjectStore.evacuate.calls.size == object_count(trace.queue[..at])
 
     if trace.object_at(at + 2 * lookahead) is some(number) { @objects.prefetch_header(number) }
     if trace.object_at(at + lookahead) is some(number) { @objects.prefetch_fields(number) }
@@ -179,6 +183,7 @@ fn Graph.trace_from_roots(edit self, edit trace: Trace) {
     spec earlier = trace
     @visit(edit trace, at)
     proof visit_advances(old self, graph, self, earlier, trace, at)
+    prove trace.queue[..at] == earlier.queue[..at]
     at += 1
   }
 }
@@ -190,6 +195,7 @@ inline fn Graph.visit(edit self, edit trace: Trace, at: u32) {
   claim has_grown(old trace.queue, trace.queue, at)
   claim (old self).has_followed(node, trace.queue, old trace.queue.size)
   claim @has_evacuated(old self, node, old trace.kept_fields, trace.kept_fields)
+  claim ObjectStore.evacuate.calls.size == if node is :object(_) { 1 } else { 0 }
 
   match trace.queue[at].node {
     :object(number) => {

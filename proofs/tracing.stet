@@ -11,6 +11,8 @@ spec fn has_no_object_twice(queue: [Visit]) -> Bool {
   }
 }
 
+spec fn object_count(queue: [Visit]) -> Int { queue.count(visit => visit.node is :object(_)) }
+
 spec fn has_all(queue: [Visit], references: [u32]) -> Bool {
   every reference in references {
     reference == no_object or has_node(queue, :object(reference))
