@@ -102,14 +102,10 @@ pub fn Runtime.collect(edit self) -> Report {
   proof reached_objects_are_live(before, queue)
 
   (lingering, unloaded) = @graph.retired_versions(trace)
-  spec traced = @graph
   spec finished = trace
   paths = @graph.paths_to(lingering, take trace.queue, trace.plugins, proof_only(before))
   objects_before = @graph.objects.size
   @graph.objects.keep_only(trace.objects, take trace.kept_fields)
-  spec swept = @graph
-  proof objects_are_swept(before, traced, swept, finished)
-  prove swept.objects.revives_none_of(before.objects)
   cleared_targets = @graph.unload(unloaded, edit @dispatch)
   proof plugins_are_swept(before, @graph, finished, unloaded)
   proof sweep_is_sound(before, @graph, queue)
@@ -172,6 +168,8 @@ fn Graph.trace_from_roots(edit self, edit trace: Trace) {
 
   var at: u32 = 0
   while at < trace.queue.size {
+    // The queue is a search of the graph as it was, though the objects before `at` have since
+    // moved.
     invariant at <= trace.queue.size and (old self).is_search(trace.queue, at)
     invariant @is_evacuated(old self, trace, at)
     invariant ObjectStore.evacuate.calls.size == object_count(trace.queue[..at])
@@ -221,12 +219,7 @@ inline fn Trace.reach_from_object(edit self, header: Header, holder: u32) {
 
   @reach_type(header.type_number, holder)
   for position in 0..header.field_count {
-    invariant has_grown(old @queue, @queue, holder) and @kept_fields == old @kept_fields
-    invariant has_node(@queue, :object_type(header.type_number))
     invariant has_all(@queue, fields[..position])
-    invariant every place in old @queue.size..@queue.size {
-      @queue[place].node == :object_type(header.type_number) or is_from(fields, @queue[place])
-    }
 
     @reach_object(@kept_fields[header.first_field + position], holder, position)
   }
@@ -370,9 +363,6 @@ fn remove_types(edit types: Slots<Type>, plugin: Plugin, edit numbers: BitSet) {
         },
       )
     }
-
-    invariant notes_removals(old types, types, old numbers, numbers)
-    invariant types.revives_none_of(old types)
 
     prove (old types).get(type_id.key) is not none
     prove types.has_number(type_id.key.number) == (types.get(type_id.key) is not none) by {

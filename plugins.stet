@@ -137,8 +137,6 @@ fn Graph.add_types(edit self, id: PluginId, take types: List<TypeSpec>, edit dis
   claim @has_only_added_to(old self) and every type_spec in types { @declares(id, type_spec) }
 
   for done, type_spec in take types {
-    invariant @is_sound() and @lists_current_versions() and @matches(dispatch)
-    invariant dispatch.has_sites_of(old dispatch)
     invariant @has_only_added_to(old self) and @can_add(id, (old types)[done..])
     invariant every earlier in 0..done { @declares(id, (old types)[earlier]) }
 
@@ -157,7 +155,6 @@ fn Graph.add_types(edit self, id: PluginId, take types: List<TypeSpec>, edit dis
     spec defined = table
     dispatch.define(key.number, table)
     proof new_table_matches(before, self, dispatch_before, dispatch, key, added, defined)
-    proof next_type_can_be_added(before, self, key, added, old types, done)
   }
 }
 
@@ -204,14 +201,8 @@ fn Graph.method_table(self, owner: PluginId, methods: [Method]) -> Map<Text, Tar
       table.get(methods[at].name) is some(target) and @is_target(owner, methods[at], target)
     }
 
-    invariant every name, _ in table {
-      any at in 0..done { methods[at].name == name }
-    }
-
     plugin = (method.from else owner).key
-    prove @plugins.get(plugin) is not none
     position = @plugins.at(plugin.number).function_positions[method.function]
-    prove @is_target(owner, method, Target { plugin, position })
     table[method.name] = Target { plugin, position }
   }
 

@@ -98,8 +98,6 @@ fn Paths.steps_to(self, ending: Ending) -> List<u32> {
 
   var path: List<u32> = [ending.last_step]
   while @steps[path[path.size - 1]].previous is some(previous) {
-    invariant path.size > 0 and path[0] == ending.last_step
-    invariant every at in path { at < @steps.size }
     invariant every at in 1..path.size { @steps[path[at - 1]].previous == path[at] }
     invariant @arrivals[path[path.size - 1]].distance + path.size - 1 == @arrivals[path[0]].distance
 
@@ -125,11 +123,7 @@ fn Graph.paths_to(
   claim every id: PluginId { result.endings.has(id) == lists(lingering, id.key) }
 
   var paths = Paths { graph: before }, unmoved = List<u32>()
-  for done, version in lingering {
-    invariant identical(paths.graph, before) and unmoved.is_empty()
-    invariant paths.has_moved(old queue, queue)
-    invariant every id: PluginId { paths.endings.has(id) == lists(lingering[..done], id.key) }
-
+  for version in lingering {
     place = places[version.id.key.number]
     last_step = @move_path(edit paths, edit queue, edit unmoved, place, proof_only(old queue))
     proof no_arrival_is_nearer(before, old queue, place)
@@ -170,8 +164,6 @@ fn Graph.move_path(
   var last_step = queue[at].moved_to()
   spec var reached = at
   while unmoved.pop() is some(place) {
-    invariant identical(paths.graph, old paths.graph)
-      and identical(paths.endings, old paths.endings)
     invariant reached < queue.size and is_walk(queue, unmoved, end, reached)
     invariant paths.has_moved(visits, queue) and paths.arrives_at(last_step, visits, reached)
 

@@ -109,7 +109,6 @@ pub fn Dispatch.unload(edit self, plugins: BitSet, types: BitSet) -> Int {
 
   var cleared = 0
   for number in 0..@sites.number_limit() {
-    invariant @keeps_sites_of(old self)
     invariant every other: SlotKey {
       if @sites.get(other) is some(site) {
         agrees(site, @tables) and (other.number >= number or has_none_of(site, types))

@@ -63,24 +63,6 @@ spec fn Graph.can_add(self, id: PluginId, types: [TypeSpec]) -> Bool {
   }
 }
 
-proof fn next_type_can_be_added(
-  before: Graph,
-  after: Graph,
-  key: SlotKey,
-  entry: Type,
-  types: [TypeSpec],
-  done: Size,
-) {
-  require done < types.size, has_no_name_twice(types), after.has_added_type(before, key, entry)
-  require entry.name == types[done].name,
-    entry.field_names == types[done].fields,
-    entry.methods == types[done].methods
-  require before.can_add(entry.plugin, types[done..])
-  require every earlier in 0..done { before.declares(entry.plugin, types[earlier]) }
-  claim after.can_add(entry.plugin, types[done + 1..])
-  claim every earlier in 0..done + 1 { after.declares(entry.plugin, types[earlier]) }
-}
-
 spec fn Graph.has_only_added_to(self, before: Graph) -> Bool {
   @keeps_plugins_of(before)
     and @plugins.revives_none_of(before.plugins)

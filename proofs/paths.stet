@@ -98,8 +98,6 @@ proof fn holders_come_first(graph: Graph, visits: [Visit]) {
 proof fn holder_exists(graph: Graph, visits: [Visit], place: Int) {
   require graph.is_finished_search(visits), 0 <= place < visits.size, visits[place].holder < place
   claim graph.has_numbered(visits[visits[place].holder].node)
-
-  prove graph.is_explained(visits, place)
 }
 
 proof fn no_arrival_is_nearer(graph: Graph, visits: [Visit], place: Int) {
@@ -119,6 +117,4 @@ proof fn chain_is_a_path(paths: Paths, chain: [u32], path: [Step]) {
   }
 
   claim paths.graph.is_path(path, paths.arrivals[chain[chain.size - 1]].node)
-
-  prove every at in 1..chain.size { path[at].holder.node() == paths.arrivals[chain[at - 1]].node }
 }

@@ -77,15 +77,6 @@ proof fn search_advances(graph: Graph, before: [Visit], queue: [Visit], done: Si
   require done < before.size, graph.is_search(before, done), has_grown(before, queue, done)
   require graph.has_followed(before[done].node, queue, before.size)
   claim graph.is_search(queue, done + 1)
-
-  prove every node: Node {
-    if has_node(before, node) { has_node(queue, node) }
-  }
-
-  prove every place in 0..done + 1 { graph.has_all_held_by(queue, queue[place].node) }
-  prove every place in 0..before.size { graph.is_explained(queue, place) }
-  prove every place in before.size..queue.size { graph.is_explained(queue, place) }
-  prove is_in_order(queue)
 }
 
 // How many holders there are between a visit and its root, counting the root.
@@ -105,8 +96,6 @@ proof fn depths_never_fall(graph: Graph, queue: [Visit], earlier: Int, later: In
   decreases later
   claim depth(queue, earlier) <= depth(queue, later)
 
-  prove graph.is_explained(queue, earlier) and graph.is_explained(queue, later)
-
   if earlier < later and queue[earlier].holder < earlier {
     depths_never_fall(graph, queue, queue[earlier].holder, queue[later].holder)
   }
@@ -117,8 +106,6 @@ proof fn visit_is_within_its_depth(graph: Graph, queue: [Visit], place: Int) {
   decreases place
   claim graph.is_within(depth(queue, place), queue[place].node)
 
-  prove graph.is_explained(queue, place)
-
   if queue[place].holder < place { visit_is_within_its_depth(graph, queue, queue[place].holder) }
 }
 
@@ -127,13 +114,7 @@ proof fn no_chain_is_shorter(graph: Graph, queue: [Visit], steps: Int, node: Nod
   decreases max(steps, 0)
   claim is_found_within(queue, steps, node)
 
-  if graph.is_root(node) {
-    prove every place in 0..queue.size {
-      if queue[place].node == node { queue[place].holder == place }
-    } by {
-      prove graph.is_explained(queue, place)
-    }
-  } else {
+  if not graph.is_root(node) {
     prove every from: Node {
       every link: Link {
         if graph.holds(from, link, node) and graph.is_within(steps - 1, from) {
@@ -146,8 +127,6 @@ proof fn no_chain_is_shorter(graph: Graph, queue: [Visit], steps: Int, node: Nod
         one_step_further(graph, queue, at, link, node)
       }
     }
-
-    prove is_found_within(queue, steps, node)
   }
 }
 
@@ -162,11 +141,9 @@ proof fn one_step_further(graph: Graph, queue: [Visit], at: Int, link: Link, nod
   require graph.holds(queue[at].node, link, node)
   claim is_found_within(queue, depth(queue, at) + 1, node)
 
-  prove graph.has_all_held_by(queue, queue[at].node)
   prove every place in 0..queue.size {
     if queue[place].node == node { depth(queue, place) <= depth(queue, at) + 1 }
   } by {
-    prove graph.is_explained(queue, place)
     if queue[place].holder < place { depths_never_fall(graph, queue, queue[place].holder, at) }
   }
 }

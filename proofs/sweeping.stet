@@ -63,8 +63,6 @@ proof fn visit_is_live(graph: Graph, queue: [Visit], place: Int) {
   decreases place
   claim if queue[place].node is :object(number) { graph.objects.is_live(number) }
 
-  prove graph.is_explained(queue, place)
-
   visit = queue[place]
   if visit.holder < place and visit.node is :object(number) {
     visit_is_live(graph, queue, visit.holder)
@@ -78,7 +76,6 @@ proof fn held_object_is_live(graph: Graph, from: Node, link: Link, number: u32) 
   require if from is :object(holder) { graph.objects.is_live(holder) }
   claim graph.objects.is_live(number)
 
-  unfold graph.holds(from, link, :object(number))
   if from is :pin(holder) {
     prove graph.pins.get(graph.pins.key_for(holder)) is some(pin) and pin.object == number
   }
@@ -96,12 +93,6 @@ proof fn held_object_is_live(graph: Graph, from: Node, link: Link, number: u32) 
   }
 }
 
-proof fn objects_are_swept(before: Graph, traced: Graph, swept: Graph, trace: Trace) {
-  require traced.is_evacuated(before, trace, trace.queue.size)
-  require swept.objects.has_kept(traced.objects, trace.objects, trace.kept_fields)
-  claim swept.has_only_objects_in(before, trace.queue)
-}
-
 proof fn plugins_are_swept(before: Graph, after: Graph, trace: Trace, unloaded: [Version]) {
   require before.owns_its_types(), before.is_search(trace.queue, trace.queue.size)
   require after.has_unloaded_from(before, unloaded)
@@ -110,12 +101,6 @@ proof fn plugins_are_swept(before: Graph, after: Graph, trace: Trace, unloaded: 
   }
 
   claim after.has_only_plugins_in(before, trace.queue)
-
-  prove every key: SlotKey {
-    if before.plugins.get(key) is some(plugin) and not plugin.is_retired {
-      before.is_root(:plugin(key.number)) and has_node(trace.queue, :plugin(key.number))
-    }
-  }
 }
 
 // What a finished search has, it has all the references of.

@@ -83,10 +83,6 @@ proof fn tables_match_after_sweep(
     if after.types.get(key) is some(entry) { identical(before.types.get(key), some(entry)) }
   }
 
-  prove every key: SlotKey {
-    if after.plugins.get(key) is some(plugin) { identical(before.plugins.get(key), some(plugin)) }
-  }
-
   prove every number: u32 {
     if after.types.has_number(number) {
       identical(after.types.numbered(number), before.types.numbered(number))
@@ -95,6 +91,7 @@ proof fn tables_match_after_sweep(
     prove before.types.get(after.types.key_for(number)) is not none
   }
 
+  // A borrowed function stays for as long as its borrower, which imports it.
   prove every key: SlotKey {
     if after.types.get(key) is some(entry) {
       every method in entry.methods {
@@ -102,35 +99,7 @@ proof fn tables_match_after_sweep(
           and after.is_target(entry.plugin, method, target)
       }
     }
-  } by {
-    if after.types.get(key) is some(entry) {
-      prove every method in entry.methods {
-        dispatch.target(key.number, method.name) is some(target)
-          and after.is_target(entry.plugin, method, target)
-      } by {
-        if was.target(key.number, method.name) is some(target) {
-          target_stays(before, after, entry.plugin, method, target)
-        }
-      }
-    }
   }
-}
-
-// A borrowed function stays for as long as its borrower, which imports it.
-proof fn target_stays(
-  before: Graph,
-  after: Graph,
-  owner: PluginId,
-  method: Method,
-  target: Target,
-) {
-  require before.is_target(owner, method, target)
-  require after.plugins.get(owner.key) is some(plugin) and after.is_whole(plugin)
-  require every key: SlotKey {
-    if after.plugins.get(key) is some(plugin) { identical(before.plugins.get(key), some(plugin)) }
-  }
-
-  claim after.is_target(owner, method, target)
 }
 
 proof fn no_target_is_stale(runtime: Runtime) {

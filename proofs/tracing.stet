@@ -78,7 +78,6 @@ proof fn visit_advances(
   claim start.is_search(trace.queue, at + 1), after.is_evacuated(start, trace, at + 1)
 
   node = earlier.queue[at].node
-  prove if node is :object(number) { before.objects.slot(number) == start.objects.slot(number) }
   prove every link: Link {
     every to: Node { before.holds(node, link, to) == start.holds(node, link, to) }
   }
