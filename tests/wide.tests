@@ -62,6 +62,21 @@ test "each of many places holds a version by itself" {
     }
 
     expect links == expected
+
+    // Steps share their texts, so each explanation has to name its own place and version.
+    words = report.explain(version) else panic("it lingers")
+    expect words.starts_with("layout v{n} is still loaded") and words.ends_with("layout v{n}")
+    if place is :global {
+      expect words.contains("wide v1, whose global global {n} holds")
+    }
+
+    if place is :local {
+      expect words.contains("local {n} of a call of function 0 in wide v1")
+    }
+
+    if place is :field {
+      expect words.contains("type 0 from wide v1, whose field {n} holds")
+    }
   }
 }
 
