@@ -79,20 +79,28 @@ An object takes 24 bytes, and 4 for each field. A collection borrows 16 more for
 
 ## What's proved
 
-- A call site gives the same answer as a fresh lookup in the method table that the type number has now, and unloading a type empties its table. So a reused type number never matches a call cached for its former owner. That the runtime fills each table from the manifest, and passes on every type that it unloads, is only tested.
-- Allocating an object never takes a live one's slot, or brings back a freed one's id.
-- In the tables of plug-ins, types, pins, calls and call sites, adding or removing an entry leaves the others alone, and a removed entry's id finds nothing after later additions and removals.
-- A call on a `Runtime` that fails changes nothing. Which calls fail is only tested.
+These hold after any sequence of calls on a runtime. A thing is *reachable* if a chain of references leads to it from a pin, a running call or a plug-in that isn't retired. holding.stet defines that, apart from the collector's code.
+
+- **What stays and what goes.** A collection keeps exactly the plug-ins and the objects that are reachable. So a plug-in stays while one of its objects is reachable, one of its calls is running, or a plug-in that stays imports it, and retired plug-ins that hold only each other go together. `unloaded` and `lingering` have just the versions that went and the retired ones that stayed.
+- **Whole plug-ins.** One that stays keeps all of its types, code and globals, and one that goes leaves none of its types. An object that stays keeps its type, its value and its fields.
+- **Nothing dangles.** No pin, call, field, global, import or type refers to anything that was freed, and an object's type is always loaded (soundness.stet). No cached target is left pointing into an unloaded plug-in.
+- **Holding paths.** `holding_path` has a path for each lingering version, and for no other. It starts at a root, each step is a reference that was there when `collect` was called, and no chain is shorter.
+- **One scan.** A collection makes its pass once, and fetches each reachable object's fields from the heap once. Nothing else in it reads a field from the heap. That counts calls, and isn't a limit on time.
+- **The right code.** `resolve` returns the function that the receiver's own manifest names for the site's method, in a plug-in that's loaded, whatever is cached and however type numbers were reused. It fails only if the site or the receiver is gone, or the type lacks that method (methods.stet).
+- **Ids.** The id of a plug-in, type, object, pin, call or call site that was freed never finds anything again. Only `collect` frees a plug-in or an object. A pin holds its object until its own `unpin`, a call holds its code and its receiver until its own `end_call`, and an import lasts as long as its importer (changes.stet).
+- **Failures.** A call on a `Runtime` that fails changes nothing.
+
+The proofs are about calls that return, so they don't rule out a panic or a loop that never ends. They rely on the claims of Stet's `bitset` package. Their lemmas are in proofs/.
 
 ## What's only tested
 
-The collector's pass isn't proved. Tests run generated actions on the runtime and on a plain model (tests/model.tests), and check that:
+Tests run generated actions on the runtime and on a plain model (tests/model.tests), with plug-ins of random shapes. Others have hundreds of types, globals, locals, fields or imports in one place. They check most of the above again, and are all that checks:
 
-- a plug-in stays while one of its objects is reachable, one of its calls is running, or a plug-in that stays imports it
-- any other retired plug-in goes whole in one collection, cycles included
-- the objects that stay keep their fields, and the ids of the others stay stale
-- each holding path is real, and as short as any
-
-The tests also check, after collections, that no field, root or cached target refers to anything that was freed.
+- that `set_field`, `set_global`, `set_local` and `set_value` change just the place that they're given, and that the calls which read those places return what's there. The proofs start from what's stored.
+- which versions `load` and `retire` mark as retired
+- that valid calls are accepted and bad ones refused, and with which `Problem`. Whether a call fails is proved only for `resolve` and `add_import`.
+- the words of `explain` and of each step, the names in a report, and the counts in a report and in `usage`
+- that a call site is freed with the plug-in that it's in, that a cache saves lookups, and which entry a full one drops
+- that paths share their steps, and that large heaps are collected without a panic
 
 Indexes and counts are checked at run time. Running out of 32-bit numbers is tested for objects and fields, with lowered limits, and not for the other tables.

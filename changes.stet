@@ -1,4 +1,5 @@
-// What a call may not change. Only claims use this.
+// What a call may not change. Only claims use this. The functions are `internal` because
+// `stet check` reports a private one as unused if only a `claim every pub method` names it.
 
 part of unload
 

@@ -317,7 +317,7 @@ spec fn Graph.is_retired(self, key: SlotKey) -> Bool {
   @plugins.get(key) is some(plugin) and plugin.is_retired
 }
 
-// A plug-in's entry owns its code and globals, and this is the only place that removes a type.
+// A plug-in's entry owns its code and globals, and a type is only ever removed along with it.
 // Returns how many cached targets were cleared.
 fn Graph.unload(edit self, versions: [Version], edit dispatch: Dispatch) -> Int {
   proved require @owns_its_types()
@@ -341,6 +341,8 @@ fn Graph.unload(edit self, versions: [Version], edit dispatch: Dispatch) -> Int 
   dispatch.unload(plugins, types)
 }
 
+// Adds the numbers of the plug-in's types to `numbers`, so that their cached targets can be
+// cleared.
 fn remove_types(edit types: Slots<Type>, plugin: Plugin, edit numbers: BitSet) {
   proved require every _, id in plugin.types { types.get(id.key) is not none }
   claim every key: SlotKey {

@@ -63,6 +63,7 @@ Problem is Shown {
 }
 
 pub type Runtime { graph: Graph, dispatch: Dispatch }
+  // The collector starts from the current versions, so none may be missing or retired.
   claim @graph.lists_current_versions()
   // Nothing refers to anything that was freed, and no plug-in is loaded in part.
   claim @graph.is_sound()
