@@ -96,6 +96,39 @@ fn history(count: Int) {
   verify(report.explain(oldest)?.lines().size == versions + 4, "each version takes one line")
 }
 
+// One list of the archive's own entries leads to a page of each version. So the paths are long, and
+// their explanations are short.
+fn archive(count: Int) {
+  var runtime = Runtime.new(), head: ObjectId? = none
+  entry_type = runtime.type_named(runtime.load(layout(0, "archive")), "Page")
+  for version in 0..versions {
+    page = runtime.allocate(reload(edit runtime, version))
+    for n in 0..count / versions {
+      entry = runtime.allocate(entry_type)
+      runtime.set_field(entry, 0, head)
+      if n == 0 { runtime.set_field(entry, 1, page) }
+      head = entry
+    }
+  }
+
+  _ = runtime.pin("archive", head else panic("there are entries"))
+  start = Clock.monotonic()
+  report = runtime.collect()
+  collected = Clock.monotonic()
+  line_count = explain_all(report)
+  explaining = Clock.monotonic() - collected
+  print_time("explain each version that one list holds", collected, versions - 1)
+  verify(line_count == 7 * (versions - 1), "the list takes one line")
+  verify(explaining <= (collected - start) * 10, "explaining doesn't dwarf the collection")
+}
+
+// Returns how many lines that took.
+fn explain_all(report: Report) -> Int {
+  report.lingering.sum(version => {
+    (report.explain(version.id) else panic("it lingers")).count("\n") + 1
+  })
+}
+
 // Each version imports the one before, so one path leads through them all.
 fn import_chain(count: Int) {
   var runtime = Runtime.new()
@@ -158,6 +191,7 @@ fn main() {
   Console.print("{count.with_commas()} objects")
   tangle(count)
   history(count)
+  archive(count)
   import_chain(count / 10)
   busy_day(count)
   cached_calls(count)
