@@ -122,6 +122,62 @@ fn archive(count: Int) {
   verify(explaining <= (collected - start) * 10, "explaining doesn't dwarf the collection")
 }
 
+// Grows a random tree of lists from a pin, with a page of a new version at the end of each. A list
+// has `length` cells, and starts at the end of an earlier one, through either field.
+fn tree_of_lists(seed: Int, list_count: Int, length: Int) -> Report {
+  var runtime = Runtime.new(), rng = random.new(seed)
+  cell_types =
+    ["archive", "index"].map(name => { runtime.type_named(runtime.load(layout(0, name)), "Page") })
+
+  var page_types = List.filled_by(list_count, version => reload(edit runtime, version))
+  rng.shuffle(edit page_types)
+  root = runtime.allocate(cell_types[0], extra_fields: list_count)
+  _ = runtime.pin("tree", root)
+
+  // The further back a list may start, the bushier the tree is.
+  reach = 1 << rng.below(8)
+  var ends: List<ObjectId> = [root]
+  for n, page_type in page_types {
+    (cell_type, link) = (cell_types[rng.below(2)], rng.below(2))
+    end = runtime.allocate(cell_type, extra_fields: list_count)
+    runtime.set_field(end, 0, runtime.allocate(page_type))
+    var head = end
+    for _ in 1..length {
+      cell = runtime.allocate(cell_type)
+      runtime.set_field(cell, link, head)
+      head = cell
+    }
+
+    runtime.set_field(ends[n - rng.below(min(reach, n + 1))], 2 + n, head)
+    ends.push(end)
+  }
+
+  runtime.collect()
+}
+
+// An explanation's time should depend on its lines, and not on how many objects they stand for. So
+// longer lists in the same tree should change only the counts.
+fn stretched_trees(count: Int) {
+  list_count = 200
+  for seed in 0..8 {
+    short = tree_of_lists(seed, list_count, 3)
+    long = tree_of_lists(seed, list_count, count / list_count)
+    verify(explain_all(long) == explain_all(short), "longer lists take no more lines")
+    verify(time_to_explain(long) <= time_to_explain(short) * 10, "longer lists take no more time")
+  }
+}
+
+// This takes the best of several tries, so that a busy machine doesn't decide it.
+fn time_to_explain(report: Report) -> Duration {
+  times = List.filled_by(5, _ => {
+    start = Clock.monotonic()
+    _ = explain_all(report)
+    Clock.monotonic() - start
+  })
+
+  times.min() else panic("there are five")
+}
+
 // Returns how many lines that took.
 fn explain_all(report: Report) -> Int {
   report.lingering.sum(version => {
@@ -191,6 +247,7 @@ fn main() {
   Console.print("{count.with_commas()} objects")
   tangle(count)
   history(count)
+  stretched_trees(count)
   archive(count)
   import_chain(count / 10)
   busy_day(count)
