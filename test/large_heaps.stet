@@ -163,19 +163,26 @@ fn stretched_trees(count: Int) {
     short = tree_of_lists(seed, list_count, 3)
     long = tree_of_lists(seed, list_count, count / list_count)
     verify(explain_all(long) == explain_all(short), "longer lists take no more lines")
-    verify(time_to_explain(long) <= time_to_explain(short) * 10, "longer lists take no more time")
+    verify(
+      micros_to_explain(long) <= micros_to_explain(short) * 10,
+      "longer lists take no more time",
+    )
   }
 }
 
-// This takes the best of several tries, so that a busy machine doesn't decide it.
-fn time_to_explain(report: Report) -> Duration {
-  times = List.filled_by(5, _ => {
-    start = Clock.monotonic()
-    _ = explain_all(report)
-    Clock.monotonic() - start
-  })
+// Each version counts its best of five tries. A try takes microseconds, so a busy machine can't
+// interrupt them all, and it has ten calls, so that the clock can see it.
+fn micros_to_explain(report: Report) -> Int {
+  report.lingering.sum(version => {
+    var best = Int.max_value()
+    for _ in 0..5 {
+      start = Clock.monotonic()
+      for _ in 0..10 { verify(report.explain(version.id) is not none, "it lingers") }
+      best = min(best, (Clock.monotonic() - start).micros())
+    }
 
-  times.min() else panic("there are five")
+    best
+  })
 }
 
 // Returns how many lines that took.
