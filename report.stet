@@ -55,7 +55,10 @@ type Paths {
   }
 
 // `text` is a position in `texts`, and `previous` is the step that's one nearer to the root.
-type SharedStep { holder: Holder, link: Link, text: u32, previous: u32? }
+type SharedStep { holder: Holder, link: Link, text: u32, previous: u32?, run: Run }
+
+// The steps in a row that end with this one and share its text. `start` is the first of them.
+type Run { start: u32, size: u32 }
 
 type Ending { last_step: u32, title: Text }
 
@@ -76,19 +79,33 @@ pub fn Report.holding_path(self, plugin: PluginId) -> List<Step>? {
   path
 }
 
-// Returns the holding path in words, with a line for each step. Steps in a row that read alike, as
-// along a linked list, share a line.
+// Returns the holding path in words, with a line for each step. Steps in a row through the same
+// field of the same type, as along a linked list, share a line, and take no longer than one step.
 pub fn Report.explain(self, plugin: PluginId) -> Text? {
   ending = try @paths.endings.get(plugin)
-  texts = @paths.steps_to(ending).map(at => @paths.steps[at].text)
   var lines = "{ending.title} is still loaded, because\n"
-  for run in texts.chunks_by(text => text) {
-    lines.add("  {@paths.texts.value_at(run[0])}")
-    if run.size > 1 { lines.add(" ({run.size.with_commas()} of these in a row)") }
+  for run in @paths.runs_to(ending) {
+    lines.add("  {@paths.texts.value_at(@paths.steps[run.start].text)}")
+    if run.size > 1 {
+      lines.add(" ({Int(run.size).with_commas()} of these in a row)")
+    }
+
     lines.add("\n")
   }
 
   lines + "  {ending.title}"
+}
+
+fn Paths.runs_to(self, ending: Ending) -> List<Run> {
+  var runs = List<Run>(), last_step: u32? = ending.last_step
+  while last_step is some(at) {
+    run = @steps[at].run
+    runs.push(run)
+    last_step = @steps[run.start].previous
+  }
+
+  runs.reverse()
+  runs
 }
 
 fn Paths.steps_to(self, ending: Ending) -> List<u32> {
@@ -207,9 +224,16 @@ fn Graph.add_step(self, edit paths: Paths, holder: Node, held: Visit, previous: 
     paths.texts.position_or_insert((subject, link), @describe(holder, link))
   }
 
-  paths.steps.push(SharedStep { holder: @holder(holder), link, text: u32(text), previous })
+  number = u32(paths.steps.size)
+  run = if previous is some(at) and paths.steps[at].text == text {
+    Run { start: paths.steps[at].run.start, size: paths.steps[at].run.size + 1 }
+  } else {
+    Run { start: number, size: 1 }
+  }
+
+  paths.steps.push(SharedStep { holder: @holder(holder), link, text: u32(text), previous, run })
   paths.arrivals = proof_only(paths.arrivals + [Arrival { node: held.node, distance }])
-  u32(paths.steps.size - 1)
+  number
 }
 
 fn link_between(holder: Node, held: Visit) -> Link {

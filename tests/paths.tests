@@ -64,6 +64,34 @@ test "the shorter of two paths is chosen, whichever was made first" {
     """
 }
 
+test "versions along one list each count just the steps that lead to them" {
+  var runtime = Runtime.new()
+  versions = List.filled_by(3, n => runtime.load(layout("v{n}")))
+  current = runtime.load(layout("current"))
+
+  // Paths are stored in the versions' order, so a later one may extend a run or leave it midway.
+  order = each([0, 1, 2], [0, 2, 1], [1, 0, 2], [1, 2, 0], [2, 0, 1], [2, 1, 0])
+  var head = new_page(edit runtime, current)
+  for n in reverse order {
+    runtime.set_field(head, body, new_page(edit runtime, versions[n]))
+    head = chain(edit runtime, current, 4, head)
+  }
+
+  _ = runtime.pin("list", head)
+  report = runtime.collect()
+  for place, n in order {
+    expect report.explain(versions[n]) == """
+      layout v{n} is still loaded, because
+        the pin "list" holds
+        an object of type Page from layout current, whose field next holds ({4 * (place + 1)} of these in a row)
+        an object of type Page from layout current, whose field body holds
+        an object of type Page, which keeps
+        the type Page, which belongs to
+        layout v{n}
+      """
+  }
+}
+
 test "a path can lead through other retired versions, by imports and globals" {
   var runtime = Runtime.new()
   fonts = runtime.load(layout("v1", "fonts"))
