@@ -7,6 +7,7 @@ part of unload
 pub fn Runtime.add_call_site(edit self, method: Str, inside: PluginId? = none) -> CallSiteId
     fails Problem {
   claim if succeeds { @dispatch.method_at(result.key) == method }
+  claim if succeeds and inside is some(plugin) { @is_loaded(plugin) }
 
   if inside is some(plugin) { _ = @plugin(plugin) }
   key = @dispatch.add_site(method, inside?.key.number) else fail :full
@@ -14,6 +15,9 @@ pub fn Runtime.add_call_site(edit self, method: Str, inside: PluginId? = none) -
 }
 
 pub fn Runtime.remove_call_site(edit self, site: CallSiteId) fails Problem {
+  claim succeeds == ((old @dispatch).method_at(site.key) is not none)
+  claim @dispatch.method_at(site.key) is none
+
   if not @dispatch.remove_site(site.key) { fail :stale_call_site }
 }
 

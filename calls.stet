@@ -10,6 +10,11 @@ type Call { function: FunctionId, receiver: u32, locals: List<u32> }
 // different requests do.
 pub fn Runtime.begin_call(edit self, function: FunctionId, receiver: ObjectId? = none) -> CallId
     fails Problem {
+  claim succeeds
+    == ((old self).is_loaded(function.plugin)
+      and (old self).can_store(receiver)
+      and (old @graph.calls).has_room(1))
+
   claim if succeeds {
     @graph.calls.get(result.key) is some(call)
       and call.function == function
@@ -24,6 +29,7 @@ pub fn Runtime.begin_call(edit self, function: FunctionId, receiver: ObjectId? =
 }
 
 pub fn Runtime.end_call(edit self, call: CallId) fails Problem {
+  claim succeeds == ((old @graph.calls).get(call.key) is not none)
   claim @graph.calls.get(call.key) is none
   claim every other: SlotKey {
     other == call.key or @graph.calls.get(other) == (old @graph.calls).get(other)
@@ -33,14 +39,22 @@ pub fn Runtime.end_call(edit self, call: CallId) fails Problem {
 }
 
 pub fn Runtime.local(self, call: CallId, position: Int) -> ObjectId? fails Problem {
+  claim succeeds == @has_local(call, position)
+
   @object_in(@call(call).locals, position)
 }
 
 pub fn Runtime.set_local(edit self, call: CallId, position: Int, target: ObjectId?) fails Problem {
+  claim succeeds == ((old self).has_local(call, position) and (old self).can_store(target))
+
   reference = @reference_to(target)
   store(edit @call(call).locals, position, reference)
 }
 
 fn Runtime.call(self, id: CallId) -> edit Call fails Problem {
   @graph.calls.get(id.key) else fail :stale_call
+}
+
+spec fn Runtime.has_local(self, id: CallId, position: Int) -> Bool {
+  @graph.calls.get(id.key) is some(call) and 0 <= position < call.locals.size
 }

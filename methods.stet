@@ -12,6 +12,10 @@ spec fn Graph.declares(self, id: PluginId, type_spec: TypeSpec) -> Bool {
     and entry.methods == type_spec.methods
 }
 
+spec fn Graph.function_at(self, id: FunctionId) -> Function? {
+  if @plugins.get(id.plugin.key) is some(plugin) { plugin.functions.get(id.position) } else { none }
+}
+
 spec fn Graph.type_entry_of(self, object: ObjectId) -> Type? {
   if @objects.header(object.key) is some(header) {
     @types.numbered(header.type_number)

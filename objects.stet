@@ -26,30 +26,42 @@ pub fn Runtime.is_allocated(self, object: ObjectId) -> Bool {
 }
 
 pub fn Runtime.type_of(self, object: ObjectId) -> TypeId fails Problem {
+  claim succeeds == @is_allocated(object)
+
   TypeId { key: @graph.types.key_at(@header(object).type_number) }
 }
 
 // Each object carries one number for the host's own use.
 pub fn Runtime.value(self, object: ObjectId) -> Int fails Problem {
+  claim succeeds == @is_allocated(object)
+
   _ = @header(object)
   @graph.objects.value_at(object.key.number)
 }
 
 pub fn Runtime.set_value(edit self, object: ObjectId, value: Int) fails Problem {
+  claim succeeds == (old self).is_allocated(object)
+
   _ = @header(object)
   @graph.objects.value_at(object.key.number) = value
 }
 
 pub fn Runtime.field_count(self, object: ObjectId) -> Size fails Problem {
+  claim succeeds == @is_allocated(object)
+
   @header(object).field_count
 }
 
 pub fn Runtime.field(self, object: ObjectId, position: Int) -> ObjectId? fails Problem {
+  claim succeeds == @has_field(object, position)
+
   @object_in(@graph.objects.fields_of(@header(object)), position)
 }
 
 pub fn Runtime.set_field(edit self, object: ObjectId, position: Int, target: ObjectId?)
     fails Problem {
+  claim succeeds == ((old self).has_field(object, position) and (old self).can_store(target))
+
   header = @header(object)
   reference = @reference_to(target)
   if not 0 <= position < header.field_count { fail :out_of_range(position) }
@@ -57,17 +69,22 @@ pub fn Runtime.set_field(edit self, object: ObjectId, position: Int, target: Obj
 }
 
 pub fn Runtime.global(self, plugin: PluginId, position: Int) -> ObjectId? fails Problem {
+  claim succeeds == @has_global(plugin, position)
+
   @object_in(@plugin(plugin).globals, position)
 }
 
 pub fn Runtime.set_global(edit self, plugin: PluginId, position: Int, target: ObjectId?)
     fails Problem {
+  claim succeeds == ((old self).has_global(plugin, position) and (old self).can_store(target))
+
   reference = @reference_to(target)
   store(edit @plugin(plugin).globals, position, reference)
 }
 
 // Keeps an object alive for the host until `unpin`. The label names the pin in holding paths.
 pub fn Runtime.pin(edit self, label: Str, object: ObjectId) -> PinId fails Problem {
+  claim succeeds == ((old self).is_allocated(object) and (old @graph.pins).has_room(1))
   claim if succeeds { @graph.pins.get(result.key)?.object == object.key.number }
 
   _ = @header(object)
@@ -76,6 +93,7 @@ pub fn Runtime.pin(edit self, label: Str, object: ObjectId) -> PinId fails Probl
 }
 
 pub fn Runtime.unpin(edit self, pin: PinId) fails Problem {
+  claim succeeds == ((old @graph.pins).get(pin.key) is not none)
   claim @graph.pins.get(pin.key) is none
   claim every other: SlotKey {
     other == pin.key or @graph.pins.get(other) == (old @graph.pins).get(other)
@@ -103,4 +121,16 @@ fn Runtime.object_in(self, references: [u32], position: Int) -> ObjectId? fails 
 fn store(edit references: [u32], position: Int, reference: u32) fails Problem {
   if not 0 <= position < references.size { fail :out_of_range(position) }
   references[position] = reference
+}
+
+spec fn Runtime.has_field(self, object: ObjectId, position: Int) -> Bool {
+  @graph.objects.header(object.key) is some(header) and 0 <= position < header.field_count
+}
+
+spec fn Runtime.has_global(self, id: PluginId, position: Int) -> Bool {
+  @graph.plugins.get(id.key) is some(plugin) and 0 <= position < plugin.globals.size
+}
+
+spec fn Runtime.can_store(self, target: ObjectId?) -> Bool {
+  if target is some(object) { @is_allocated(object) } else { true }
 }

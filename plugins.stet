@@ -229,6 +229,8 @@ fn positions_by_name(names: [Text]) -> Map<Text, u32> fails Problem {
 
 // Lets a collection unload this version once nothing holds it. Until then it works as before.
 pub fn Runtime.retire(edit self, id: PluginId) fails Problem {
+  claim succeeds == (old self).is_loaded(id)
+
   edit plugin = @plugin(id)
   if plugin.is_retired { return }
   plugin.is_retired = true
@@ -252,24 +254,39 @@ pub fn Runtime.current_version(self, name: Str) -> PluginId? { @graph.current.ge
 pub fn Runtime.is_loaded(self, id: PluginId) -> Bool { @graph.plugins.get(id.key) is not none }
 
 pub fn Runtime.version(self, id: PluginId) -> Version fails Problem {
+  claim succeeds == @is_loaded(id)
+
   plugin = @plugin(id)
   Version { id, name: plugin.name, version: plugin.version }
 }
 
 pub fn Runtime.type_named(self, plugin: PluginId, name: Str) -> TypeId fails Problem {
+  claim succeeds == (@graph.plugins.get(plugin.key) is some(entry) and entry.types.has(name))
+
   @plugin(plugin).types.get(name) else fail :unknown_name(name)
 }
 
 pub fn Runtime.function_named(self, plugin: PluginId, name: Str) -> FunctionId fails Problem {
+  claim if succeeds {
+    result.plugin == plugin and @graph.function_at(result)?.name == name
+  }
+
   position = @plugin(plugin).function_positions.get(name) else fail :unknown_name(name)
   FunctionId { plugin, position }
 }
 
 pub fn Runtime.function(self, id: FunctionId) -> read Function fails Problem {
+  claim succeeds == @is_loaded(id.plugin)
+  claim if succeeds { @graph.function_at(id) == result }
+
   @plugin(id.plugin).functions[id.position]
 }
 
-pub fn Runtime.plugin_of(self, id: TypeId) -> PluginId fails Problem { @type_entry(id).plugin }
+pub fn Runtime.plugin_of(self, id: TypeId) -> PluginId fails Problem {
+  claim succeeds == (@graph.types.get(id.key) is not none)
+
+  @type_entry(id).plugin
+}
 
 // The number that objects and caches store for this type. A later type may be given the same one.
 pub fn TypeId.number(self) -> u32 { @key.number }
