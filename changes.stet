@@ -54,3 +54,31 @@ internal spec fn Graph.keeps_pins_of(self, before: Graph) -> Bool {
     if before.pins.get(key) is some(was) { @pins.get(key) == was }
   }
 }
+
+// Every other plug-in is as it was, and none has been added.
+spec fn Graph.has_plugins_of(self, before: Graph, except_for: PluginId) -> Bool {
+  every key: SlotKey {
+    key == except_for.key or identical(@plugins.get(key), before.plugins.get(key))
+  }
+}
+
+// The plug-ins of this name have been retired, and only `added` is new.
+spec fn Graph.has_replaced(self, before: Graph, name: Str, added: PluginId) -> Bool {
+  before.plugins.get(added.key) is none and every key: SlotKey {
+    if before.plugins.get(key) is some(was) {
+      identical(
+        @plugins.get(key),
+        some(Plugin { ..was, is_retired: was.is_retired or was.name == name }),
+      )
+    } else {
+      key == added.key or @plugins.get(key) is none
+    }
+  }
+}
+
+// The place at this position holds the target, and the others are as they were.
+spec fn has_stored(references: [u32], before: [u32], position: Int, target: ObjectId?) -> Bool {
+  references.size == before.size and every at, reference in references {
+    reference == if at == position { target?.key.number else no_object } else { before[at] }
+  }
+}

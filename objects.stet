@@ -77,6 +77,13 @@ pub fn Runtime.global(self, plugin: PluginId, position: Int) -> ObjectId? fails 
 pub fn Runtime.set_global(edit self, plugin: PluginId, position: Int, target: ObjectId?)
     fails Problem {
   claim succeeds == ((old self).has_global(plugin, position) and (old self).can_store(target))
+  claim @graph.has_plugins_of(old @graph, plugin)
+  claim if succeeds {
+    (old @graph.plugins).get(plugin.key) is some(was)
+      and @graph.plugins.get(plugin.key) is some(entry)
+      and identical(entry, Plugin { ..was, globals: entry.globals })
+      and has_stored(entry.globals, was.globals, position, target)
+  }
 
   reference = @reference_to(target)
   store(edit @plugin(plugin).globals, position, reference)

@@ -60,6 +60,18 @@ pub fn Runtime.load(edit self, take manifest: Manifest) -> PluginId fails Proble
       and every type_spec in manifest.types { @graph.declares(result, type_spec) }
   }
 
+  // It's current and holds nothing more, and it retires just the other versions of its name.
+  claim if succeeds {
+    @graph.plugins.get(result.key) is some(plugin)
+      and plugin.name == manifest.name
+      and not plugin.is_retired
+      and (every imported in plugin.imports { manifest.imports.has(imported) })
+      and plugin.globals.size == manifest.globals.size
+      and every reference in plugin.globals { reference == no_object }
+  }
+
+  claim if succeeds { @graph.has_replaced(old @graph, manifest.name, result) }
+
   // Everything is checked first, so that a bad manifest leaves the old version in service.
   imports = Set.of(manifest.imports)
   function_positions = @check_manifest(manifest, imports)
@@ -121,7 +133,8 @@ fn Graph.add_plugin(edit self, take plugin: Plugin) -> PluginId {
   proved require not plugin.is_retired and plugin.types.is_empty() and @is_whole(plugin)
   claim @is_sound() and @lists_current_versions()
   claim @has_only_added_to(old self) and identical(@types, old @types)
-  claim identical(@plugins.get(result.key), some(plugin)) and (old @plugins).get(result.key) is none
+  claim identical(@plugins.get(result.key), some(plugin))
+    and @has_replaced(old self, plugin.name, result)
 
   name = plugin.name
   id = PluginId { key: @plugins.insert(plugin) }
@@ -134,11 +147,13 @@ fn Graph.add_types(edit self, id: PluginId, take types: List<TypeSpec>, edit dis
   proved require has_no_name_twice(types) and @can_add(id, types)
   claim @is_sound() and @lists_current_versions() and @matches(dispatch)
   claim dispatch.has_sites_of(old dispatch)
+  claim @has_changed_only_types_of(old self, id)
   claim @has_only_added_to(old self) and every type_spec in types { @declares(id, type_spec) }
 
   for done, type_spec in take types {
     invariant @has_only_added_to(old self) and @can_add(id, (old types)[done..])
     invariant every earlier in 0..done { @declares(id, (old types)[earlier]) }
+    invariant @has_changed_only_types_of(old self, id)
 
     spec before = self
     spec dispatch_before = dispatch
@@ -230,6 +245,10 @@ fn positions_by_name(names: [Text]) -> Map<Text, u32> fails Problem {
 // Lets a collection unload this version once nothing holds it. Until then it works as before.
 pub fn Runtime.retire(edit self, id: PluginId) fails Problem {
   claim succeeds == (old self).is_loaded(id)
+  claim @graph.has_plugins_of(old @graph, id)
+  claim if (old @graph.plugins).get(id.key) is some(was) {
+    identical(@graph.plugins.get(id.key), some(Plugin { ..was, is_retired: true }))
+  }
 
   edit plugin = @plugin(id)
   if plugin.is_retired { return }
@@ -241,8 +260,14 @@ pub fn Runtime.retire(edit self, id: PluginId) fails Problem {
 // lasts until the importer is unloaded.
 pub fn Runtime.add_import(edit self, importer: PluginId, imported: PluginId) fails Problem {
   claim succeeds == ((old self).is_loaded(importer) and (old self).is_loaded(imported))
+  claim @graph.has_plugins_of(old @graph, importer)
   claim if succeeds {
-    @graph.plugins.get(importer.key) is some(plugin) and plugin.imports.has(imported)
+    (old @graph.plugins).get(importer.key) is some(was)
+      and @graph.plugins.get(importer.key) is some(plugin)
+      and identical(plugin, Plugin { ..was, imports: plugin.imports })
+      and every id: PluginId {
+        plugin.imports.has(id) == (was.imports.has(id) or id == imported)
+      }
   }
 
   _ = @plugin(imported)

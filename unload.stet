@@ -82,6 +82,11 @@ pub type Runtime { graph: Graph, dispatch: Dispatch }
   }
   claim every pub method except [end_call] { @graph.keeps_calls_of(old @graph) }
   claim every pub method except [unpin] { @graph.keeps_pins_of(old @graph) }
+  // Nothing gains or loses a holder behind the host's back. The calls that are let off here say
+  // for themselves what they change.
+  claim every pub method except [load, retire, add_import, set_global, collect] {
+    identical(@graph.plugins, old @graph.plugins)
+  }
 
 // Everything that can hold or be held. A Runtime's claims have to be true whenever it's passed to a
 // function, so a helper that runs in the middle of a load or a collection takes only this.

@@ -71,3 +71,10 @@ spec fn Graph.has_only_added_to(self, before: Graph) -> Bool {
       if before.types.get(key) is some(entry) { identical(@types.get(key), some(entry)) }
     }
 }
+
+spec fn Graph.has_changed_only_types_of(self, before: Graph, id: PluginId) -> Bool {
+  @has_plugins_of(before, id)
+    and before.plugins.get(id.key) is some(was)
+    and @plugins.get(id.key) is some(plugin)
+    and identical(plugin, Plugin { ..was, types: plugin.types })
+}
