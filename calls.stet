@@ -19,7 +19,11 @@ pub fn Runtime.begin_call(edit self, function: FunctionId, receiver: ObjectId? =
     @graph.calls.get(result.key) is some(call)
       and call.function == function
       and call.receiver == (receiver?.key.number else no_object)
+      and call.locals.size == @graph.function_at(function)?.local_count
+      and every local in call.locals { local == no_object }
   }
+
+  claim if succeeds { @graph.calls.has_only_changed(old @graph.calls, result.key) }
 
   local_count = @function(function).local_count
   reference = @reference_to(receiver)
@@ -31,21 +35,28 @@ pub fn Runtime.begin_call(edit self, function: FunctionId, receiver: ObjectId? =
 pub fn Runtime.end_call(edit self, call: CallId) fails Problem {
   claim succeeds == ((old @graph.calls).get(call.key) is not none)
   claim @graph.calls.get(call.key) is none
-  claim every other: SlotKey {
-    other == call.key or @graph.calls.get(other) == (old @graph.calls).get(other)
-  }
+  claim @graph.calls.has_only_changed(old @graph.calls, call.key)
 
   if @graph.calls.remove(call.key) is none { fail :stale_call }
 }
 
 pub fn Runtime.local(self, call: CallId, position: Int) -> ObjectId? fails Problem {
   claim succeeds == @has_local(call, position)
+  claim if succeeds and @graph.calls.get(call.key) is some(entry) {
+    @is_id_of(result, entry.locals[position])
+  }
 
   @object_in(@call(call).locals, position)
 }
 
 pub fn Runtime.set_local(edit self, call: CallId, position: Int, target: ObjectId?) fails Problem {
   claim succeeds == ((old self).has_local(call, position) and (old self).can_store(target))
+  claim @graph.calls.has_only_changed(old @graph.calls, call.key)
+  claim if succeeds {
+    (old @graph.calls).get(call.key) is some(was)
+      and @graph.calls.get(call.key) is some(entry)
+      and has_stored(entry.locals, was.locals, position, target)
+  }
 
   reference = @reference_to(target)
   store(edit @call(call).locals, position, reference)

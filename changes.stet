@@ -55,13 +55,6 @@ internal spec fn Graph.keeps_pins_of(self, before: Graph) -> Bool {
   }
 }
 
-// Every other plug-in is as it was, and none has been added.
-spec fn Graph.has_plugins_of(self, before: Graph, except_for: PluginId) -> Bool {
-  every key: SlotKey {
-    key == except_for.key or identical(@plugins.get(key), before.plugins.get(key))
-  }
-}
-
 // The plug-ins of this name have been retired, and only `added` is new.
 spec fn Graph.has_replaced(self, before: Graph, name: Str, added: PluginId) -> Bool {
   before.plugins.get(added.key) is none and every key: SlotKey {

@@ -16,6 +16,17 @@ pub fn Runtime.allocate(
     @is_allocated(result) and identical(@graph.type_entry_of(result), @graph.types.get(type_id.key))
   }
 
+  claim if succeeds {
+    @graph.objects.value_of(result.key.number) == value
+      and every reference in @graph.objects.references(result.key.number) { reference == no_object }
+  }
+
+  claim every other: ObjectId {
+    if (old self).is_allocated(other) {
+      @graph.objects.has_same_object(old @graph.objects, other.key.number)
+    }
+  }
+
   field_count = @type_entry(type_id).field_names.size + extra_fields
   key = @graph.objects.allocate(type_id.key.number, field_count, value) else fail :full
   ObjectId { key }
@@ -34,6 +45,7 @@ pub fn Runtime.type_of(self, object: ObjectId) -> TypeId fails Problem {
 // Each object carries one number for the host's own use.
 pub fn Runtime.value(self, object: ObjectId) -> Int fails Problem {
   claim succeeds == @is_allocated(object)
+  claim if succeeds { @graph.objects.value_of(object.key.number) == result }
 
   _ = @header(object)
   @graph.objects.value_at(object.key.number)
@@ -41,6 +53,9 @@ pub fn Runtime.value(self, object: ObjectId) -> Int fails Problem {
 
 pub fn Runtime.set_value(edit self, object: ObjectId, value: Int) fails Problem {
   claim succeeds == (old self).is_allocated(object)
+  claim if succeeds {
+    @graph.objects.has_set_value(old @graph.objects, object.key.number, value)
+  }
 
   _ = @header(object)
   @graph.objects.value_at(object.key.number) = value
@@ -54,6 +69,9 @@ pub fn Runtime.field_count(self, object: ObjectId) -> Size fails Problem {
 
 pub fn Runtime.field(self, object: ObjectId, position: Int) -> ObjectId? fails Problem {
   claim succeeds == @has_field(object, position)
+  claim if succeeds {
+    @is_id_of(result, @graph.objects.references(object.key.number)[position])
+  }
 
   @object_in(@graph.objects.fields_of(@header(object)), position)
 }
@@ -61,6 +79,15 @@ pub fn Runtime.field(self, object: ObjectId, position: Int) -> ObjectId? fails P
 pub fn Runtime.set_field(edit self, object: ObjectId, position: Int, target: ObjectId?)
     fails Problem {
   claim succeeds == ((old self).has_field(object, position) and (old self).can_store(target))
+  claim if succeeds {
+    number = object.key.number
+    has_stored(
+      @graph.objects.references(number),
+      (old @graph.objects).references(number),
+      position,
+      target,
+    )
+  }
 
   header = @header(object)
   reference = @reference_to(target)
@@ -70,6 +97,9 @@ pub fn Runtime.set_field(edit self, object: ObjectId, position: Int, target: Obj
 
 pub fn Runtime.global(self, plugin: PluginId, position: Int) -> ObjectId? fails Problem {
   claim succeeds == @has_global(plugin, position)
+  claim if succeeds and @graph.plugins.get(plugin.key) is some(entry) {
+    @is_id_of(result, entry.globals[position])
+  }
 
   @object_in(@plugin(plugin).globals, position)
 }
@@ -77,7 +107,7 @@ pub fn Runtime.global(self, plugin: PluginId, position: Int) -> ObjectId? fails 
 pub fn Runtime.set_global(edit self, plugin: PluginId, position: Int, target: ObjectId?)
     fails Problem {
   claim succeeds == ((old self).has_global(plugin, position) and (old self).can_store(target))
-  claim @graph.has_plugins_of(old @graph, plugin)
+  claim @graph.plugins.has_only_changed(old @graph.plugins, plugin.key)
   claim if succeeds {
     (old @graph.plugins).get(plugin.key) is some(was)
       and @graph.plugins.get(plugin.key) is some(entry)
@@ -93,6 +123,7 @@ pub fn Runtime.set_global(edit self, plugin: PluginId, position: Int, target: Ob
 pub fn Runtime.pin(edit self, label: Str, object: ObjectId) -> PinId fails Problem {
   claim succeeds == ((old self).is_allocated(object) and (old @graph.pins).has_room(1))
   claim if succeeds { @graph.pins.get(result.key)?.object == object.key.number }
+  claim if succeeds { @graph.pins.has_only_changed(old @graph.pins, result.key) }
 
   _ = @header(object)
   if not @graph.pins.has_room(1) { fail :full }
@@ -102,9 +133,7 @@ pub fn Runtime.pin(edit self, label: Str, object: ObjectId) -> PinId fails Probl
 pub fn Runtime.unpin(edit self, pin: PinId) fails Problem {
   claim succeeds == ((old @graph.pins).get(pin.key) is not none)
   claim @graph.pins.get(pin.key) is none
-  claim every other: SlotKey {
-    other == pin.key or @graph.pins.get(other) == (old @graph.pins).get(other)
-  }
+  claim @graph.pins.has_only_changed(old @graph.pins, pin.key)
 
   if @graph.pins.remove(pin.key) is none { fail :stale_pin }
 }
@@ -140,4 +169,8 @@ spec fn Runtime.has_global(self, id: PluginId, position: Int) -> Bool {
 
 spec fn Runtime.can_store(self, target: ObjectId?) -> Bool {
   if target is some(object) { @is_allocated(object) } else { true }
+}
+
+spec fn Runtime.is_id_of(self, target: ObjectId?, reference: u32) -> Bool {
+  @can_store(target) and reference == (target?.key.number else no_object)
 }

@@ -245,7 +245,7 @@ fn positions_by_name(names: [Text]) -> Map<Text, u32> fails Problem {
 // Lets a collection unload this version once nothing holds it. Until then it works as before.
 pub fn Runtime.retire(edit self, id: PluginId) fails Problem {
   claim succeeds == (old self).is_loaded(id)
-  claim @graph.has_plugins_of(old @graph, id)
+  claim @graph.plugins.has_only_changed(old @graph.plugins, id.key)
   claim if (old @graph.plugins).get(id.key) is some(was) {
     identical(@graph.plugins.get(id.key), some(Plugin { ..was, is_retired: true }))
   }
@@ -260,7 +260,7 @@ pub fn Runtime.retire(edit self, id: PluginId) fails Problem {
 // lasts until the importer is unloaded.
 pub fn Runtime.add_import(edit self, importer: PluginId, imported: PluginId) fails Problem {
   claim succeeds == ((old self).is_loaded(importer) and (old self).is_loaded(imported))
-  claim @graph.has_plugins_of(old @graph, importer)
+  claim @graph.plugins.has_only_changed(old @graph.plugins, importer.key)
   claim if succeeds {
     (old @graph.plugins).get(importer.key) is some(was)
       and @graph.plugins.get(importer.key) is some(plugin)

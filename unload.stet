@@ -87,6 +87,13 @@ pub type Runtime { graph: Graph, dispatch: Dispatch }
   claim every pub method except [load, retire, add_import, set_global, collect] {
     identical(@graph.plugins, old @graph.plugins)
   }
+  claim every pub method except [allocate, set_value, set_field, collect] {
+    identical(@graph.objects, old @graph.objects)
+  }
+  claim every pub method except [begin_call, set_local, end_call] {
+    identical(@graph.calls, old @graph.calls)
+  }
+  claim every pub method except [pin, unpin] { identical(@graph.pins, old @graph.pins) }
 
 // Everything that can hold or be held. A Runtime's claims have to be true whenever it's passed to a
 // function, so a helper that runs in the middle of a load or a collection takes only this.

@@ -214,6 +214,15 @@ pub spec fn ObjectStore.type_number(self, number: u32) -> u32? {
   if number < @headers.size { @headers[number].type_number } else { none }
 }
 
+pub spec fn ObjectStore.value_of(self, number: u32) -> Int? { @values.get(number) }
+
+// Whether this slot has the value, and nothing else has changed.
+pub spec fn ObjectStore.has_set_value(self, before: ObjectStore, number: u32, value: Int) -> Bool {
+  identical(self, ObjectStore { ..before, values: @values }) and every other: u32 {
+    @value_of(other) == if other == number { some(value) } else { before.value_of(other) }
+  }
+}
+
 // What the fields of the object in this slot hold.
 pub spec fn ObjectStore.references(self, number: u32) -> [u32] {
   if number < @headers.size { fields_in(@fields, @headers[number]) } else { [] }

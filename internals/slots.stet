@@ -125,3 +125,8 @@ pub spec fn Slots.revives_none_of(self, before: Slots<T>) -> Bool {
     }
   }
 }
+
+// Every other key finds what it did before.
+pub spec fn Slots.has_only_changed(self, before: Slots<T>, key: SlotKey) -> Bool {
+  every other: SlotKey { other == key or identical(@get(other), before.get(other)) }
+}

@@ -73,7 +73,7 @@ spec fn Graph.has_only_added_to(self, before: Graph) -> Bool {
 }
 
 spec fn Graph.has_changed_only_types_of(self, before: Graph, id: PluginId) -> Bool {
-  @has_plugins_of(before, id)
+  @plugins.has_only_changed(before.plugins, id.key)
     and before.plugins.get(id.key) is some(was)
     and @plugins.get(id.key) is some(plugin)
     and identical(plugin, Plugin { ..was, types: plugin.types })
