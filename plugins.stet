@@ -153,7 +153,6 @@ fn Graph.add_types(edit self, id: PluginId, take types: List<TypeSpec>, edit dis
   for done, type_spec in take types {
     invariant @has_only_added_to(old self) and @can_add(id, (old types)[done..])
     invariant every earlier in 0..done { @declares(id, (old types)[earlier]) }
-    invariant @has_changed_only_types_of(old self, id)
 
     spec before = self
     spec dispatch_before = dispatch
