@@ -4,6 +4,10 @@
 - **Does a plug-in that isn't retired stay loaded when nothing uses it?** We assume so, since the server may call it at any time. Only retired versions are unloaded.
 - **What does "shortest" count?** We count one step for each reference, so getting from an object to its plug-in takes two: one to its type, and one from there.
 - **May a retired version gain new users?** We assume so, since its running calls still allocate its types and call its code. Each new use shows up in a holding path.
+- **Should an id from another runtime be refused?** We assume that a host has one runtime. With two, the other's id is taken for whatever has its numbers here. So `unpin` can remove the wrong pin and let a plug-in that's in use be unloaded, and a foreign function's id can panic. To refuse them, `Runtime.new` would need a tag from the host, and each id would carry it.
+- **Should `begin_call` refuse a receiver whose type doesn't have that function?** We assume not, since a helper or an imported function may run on any object. So a host that skips `resolve` can run one version's code on another's object.
+- **Should `explain` shorten a path that repeats a longer pattern?** We assume that it shows every step that differs from the one before. So a list of 10 million objects that alternates between two types takes 10 million lines. A limit on lines would leave out the middle of the path.
+- **Should a collection get cheaper again after a burst?** We assume that it needn't. It looks at every table entry that was ever used, so after a million each of pins, calls and call sites at once, it takes 30 ms even on an empty heap. A bit set of the entries in use would avoid that.
 
 ## Rules that must always hold
 1. A plug-in is never unloaded while one of its objects is reachable, one of its calls is running, or a plug-in that stays imports it.
@@ -20,7 +24,7 @@
 - A method may run a function of another plug-in only if the manifest imports that plug-in.
 - A manifest is refused if it repeats a name among its types, its functions, its globals, or one type's fields or methods.
 - A call site that's inside a plug-in is freed with it. A full cache drops its oldest entry.
-- Calls may end in any order. `begin_call` doesn't check that the receiver's type has that function.
+- Calls may end in any order.
 - Of several shortest paths, the report gives one. The same calls on a new runtime give the same one.
 - Numbers are 32 bits, so a runtime has room for 2^31 objects, 2^32 - 1 fields in all, and 2^29 each of plug-ins, types, pins, calls and call sites. Past that a call fails with `full`.
 - Object slots and table entries are reused but never given back, so that stale ids can be recognized.

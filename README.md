@@ -72,10 +72,11 @@ test/large_heaps.stet checks and times large heaps: `stet build test/large_heaps
 | Collect a random graph that's all live | 0.7 s |
 | Collect it once it's garbage | 1 ms |
 | Collect one list that holds every version, with all their paths | 0.8 s |
+| Explain each of the versions that one list leads to | 2 ms |
 | Allocate an object | 25 ns |
 | Resolve a cached call | 7 ns |
 
-An object takes 24 bytes, and 4 for each field. A collection borrows 16 more for each live object, and a second copy of its fields. A report stores each step once, however many paths share it.
+An object takes 24 bytes, and 4 for each field. A collection borrows 16 more for each live object, and a second copy of its fields. A report stores each step once, however many paths share it. `holding_path` takes time for each step that it returns, and `explain` for each line. Steps in a row through the same field of the same type share a line.
 
 ## What's proved
 
@@ -85,10 +86,12 @@ These hold after any sequence of calls on a runtime. A thing is *reachable* if a
 - **Whole plug-ins.** One that stays keeps all of its types, code and globals, and one that goes leaves none of its types. An object that stays keeps its type, its value and its fields.
 - **Nothing dangles.** No pin, call, field, global, import or type refers to anything that was freed, and an object's type is always loaded (soundness.stet). No cached target is left pointing into an unloaded plug-in.
 - **Holding paths.** `holding_path` has a path for each lingering version, and for no other. It starts at a root, each step is a reference that was there when `collect` was called, and no chain is shorter.
-- **One scan.** A collection makes its pass once, and fetches each reachable object's fields from the heap once. Nothing else in it reads a field from the heap. That counts calls, and isn't a limit on time.
+- **One scan.** A collection makes its pass once, and fetches each reachable object's fields from the heap once. Nothing else in it calls `fields_of`, which is how a field is read. That counts calls, and isn't a limit on time.
 - **The right code.** `resolve` returns the function that the receiver's own manifest names for the site's method, in a plug-in that's loaded, whatever is cached and however type numbers were reused. It fails only if the site or the receiver is gone, or the type lacks that method (methods.stet).
-- **Ids.** The id of a plug-in, type, object, pin, call or call site that was freed never finds anything again. Only `collect` frees a plug-in or an object. A pin holds its object until its own `unpin`, a call holds its code and its receiver until its own `end_call`, and an import lasts as long as its importer (changes.stet).
-- **Failures.** A call on a `Runtime` that fails changes nothing.
+- **Ids.** The id of a plug-in, type, object, pin, call or call site that was freed is refused by every call on the runtime from then on. Only `collect` frees a plug-in or an object. A pin holds its object until its own `unpin`, a call holds its code and its receiver until its own `end_call`, and an import lasts as long as its importer (changes.stet).
+- **Retiring.** `load` retires just the other versions of the same name, and `retire` just the one that it's given. No other call retires a version, and none makes one current again.
+- **What's stored.** Fields, globals and locals start empty. They and an object's value change only through their setters, and read back what was set. A plug-in imports just what its manifest and `add_import` said.
+- **Failures.** A call on a `Runtime` that fails changes nothing. Apart from `load`, `allocate`, `add_call_site` and `function_named`, a call is proved to fail only for a stale id, a position or a name that isn't there, or a full table.
 
 The proofs are about calls that return, so they don't rule out a panic or a loop that never ends. They rely on the claims of Stet's `bitset` package. Their lemmas are in proofs/.
 
@@ -96,11 +99,11 @@ The proofs are about calls that return, so they don't rule out a panic or a loop
 
 Tests run generated actions on the runtime and on a plain model (tests/model.tests), with plug-ins of random shapes. Others have hundreds of types, globals, locals, fields or imports in one place. They check most of the above again, and are all that checks:
 
-- that `set_field`, `set_global`, `set_local` and `set_value` change just the place that they're given, and that the calls which read those places return what's there. The proofs start from what's stored.
-- which versions `load` and `retire` mark as retired
-- that valid calls are accepted and bad ones refused, and with which `Problem`. Whether a call fails is proved only for `resolve` and `add_import`.
+- that `set_field` changes nothing in the heap but its own object's fields
+- that `load`, `allocate`, `add_call_site` and `function_named` accept what's valid, that `load` refuses each kind of bad manifest, and which `Problem` a call fails with
+- how many fields a new object has, and the answers of `current_version`, `version`, `type_named`, `type_of`, `plugin_of` and `field_count`
 - the words of `explain` and of each step, the names in a report, and the counts in a report and in `usage`
-- that a call site is freed with the plug-in that it's in, that a cache saves lookups, and which entry a full one drops
-- that paths share their steps, and that large heaps are collected without a panic
+- that a call site lasts until it's removed or the plug-in that it's in is unloaded, that a cache saves lookups, and which entry a full one drops
+- that paths share their steps, that a long list takes no longer to explain than a short one, and that large heaps are collected without a panic
 
 Indexes and counts are checked at run time. Running out of 32-bit numbers is tested for objects and fields, with lowered limits, and not for the other tables.
