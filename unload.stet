@@ -38,6 +38,7 @@ pub type Problem =
   | stale_pin
   | stale_call
   | stale_call_site
+  | foreign_id
   | out_of_range(Int)
   | unknown_name(Text)
   | duplicate_name(Text)
@@ -53,6 +54,7 @@ Problem is Shown {
       :stale_pin => "the pin has been removed"
       :stale_call => "the call has ended"
       :stale_call_site => "the call site has been freed"
+      :foreign_id => "the id belongs to another runtime"
       :out_of_range(position) => "there's nothing at position {position}"
       :unknown_name(name) => "nothing there is named {name}"
       :duplicate_name(name) => "the manifest declares {name} twice"
@@ -62,7 +64,7 @@ Problem is Shown {
   }
 }
 
-pub type Runtime { graph: Graph, dispatch: Dispatch }
+pub type Runtime { tag: u32, graph: Graph, dispatch: Dispatch }
   // The collector starts from the current versions, so none may be missing or retired.
   claim @graph.lists_current_versions()
   // Nothing refers to anything that was freed, and no plug-in is loaded in part.
@@ -107,7 +109,7 @@ type Graph {
   calls: Slots<Call>,
 }
 
-pub fn Runtime.new() -> Runtime {
+pub fn Runtime.new(tag: u32 = 0) -> Runtime {
   graph = Graph {
     plugins: Slots.new(),
     current: Map(),
@@ -117,7 +119,7 @@ pub fn Runtime.new() -> Runtime {
     calls: Slots.new(),
   }
 
-  Runtime { graph, dispatch: Dispatch.new() }
+  Runtime { tag, graph, dispatch: Dispatch.new() }
 }
 
 // What a runtime holds, including what the next collection will free.

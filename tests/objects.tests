@@ -61,8 +61,10 @@ test "each problem has a message of its own" {
     :duplicate_name("x"),
     :not_imported("x"),
     :full,
+    :foreign_id,
   ]
   messages = problems.map(problem => "{problem}")
   expect Set.of(messages).size == problems.size
   expect messages[6] == "there's nothing at position 7"
+  expect messages[11] == "the id belongs to another runtime"
 }
