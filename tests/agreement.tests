@@ -5,6 +5,7 @@ import unload {
   Function, FunctionId, Holder, Manifest, Method, ObjectId, PluginId, Report, Runtime, Step, TypeId,
   TypeSpec, Version,
 }
+import ./helpers { layout }
 import ./model as plain { Model }
 
 // The numbers choose among the things that exist at that point. A load's are its name and the seed
@@ -312,8 +313,8 @@ fn Pair.shut_down(edit self) {
   expect usage.code_bytes == 0 and usage.globals == 0 and usage.cached_targets == 0
 }
 
-test "any list of actions agrees with the plain model" (actions: List<Action>) {
-  var pair = Pair {}
+test "any list of actions agrees with the plain model" (actions: List<Action>, tag: u32) {
+  var pair = Pair { runtime: Runtime.new(tag) }
   for action in actions { pair.apply(action) }
   pair.shut_down()
 }
@@ -353,4 +354,105 @@ test "a long random run agrees with the plain model" (seed: Int) { _ = long_run(
 test "random runs do reach long paths and unload many versions" {
   pair = long_run(1, 5000)
   expect pair.longest_path >= 8 and pair.freed.count(thing => thing is :plugin(_)) >= 100
+}
+
+// Returns a random heap whose newest plug-in, object, call and site are good in any argument.
+fn busy_pair(tag: u32, seed: Int) -> Pair {
+  var pair = Pair { runtime: Runtime.new(tag) }, rng = random.new(seed)
+  for _ in 0..200 { pair.apply(random_action(edit rng)) }
+  pair.load(layout("newest"))
+  pair.apply(:allocate(u8(pair.model.types.size - 1), 0))
+  pair.apply(:pin(0))
+  pair.apply(:begin_call(u8(pair.model.plugins.size - 1), 0, 0))
+  pair.apply(:add_site(0, 0))
+  pair
+}
+
+fn newest<K: Key + Copy, V>(things: Map<K, V>) -> K { things.key_at(things.size - 1) }
+
+// Tries each of the other's ids in each place that takes one, with nothing else wrong.
+fn Pair.check_refusals(edit self, other: Model) {
+  (plugin, object) = (newest(@model.plugins), newest(@model.objects))
+  (call, site) = (newest(@model.calls), newest(@model.sites))
+  function = newest(@model.plugins[plugin].functions)
+  for id, entry in other.plugins {
+    expect not @model.plugins.has(id) and not @runtime.is_loaded(id)
+    expect @runtime.version(id) fails :foreign_id
+    expect @runtime.retire(id) fails :foreign_id
+    expect @runtime.add_import(id, plugin) fails :foreign_id
+    expect @runtime.add_import(plugin, id) fails :foreign_id
+    expect @runtime.type_named(id, "Page") fails :foreign_id
+    expect @runtime.function_named(id, "render") fails :foreign_id
+    expect @runtime.global(id, 0) fails :foreign_id
+    expect @runtime.set_global(id, 0, object) fails :foreign_id
+    expect @runtime.add_call_site("render", inside: id) fails :foreign_id
+    expect @runtime.load(Manifest { ..layout("next"), imports: [plugin, id] }) fails :foreign_id
+    methods: List<Method> = [Method { name: "render", function: "render", from: id }]
+    types: List<TypeSpec> = [TypeSpec { name: "Page", methods }]
+    expect @runtime.load(Manifest { ..layout("next"), imports: [plugin], types }) fails :foreign_id
+
+    for function_id, _ in entry.functions {
+      expect function_id != function
+      expect @runtime.function(function_id) fails :foreign_id
+      expect @runtime.begin_call(function_id, object) fails :foreign_id
+    }
+  }
+
+  for id, _ in other.types {
+    expect not @model.types.has(id)
+    expect @runtime.plugin_of(id) fails :foreign_id
+    expect @runtime.allocate(id) fails :foreign_id
+  }
+
+  for id, _ in other.objects {
+    expect not @model.objects.has(id) and not @runtime.is_allocated(id)
+    expect @runtime.type_of(id) fails :foreign_id
+    expect @runtime.value(id) fails :foreign_id
+    expect @runtime.set_value(id, -1) fails :foreign_id
+    expect @runtime.field_count(id) fails :foreign_id
+    expect @runtime.field(id, 0) fails :foreign_id
+    expect @runtime.set_field(id, 0, object) fails :foreign_id
+    expect @runtime.set_field(object, 0, id) fails :foreign_id
+    expect @runtime.set_global(plugin, 0, id) fails :foreign_id
+    expect @runtime.set_local(call, 0, id) fails :foreign_id
+    expect @runtime.pin("pin", id) fails :foreign_id
+    expect @runtime.begin_call(function, id) fails :foreign_id
+    expect @runtime.resolve(site, id) fails :foreign_id
+  }
+
+  for id, _ in other.pins {
+    expect not @model.pins.has(id)
+    expect @runtime.unpin(id) fails :foreign_id
+  }
+
+  for id, _ in other.calls {
+    expect not @model.calls.has(id)
+    expect @runtime.local(id, 0) fails :foreign_id
+    expect @runtime.set_local(id, 0, object) fails :foreign_id
+    expect @runtime.end_call(id) fails :foreign_id
+  }
+
+  for id, _ in other.sites {
+    expect not @model.sites.has(id)
+    expect @runtime.resolve(id, object) fails :foreign_id
+    expect @runtime.remove_call_site(id) fails :foreign_id
+  }
+}
+
+// Tags that differ in just one bit are the easiest to confuse.
+type Bit = Int where 0 <= it < 32
+
+test "no call acts on an id with another tag" (tag: u32, bit: Bit, seed: Int) {
+  var pair = busy_pair(tag, seed)
+
+  // With the same seed, each id has a twin. With another, some match what's stale or isn't there.
+  other = busy_pair(tag ^ (u32(1) << bit), each(seed, ~seed))
+  pair.check_refusals(other.model)
+  pair.collect()
+  report = pair.runtime.collect()
+  for id, _ in other.model.plugins {
+    expect report.holding_path(id) is none and report.explain(id) is none
+  }
+
+  pair.shut_down()
 }
