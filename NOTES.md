@@ -4,7 +4,6 @@
 - **Does a plug-in that isn't retired stay loaded when nothing uses it?** We assume so, since the server may call it at any time. Only retired versions are unloaded.
 - **What does "shortest" count?** We count one step for each reference, so getting from an object to its plug-in takes two: one to its type, and one from there.
 - **May a retired version gain new users?** We assume so, since its running calls still allocate its types and call its code. Each new use shows up in a holding path.
-- **Should an id from another runtime be refused?** We assume that a host has one runtime. With two, the other's id is taken for whatever has its numbers here. So `unpin` can remove the wrong pin and let a plug-in that's in use be unloaded, and a foreign function's id can panic. To refuse them, `Runtime.new` would need a tag from the host, and each id would carry it.
 - **Should `begin_call` refuse a receiver whose type doesn't have that function?** We assume not, since a helper or an imported function may run on any object. So a host that skips `resolve` can run one version's code on another's object.
 - **Should `explain` shorten a path that repeats a longer pattern?** We assume that it shows every step that differs from the one before. So a list of 10 million objects that alternates between two types takes 10 million lines. A limit on lines would leave out the middle of the path.
 - **Should a collection get cheaper again after a burst?** We assume that it needn't. It looks at every table entry that was ever used, so after a million each of pins, calls and call sites at once, it takes 30 ms even on an empty heap. A bit set of the entries in use would avoid that.
@@ -16,6 +15,7 @@
 4. A call never runs the wrong code. No cached target points into an unloaded plug-in, and a reused type number never matches a call cached for its former owner.
 5. Every retired version that lingers has a holding path that's real and as short as any, and finding it takes no second scan of the heap.
 6. An id of something that was freed never finds what took its place.
+7. A runtime never reads, changes or holds anything through an id with another tag.
 
 ## Other rules
 - Loading a plug-in retires the current version of the same name. A version is only a label, so two loads may share one.

@@ -56,7 +56,9 @@ demo/main.stet goes on to globals, running calls and call sites. Build and run i
 
 - The roots are pins, running calls and the plug-ins that aren't retired. A cached call target holds nothing.
 - **An id holds nothing either.** Pin an object, or store it in something that's held, before the next `collect`. Nothing is freed at any other time.
-- A call with the id of something that was freed fails with a `Problem`. Use an id only with the runtime that returned it, since that isn't checked.
+- A call with the id of something that was freed fails with a `Problem`.
+- **Give each runtime its own tag,** from 0 to 4,294,967,295, as in `Runtime.new(tag: 1)`. Every id has the tag of the runtime that it came from, and ids with different tags are never equal. A call with an id of another tag, even inside a manifest, fails with `:foreign_id` and changes nothing. For such an id, `is_loaded` and `is_allocated` answer false, and `holding_path` and `explain` answer none.
+- **Runtimes that share a tag can't be told apart,** and `Runtime.new()` always gives tag 0. Each takes the other's id for whatever has its numbers there. So `unpin` can remove the wrong pin, and the other's function can cause a panic.
 - The runtime stores a function's code as bytes. Running them is up to the host.
 
 ## How it works

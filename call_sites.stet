@@ -18,7 +18,7 @@ pub fn Runtime.remove_call_site(edit self, site: CallSiteId) fails Problem {
   claim succeeds == ((old @dispatch).method_at(site.key) is not none)
   claim @dispatch.method_at(site.key) is none
 
-  if not @dispatch.remove_site(site.key) { fail :stale_call_site }
+  if not @dispatch.remove_site(site.key) { fail @problem_with(site.key, :stale_call_site) }
 }
 
 // Returns the function that this site calls for this receiver, to pass to `begin_call`.
@@ -45,7 +45,7 @@ pub fn Runtime.resolve(edit self, site: CallSiteId, receiver: ObjectId) -> Funct
 
   proof tables_answer_for(@graph, @dispatch, receiver)
   target = @dispatch.resolve(site.key, @header(receiver).type_number) else {
-    method = @dispatch.method_at(site.key) else fail :stale_call_site
+    method = @dispatch.method_at(site.key) else fail @problem_with(site.key, :stale_call_site)
     fail :unknown_name(method)
   }
 

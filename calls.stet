@@ -37,7 +37,7 @@ pub fn Runtime.end_call(edit self, call: CallId) fails Problem {
   claim @graph.calls.get(call.key) is none
   claim @graph.calls.has_only_changed(old @graph.calls, call.key)
 
-  if @graph.calls.remove(call.key) is none { fail :stale_call }
+  if @graph.calls.remove(call.key) is none { fail @problem_with(call.key, :stale_call) }
 }
 
 pub fn Runtime.local(self, call: CallId, position: Int) -> ObjectId? fails Problem {
@@ -63,7 +63,7 @@ pub fn Runtime.set_local(edit self, call: CallId, position: Int, target: ObjectI
 }
 
 fn Runtime.call(self, id: CallId) -> edit Call fails Problem {
-  @graph.calls.get(id.key) else fail :stale_call
+  @graph.calls.get(id.key) else fail @problem_with(id.key, :stale_call)
 }
 
 spec fn Runtime.has_local(self, id: CallId, position: Int) -> Bool {

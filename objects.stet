@@ -135,11 +135,11 @@ pub fn Runtime.unpin(edit self, pin: PinId) fails Problem {
   claim @graph.pins.get(pin.key) is none
   claim @graph.pins.has_only_changed(old @graph.pins, pin.key)
 
-  if @graph.pins.remove(pin.key) is none { fail :stale_pin }
+  if @graph.pins.remove(pin.key) is none { fail @problem_with(pin.key, :stale_pin) }
 }
 
 fn Runtime.header(self, object: ObjectId) -> Header fails Problem {
-  @graph.objects.header(object.key) else fail :stale_object
+  @graph.objects.header(object.key) else fail @problem_with(object.key, :stale_object)
 }
 
 // A stored reference needs no generation, since its object lives for as long as its holder does.

@@ -189,7 +189,10 @@ fn Graph.add_type(edit self, take entry: Type) -> SlotKey {
 fn Runtime.check_method(self, method: Method, imports: Set<PluginId>, own_functions: Map<Text, u32>)
     fails Problem {
   if method.from is some(lender) {
-    if not imports.has(lender) { fail :not_imported(method.function) }
+    if not imports.has(lender) {
+      fail @problem_with(lender.key, :not_imported(method.function))
+    }
+
     _ = @function_named(lender, method.function)
   } else if not own_functions.has(method.function) {
     fail :unknown_name(method.function)
@@ -316,9 +319,9 @@ pub fn Runtime.plugin_of(self, id: TypeId) -> PluginId fails Problem {
 pub fn TypeId.number(self) -> u32 { @key.number }
 
 fn Runtime.plugin(self, id: PluginId) -> edit Plugin fails Problem {
-  @graph.plugins.get(id.key) else fail :stale_plugin
+  @graph.plugins.get(id.key) else fail @problem_with(id.key, :stale_plugin)
 }
 
 fn Runtime.type_entry(self, id: TypeId) -> read Type fails Problem {
-  @graph.types.get(id.key) else fail :stale_type
+  @graph.types.get(id.key) else fail @problem_with(id.key, :stale_type)
 }

@@ -13,7 +13,8 @@ import ./internals/object_store { Header, ObjectStore, fields_in, no_object }
 import ./internals/slots { SlotKey, Slots }
 
 // An id doesn't keep anything alive. Once what it names is freed, it's refused as stale, even if
-// the memory has been reused. Use an id only with the Runtime that returned it.
+// the memory has been reused. It has the tag of the Runtime that it came from, and one with
+// another tag refuses it.
 pub type PluginId { key: SlotKey }
 pub type TypeId { key: SlotKey }
 pub type FunctionId { pub readonly plugin: PluginId, position: u32 }
@@ -109,17 +110,23 @@ type Graph {
   calls: Slots<Call>,
 }
 
+// Give each of a host's runtimes its own tag. Those that share one can't tell their ids apart.
 pub fn Runtime.new(tag: u32 = 0) -> Runtime {
   graph = Graph {
-    plugins: Slots.new(),
+    plugins: Slots.new(tag),
     current: Map(),
-    types: Slots.new(),
-    objects: ObjectStore.new(),
-    pins: Slots.new(),
-    calls: Slots.new(),
+    types: Slots.new(tag),
+    objects: ObjectStore.new(tag),
+    pins: Slots.new(tag),
+    calls: Slots.new(tag),
   }
 
-  Runtime { tag, graph, dispatch: Dispatch.new() }
+  Runtime { tag, graph, dispatch: Dispatch.new(tag) }
+}
+
+// Says why nothing was found for this key. `if_own` is the reason if it has this runtime's tag.
+fn Runtime.problem_with(self, key: SlotKey, take if_own: Problem) -> Problem {
+  if key.tag == @tag { if_own } else { :foreign_id }
 }
 
 // What a runtime holds, including what the next collection will free.

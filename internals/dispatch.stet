@@ -26,7 +26,9 @@ pub type Dispatch {
     if @sites.get(key) is some(site) { agrees(site, @tables) }
   }
 
-pub fn Dispatch.new() -> Dispatch { Dispatch { tables: [], sites: Slots.new(), misses: 0 } }
+pub fn Dispatch.new(tag: u32) -> Dispatch {
+  Dispatch { tables: [], sites: Slots.new(tag), misses: 0 }
+}
 
 // Gives a type its methods. A number that had some has to go through `unload` first.
 pub fn Dispatch.define(edit self, type_number: u32, take methods: Map<Text, Target>) {

@@ -13,6 +13,8 @@ const worn_out = u32.max_value()
 pub data Header { generation: u32, type_number: u32, first_field: u32, field_count: u32 }
 
 pub type ObjectStore {
+  // Every key has this, so no header needs it.
+  pub readonly tag: u32,
   headers: List<Header> = [],
   // These are apart from the headers, since the collector has no need to read them.
   values: List<Int> = [],
@@ -30,7 +32,7 @@ pub type ObjectStore {
     if @vacant.has(number) { number < @headers.size }
   }
 
-pub fn ObjectStore.new() -> ObjectStore { ObjectStore {} }
+pub fn ObjectStore.new(tag: u32) -> ObjectStore { ObjectStore { tag } }
 
 // Returns none if the slots or the fields have run out.
 pub fn ObjectStore.allocate(edit self, type_number: u32, field_count: Int, value: Int) -> SlotKey? {
@@ -75,7 +77,7 @@ pub fn ObjectStore.allocate(edit self, type_number: u32, field_count: Int, value
   @values[number] = value
   @fields.grow_by(field_count, no_object)
   @size += 1
-  SlotKey { number, generation: header.generation }
+  SlotKey { tag: @tag, number, generation: header.generation }
 }
 
 fn ObjectStore.claim_slot(edit self) -> u32? {
@@ -97,14 +99,15 @@ fn ObjectStore.claim_slot(edit self) -> u32? {
   u32(@headers.size - 1)
 }
 
-// Returns none if the key's object has been freed.
+// Returns none if the key has another tag, or its object has been freed.
 pub fn ObjectStore.header(self, key: SlotKey) -> Header? {
+  if key.tag != @tag { return none }
   header = try @headers.get(key.number)
   if header.generation == key.generation and not @vacant.has(key.number) { header } else { none }
 }
 
 pub fn ObjectStore.key_at(self, number: u32) -> SlotKey {
-  SlotKey { number, generation: @headers[number].generation }
+  SlotKey { tag: @tag, number, generation: @headers[number].generation }
 }
 
 pub fn ObjectStore.type_at(self, number: u32) -> u32 { @headers[number].type_number }
@@ -235,7 +238,8 @@ pub spec fn fields_in(fields: [u32], header: Header) -> [u32] {
 
 // Whether nothing has changed but where some objects' fields start.
 pub spec fn ObjectStore.has_objects_of(self, before: ObjectStore) -> Bool {
-  @headers.size == before.headers.size
+  @tag == before.tag
+    and @headers.size == before.headers.size
     and @values == before.values
     and @fields == before.fields
     and identical(@vacant, before.vacant)

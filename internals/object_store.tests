@@ -1,5 +1,5 @@
 test "an object is refused when the slots or the fields have run out" {
-  var store = ObjectStore { max_objects: 2, max_fields: 5 }
+  var store = ObjectStore { tag: 0, max_objects: 2, max_fields: 5 }
   expect store.allocate(0, 6, 0) is none and store.allocate(0, Int.max_value(), 0) is none
   expect store.allocate(0, 5, 0) is not none
   expect store.allocate(0, 1, 0) is none
@@ -9,7 +9,7 @@ test "an object is refused when the slots or the fields have run out" {
 }
 
 test "a collection closes the gaps between fields, and frees slots for reuse" {
-  var store = ObjectStore.new(), kept_fields = List<u32>()
+  var store = ObjectStore.new(0), kept_fields = List<u32>()
   dead = store.allocate(0, 100, 0) else panic("there's room")
   live = store.allocate(0, 2, 0) else panic("there's room")
   store.fields[101] = live.number
@@ -21,11 +21,11 @@ test "a collection closes the gaps between fields, and frees slots for reuse" {
 }
 
 test "a slot is given up before its generation could start over" {
-  var store = ObjectStore.new()
+  var store = ObjectStore.new(0)
   _ = store.allocate(0, 0, 0)
   store.headers[0].generation = worn_out - 1
   store.keep_only(BitSet.new(), [])
-  expect store.allocate(0, 0, 0) == SlotKey { number: 0, generation: worn_out }
+  expect store.allocate(0, 0, 0) == SlotKey { tag: 0, number: 0, generation: worn_out }
   store.keep_only(BitSet.new(), [])
   expect store.allocate(0, 0, 0)?.number == 1 and store.size == 1
 }

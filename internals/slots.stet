@@ -1,5 +1,6 @@
 // A table that reuses the numbers of removed entries, so that the numbers stay small and dense.
-// Entries are found by a key that also has a generation, so a stale key finds nothing.
+// Entries are found by a key that also has a generation, so a stale key finds nothing, and the
+// table's tag, so neither does the key of a table with another.
 
 // The collector numbers the objects and the entries of four tables with one u32. Objects get half
 // of that range, and the tables share the other half.
@@ -8,21 +9,26 @@ const max_slots = 1 << 29
 // A slot that reaches this generation isn't used again, since starting over would revive old keys.
 const worn_out = u32.max_value()
 
-pub data SlotKey { number: u32, generation: u32 }
+pub data SlotKey { tag: u32, number: u32, generation: u32 }
 
 type Slot<T: Owned> { generation: u32, entry: T? }
 
-pub type Slots<T: Owned> { slots: List<Slot<T>>, vacant: List<u32>, pub readonly size: Size }
+pub type Slots<T: Owned> {
+  pub readonly tag: u32,
+  slots: List<Slot<T>>,
+  vacant: List<u32>,
+  pub readonly size: Size,
+}
   // A new entry can't land on top of another.
   claim every number in @vacant { number < @slots.size and @slots[number].entry is none }
   claim every later in 0..@vacant.size {
     every earlier in 0..later { @vacant[earlier] != @vacant[later] }
   }
 
-pub fn Slots.new() -> Slots<T> {
+pub fn Slots.new(tag: u32) -> Slots<T> {
   claim every key: SlotKey { result.get(key) is none }
 
-  Slots { slots: [], vacant: [], size: 0 }
+  Slots { tag, slots: [], vacant: [], size: 0 }
 }
 
 // Every entry's number is below this.
@@ -45,12 +51,12 @@ pub fn Slots.insert(edit self, take entry: T) -> SlotKey {
 
   @slots[number].entry = entry
   @size += 1
-  SlotKey { number, generation: @slots[number].generation }
+  @key_at(number)
 }
 
 pub fn Slots.get(self, key: SlotKey) -> edit T? {
   edit slot = try @slots.get(key.number)
-  if slot.generation == key.generation { try slot.entry } else { none }
+  if key.tag == @tag and slot.generation == key.generation { try slot.entry } else { none }
 }
 
 // Returns the entry that has this number now. The caller has to know that there is one.
@@ -59,7 +65,7 @@ pub fn Slots.at(self, number: u32) -> edit T {
 }
 
 pub fn Slots.key_at(self, number: u32) -> SlotKey {
-  SlotKey { number, generation: @slots[number].generation }
+  SlotKey { tag: @tag, number, generation: @slots[number].generation }
 }
 
 pub fn Slots.remove(edit self, key: SlotKey) -> T? {
@@ -79,7 +85,7 @@ pub fn Slots.remove(edit self, key: SlotKey) -> T? {
   }
 
   edit slot = try @slots.get(key.number)
-  if slot.generation != key.generation { return none }
+  if key.tag != @tag or slot.generation != key.generation { return none }
   entry = try slot.entry.take()
   slot.generation += 1
   if slot.generation != worn_out { @vacant.push(key.number) }
@@ -91,7 +97,7 @@ pub fn Slots.remove(edit self, key: SlotKey) -> T? {
 pub fn Slots.each(self, visit: fn(SlotKey, T)) {
   for number, slot in @slots {
     if slot.entry is some(entry) {
-      visit(SlotKey { number: u32(number), generation: slot.generation }, entry)
+      visit(SlotKey { tag: @tag, number: u32(number), generation: slot.generation }, entry)
     }
   }
 }
@@ -114,7 +120,7 @@ pub spec fn Slots.has_number(self, number: u32) -> Bool { @numbered(number) is n
 pub spec fn Slots.key_for(self, number: u32) -> SlotKey {
   claim result.number == number and identical(@get(result), @numbered(number))
 
-  SlotKey { number, generation: @slots.get(number)?.generation else 0 }
+  SlotKey { tag: @tag, number, generation: @slots.get(number)?.generation else 0 }
 }
 
 // A key that was stale still is, and so is that of any entry that has gone since.

@@ -1,5 +1,5 @@
 test "a number is reused, but the old key doesn't find its new owner" {
-  var names = Slots<Text>.new()
+  var names = Slots<Text>.new(0)
   first = names.insert("first")
   expect names.remove(first) == "first"
   second = names.insert("second")
@@ -9,7 +9,7 @@ test "a number is reused, but the old key doesn't find its new owner" {
 }
 
 test "a slot is given up before its generation could start over" {
-  var numbers = Slots<Int>.new()
+  var numbers = Slots<Int>.new(0)
   _ = numbers.remove(numbers.insert(1))
   numbers.slots[0].generation = worn_out - 1
   _ = numbers.remove(numbers.insert(2))
@@ -17,7 +17,7 @@ test "a slot is given up before its generation could start over" {
 }
 
 test "a vacant slot counts as room, and a used one doesn't" {
-  var numbers = Slots<Int>.new()
+  var numbers = Slots<Int>.new(0)
   key = numbers.insert(1)
   expect numbers.has_room(max_slots - 1) and not numbers.has_room(max_slots)
   _ = numbers.remove(key)
@@ -27,7 +27,7 @@ test "a vacant slot counts as room, and a used one doesn't" {
 type Change = insert(u8) | remove(u8)
 
 test "it acts like a map whose keys are never reused" (changes: List<Change>) {
-  var slots = Slots<u8>.new(), model = Map<SlotKey, u8>(), keys = List<SlotKey>()
+  var slots = Slots<u8>.new(0), model = Map<SlotKey, u8>(), keys = List<SlotKey>()
   for change in changes {
     match change {
       :insert(entry) => {
