@@ -91,6 +91,7 @@ These hold after any sequence of calls on a runtime. A thing is *reachable* if a
 - **One scan.** A collection makes its pass once, and fetches each reachable object's fields from the heap once. Nothing else in it calls `fields_of`, which is how a field is read. That counts calls, and isn't a limit on time.
 - **The right code.** `resolve` returns the function that the receiver's own manifest names for the site's method, in a plug-in that's loaded, whatever is cached and however type numbers were reused. It fails only if the site or the receiver is gone, or the type lacks that method (methods.stet).
 - **Ids.** The id of a plug-in, type, object, pin, call or call site that was freed is refused by every call on the runtime from then on. Only `collect` frees a plug-in or an object. A pin holds its object until its own `unpin`, a call holds its code and its receiver until its own `end_call`, and an import lasts as long as its importer (changes.stet).
+- **Another runtime's ids.** A runtime keeps the tag that it was given. Every call that can fail refuses an id with another tag, in any argument or inside a manifest, and changes nothing. If it's the call's only id, the problem is `:foreign_id`, except that `load`'s problem is only tested. For such an id, `is_loaded` and `is_allocated` are false, and a report has no path.
 - **Retiring.** `load` retires just the other versions of the same name, and `retire` just the one that it's given. No other call retires a version, and none makes one current again.
 - **What's stored.** Fields, globals and locals start empty. They and an object's value change only through their setters, and read back what was set. A plug-in imports just what its manifest and `add_import` said.
 - **Failures.** A call on a `Runtime` that fails changes nothing. Apart from `load`, `allocate`, `add_call_site` and `function_named`, a call is proved to fail only for a stale id, a position or a name that isn't there, or a full table.
@@ -102,7 +103,7 @@ The proofs are about calls that return, so they don't rule out a panic or a loop
 Tests run generated actions on the runtime and on a plain model (tests/model.tests), with plug-ins of random shapes. Others have hundreds of types, globals, locals, fields or imports in one place. They check most of the above again, and are all that checks:
 
 - that `set_field` changes nothing in the heap but its own object's fields
-- that `load`, `allocate`, `add_call_site` and `function_named` accept what's valid, that `load` refuses each kind of bad manifest, and which `Problem` a call fails with
+- that `load`, `allocate`, `add_call_site` and `function_named` accept what's valid, that `load` refuses each kind of bad manifest, and which `Problem` a call fails with, apart from the above
 - how many fields a new object has, and the answers of `current_version`, `version`, `type_named`, `type_of`, `plugin_of` and `field_count`
 - the words of `explain` and of each step, the names in a report, and the counts in a report and in `usage`
 - that a call site lasts until it's removed or the plug-in that it's in is unloaded, that a cache saves lookups, and which entry a full one drops

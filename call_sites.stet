@@ -6,6 +6,7 @@ part of unload
 // that plug-in, and any other lasts until it's removed. Neither it nor its cache holds anything.
 pub fn Runtime.add_call_site(edit self, method: Str, inside: PluginId? = none) -> CallSiteId
     fails Problem {
+  claim if @is_foreign(inside?.key) { fails :foreign_id }
   claim if succeeds { @dispatch.method_at(result.key) == method }
   claim if succeeds and inside is some(plugin) { @is_loaded(plugin) }
 
@@ -15,6 +16,7 @@ pub fn Runtime.add_call_site(edit self, method: Str, inside: PluginId? = none) -
 }
 
 pub fn Runtime.remove_call_site(edit self, site: CallSiteId) fails Problem {
+  claim if @is_foreign(site.key) { fails :foreign_id }
   claim succeeds == ((old @dispatch).method_at(site.key) is not none)
   claim @dispatch.method_at(site.key) is none
 
@@ -26,6 +28,8 @@ pub fn Runtime.resolve(edit self, site: CallSiteId, receiver: ObjectId) -> Funct
     fails Problem {
   spec name = (old @dispatch).method_at(site.key)
   spec receiver_type = (old @graph).type_entry_of(receiver)
+
+  claim if @is_foreign(site.key) or @is_foreign(receiver.key) { fails }
 
   // It succeeds exactly if both ids are good, and the receiver's manifest gave it that method.
   claim succeeds

@@ -10,6 +10,7 @@ type Call { function: FunctionId, receiver: u32, locals: List<u32> }
 // different requests do.
 pub fn Runtime.begin_call(edit self, function: FunctionId, receiver: ObjectId? = none) -> CallId
     fails Problem {
+  claim if @is_foreign(function.plugin.key) or @is_foreign(receiver?.key) { fails }
   claim succeeds
     == ((old self).is_loaded(function.plugin)
       and (old self).can_store(receiver)
@@ -33,6 +34,7 @@ pub fn Runtime.begin_call(edit self, function: FunctionId, receiver: ObjectId? =
 }
 
 pub fn Runtime.end_call(edit self, call: CallId) fails Problem {
+  claim if @is_foreign(call.key) { fails :foreign_id }
   claim succeeds == ((old @graph.calls).get(call.key) is not none)
   claim @graph.calls.get(call.key) is none
   claim @graph.calls.has_only_changed(old @graph.calls, call.key)
@@ -41,6 +43,7 @@ pub fn Runtime.end_call(edit self, call: CallId) fails Problem {
 }
 
 pub fn Runtime.local(self, call: CallId, position: Int) -> ObjectId? fails Problem {
+  claim if @is_foreign(call.key) { fails :foreign_id }
   claim succeeds == @has_local(call, position)
   claim if succeeds and @graph.calls.get(call.key) is some(entry) {
     @is_id_of(result, entry.locals[position])
@@ -50,6 +53,7 @@ pub fn Runtime.local(self, call: CallId, position: Int) -> ObjectId? fails Probl
 }
 
 pub fn Runtime.set_local(edit self, call: CallId, position: Int, target: ObjectId?) fails Problem {
+  claim if @is_foreign(call.key) or @is_foreign(target?.key) { fails }
   claim succeeds == ((old self).has_local(call, position) and (old self).can_store(target))
   claim @graph.calls.has_only_changed(old @graph.calls, call.key)
   claim if succeeds {

@@ -87,6 +87,10 @@ pub fn Runtime.collect(edit self) -> Report {
     }
   }
 
+  claim every id: PluginId {
+    if @is_foreign(id.key) { not result.paths.endings.has(id) }
+  }
+
   // No cached target is for a type that has gone, or points into a plug-in that has.
   claim @has_no_stale_target()
 

@@ -12,6 +12,7 @@ pub fn Runtime.allocate(
   value: Int = 0,
   extra_fields: Size = 0,
 ) -> ObjectId fails Problem {
+  claim if @is_foreign(type_id.key) { fails :foreign_id }
   claim if succeeds {
     @is_allocated(result) and identical(@graph.type_entry_of(result), @graph.types.get(type_id.key))
   }
@@ -33,10 +34,13 @@ pub fn Runtime.allocate(
 }
 
 pub fn Runtime.is_allocated(self, object: ObjectId) -> Bool {
+  claim if @is_foreign(object.key) { not result }
+
   @graph.objects.header(object.key) is not none
 }
 
 pub fn Runtime.type_of(self, object: ObjectId) -> TypeId fails Problem {
+  claim if @is_foreign(object.key) { fails :foreign_id }
   claim succeeds == @is_allocated(object)
 
   TypeId { key: @graph.types.key_at(@header(object).type_number) }
@@ -44,6 +48,7 @@ pub fn Runtime.type_of(self, object: ObjectId) -> TypeId fails Problem {
 
 // Each object carries one number for the host's own use.
 pub fn Runtime.value(self, object: ObjectId) -> Int fails Problem {
+  claim if @is_foreign(object.key) { fails :foreign_id }
   claim succeeds == @is_allocated(object)
   claim if succeeds { @graph.objects.value_of(object.key.number) == result }
 
@@ -52,6 +57,7 @@ pub fn Runtime.value(self, object: ObjectId) -> Int fails Problem {
 }
 
 pub fn Runtime.set_value(edit self, object: ObjectId, value: Int) fails Problem {
+  claim if @is_foreign(object.key) { fails :foreign_id }
   claim succeeds == (old self).is_allocated(object)
   claim if succeeds {
     @graph.objects.has_set_value(old @graph.objects, object.key.number, value)
@@ -62,12 +68,14 @@ pub fn Runtime.set_value(edit self, object: ObjectId, value: Int) fails Problem 
 }
 
 pub fn Runtime.field_count(self, object: ObjectId) -> Size fails Problem {
+  claim if @is_foreign(object.key) { fails :foreign_id }
   claim succeeds == @is_allocated(object)
 
   @header(object).field_count
 }
 
 pub fn Runtime.field(self, object: ObjectId, position: Int) -> ObjectId? fails Problem {
+  claim if @is_foreign(object.key) { fails :foreign_id }
   claim succeeds == @has_field(object, position)
   claim if succeeds {
     @is_id_of(result, @graph.objects.references(object.key.number)[position])
@@ -78,6 +86,7 @@ pub fn Runtime.field(self, object: ObjectId, position: Int) -> ObjectId? fails P
 
 pub fn Runtime.set_field(edit self, object: ObjectId, position: Int, target: ObjectId?)
     fails Problem {
+  claim if @is_foreign(object.key) or @is_foreign(target?.key) { fails }
   claim succeeds == ((old self).has_field(object, position) and (old self).can_store(target))
   claim if succeeds {
     number = object.key.number
@@ -96,6 +105,7 @@ pub fn Runtime.set_field(edit self, object: ObjectId, position: Int, target: Obj
 }
 
 pub fn Runtime.global(self, plugin: PluginId, position: Int) -> ObjectId? fails Problem {
+  claim if @is_foreign(plugin.key) { fails :foreign_id }
   claim succeeds == @has_global(plugin, position)
   claim if succeeds and @graph.plugins.get(plugin.key) is some(entry) {
     @is_id_of(result, entry.globals[position])
@@ -106,6 +116,7 @@ pub fn Runtime.global(self, plugin: PluginId, position: Int) -> ObjectId? fails 
 
 pub fn Runtime.set_global(edit self, plugin: PluginId, position: Int, target: ObjectId?)
     fails Problem {
+  claim if @is_foreign(plugin.key) or @is_foreign(target?.key) { fails }
   claim succeeds == ((old self).has_global(plugin, position) and (old self).can_store(target))
   claim @graph.plugins.has_only_changed(old @graph.plugins, plugin.key)
   claim if succeeds {
@@ -121,6 +132,7 @@ pub fn Runtime.set_global(edit self, plugin: PluginId, position: Int, target: Ob
 
 // Keeps an object alive for the host until `unpin`. The label names the pin in holding paths.
 pub fn Runtime.pin(edit self, label: Str, object: ObjectId) -> PinId fails Problem {
+  claim if @is_foreign(object.key) { fails :foreign_id }
   claim succeeds == ((old self).is_allocated(object) and (old @graph.pins).has_room(1))
   claim if succeeds { @graph.pins.get(result.key)?.object == object.key.number }
   claim if succeeds { @graph.pins.has_only_changed(old @graph.pins, result.key) }
@@ -131,6 +143,7 @@ pub fn Runtime.pin(edit self, label: Str, object: ObjectId) -> PinId fails Probl
 }
 
 pub fn Runtime.unpin(edit self, pin: PinId) fails Problem {
+  claim if @is_foreign(pin.key) { fails :foreign_id }
   claim succeeds == ((old @graph.pins).get(pin.key) is not none)
   claim @graph.pins.get(pin.key) is none
   claim @graph.pins.has_only_changed(old @graph.pins, pin.key)

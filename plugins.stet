@@ -51,6 +51,8 @@ type Type {
 
 // Loads a plug-in, and retires the current version of the same name if there is one.
 pub fn Runtime.load(edit self, take manifest: Manifest) -> PluginId fails Problem {
+  claim if @names_a_foreign_id(manifest) { fails }
+
   // The plug-in has the functions and the imports that the manifest declares, and each of its
   // types.
   claim if succeeds {
@@ -246,6 +248,7 @@ fn positions_by_name(names: [Text]) -> Map<Text, u32> fails Problem {
 
 // Lets a collection unload this version once nothing holds it. Until then it works as before.
 pub fn Runtime.retire(edit self, id: PluginId) fails Problem {
+  claim if @is_foreign(id.key) { fails :foreign_id }
   claim succeeds == (old self).is_loaded(id)
   claim @graph.plugins.has_only_changed(old @graph.plugins, id.key)
   claim if (old @graph.plugins).get(id.key) is some(was) {
@@ -261,6 +264,7 @@ pub fn Runtime.retire(edit self, id: PluginId) fails Problem {
 // Adds an import after loading, which is how two plug-ins come to import each other. An import
 // lasts until the importer is unloaded.
 pub fn Runtime.add_import(edit self, importer: PluginId, imported: PluginId) fails Problem {
+  claim if @is_foreign(importer.key) or @is_foreign(imported.key) { fails }
   claim succeeds == ((old self).is_loaded(importer) and (old self).is_loaded(imported))
   claim @graph.plugins.has_only_changed(old @graph.plugins, importer.key)
   claim if succeeds {
@@ -278,9 +282,14 @@ pub fn Runtime.add_import(edit self, importer: PluginId, imported: PluginId) fai
 
 pub fn Runtime.current_version(self, name: Str) -> PluginId? { @graph.current.get(name) }
 
-pub fn Runtime.is_loaded(self, id: PluginId) -> Bool { @graph.plugins.get(id.key) is not none }
+pub fn Runtime.is_loaded(self, id: PluginId) -> Bool {
+  claim if @is_foreign(id.key) { not result }
+
+  @graph.plugins.get(id.key) is not none
+}
 
 pub fn Runtime.version(self, id: PluginId) -> Version fails Problem {
+  claim if @is_foreign(id.key) { fails :foreign_id }
   claim succeeds == @is_loaded(id)
 
   plugin = @plugin(id)
@@ -288,12 +297,14 @@ pub fn Runtime.version(self, id: PluginId) -> Version fails Problem {
 }
 
 pub fn Runtime.type_named(self, plugin: PluginId, name: Str) -> TypeId fails Problem {
+  claim if @is_foreign(plugin.key) { fails :foreign_id }
   claim succeeds == (@graph.plugins.get(plugin.key) is some(entry) and entry.types.has(name))
 
   @plugin(plugin).types.get(name) else fail :unknown_name(name)
 }
 
 pub fn Runtime.function_named(self, plugin: PluginId, name: Str) -> FunctionId fails Problem {
+  claim if @is_foreign(plugin.key) { fails :foreign_id }
   claim if succeeds {
     result.plugin == plugin and @graph.function_at(result)?.name == name
   }
@@ -303,6 +314,7 @@ pub fn Runtime.function_named(self, plugin: PluginId, name: Str) -> FunctionId f
 }
 
 pub fn Runtime.function(self, id: FunctionId) -> read Function fails Problem {
+  claim if @is_foreign(id.plugin.key) { fails :foreign_id }
   claim succeeds == @is_loaded(id.plugin)
   claim if succeeds { @graph.function_at(id) == result }
 
@@ -310,6 +322,7 @@ pub fn Runtime.function(self, id: FunctionId) -> read Function fails Problem {
 }
 
 pub fn Runtime.plugin_of(self, id: TypeId) -> PluginId fails Problem {
+  claim if @is_foreign(id.key) { fails :foreign_id }
   claim succeeds == (@graph.types.get(id.key) is not none)
 
   @type_entry(id).plugin

@@ -4,7 +4,7 @@
 pub module
 
 part plugins, objects, calls, call_sites, collector, report
-part soundness, holding, methods, changes
+part soundness, holding, methods, changes, tags
 part proofs/search, proofs/tracing, proofs/sweeping, proofs/loading, proofs/paths, proofs/tables
 
 import bitset { BitSet }
@@ -72,6 +72,9 @@ pub type Runtime { tag: u32, graph: Graph, dispatch: Dispatch }
   claim @graph.is_sound()
   // Each type number's method table is what its present owner's manifest says.
   claim @graph.matches(@dispatch)
+  // Every table has the runtime's tag for good, so none finds anything for an id with another.
+  claim @graph.has_tag(@tag) and @dispatch.has_tag(@tag)
+  claim every pub method { @tag == old @tag }
   claim every pub method {
     if fails { identical(self, old self) }
   }
@@ -112,6 +115,8 @@ type Graph {
 
 // Give each of a host's runtimes its own tag. Those that share one can't tell their ids apart.
 pub fn Runtime.new(tag: u32 = 0) -> Runtime {
+  claim result.tag == tag
+
   graph = Graph {
     plugins: Slots.new(tag),
     current: Map(),

@@ -160,6 +160,8 @@ pub spec fn Dispatch.target(self, type_number: u32, method: Str) -> Target? {
   look_up(@tables, type_number, method)
 }
 
+pub spec fn Dispatch.has_tag(self, tag: u32) -> Bool { @sites.tag == tag }
+
 pub spec fn Dispatch.has_sites_of(self, before: Dispatch) -> Bool {
   identical(@sites, before.sites)
 }
