@@ -2,7 +2,7 @@
 // sets the number of objects.
 
 import random
-import unload { Function, Manifest, Method, ObjectId, Report, Runtime, TypeId, TypeSpec }
+import unload { Function, Manifest, Method, ObjectId, PluginId, Report, Runtime, TypeId, TypeSpec }
 
 const versions = 1000
 
@@ -164,25 +164,78 @@ fn stretched_trees(count: Int) {
     long = tree_of_lists(seed, list_count, count / list_count)
     verify(explain_all(long) == explain_all(short), "longer lists take no more lines")
     verify(
-      micros_to_explain(long) <= micros_to_explain(short) * 10,
+      micros_to_explain_all(long) <= micros_to_explain_all(short) * 10,
       "longer lists take no more time",
     )
   }
 }
 
-// Each version counts its best of five tries. A try takes microseconds, so a busy machine can't
-// interrupt them all, and it has ten calls, so that the clock can see it.
-fn micros_to_explain(report: Report) -> Int {
-  report.lingering.sum(version => {
-    var best = Int.max_value()
-    for _ in 0..5 {
-      start = Clock.monotonic()
-      for _ in 0..10 { verify(report.explain(version.id) is not none, "it lingers") }
-      best = min(best, (Clock.monotonic() - start).micros())
+// What a path goes through: one field of one type, two types in turn, any field of any type, or
+// plug-ins.
+type Route = run | alternating | mixed | imports
+
+// Returns a report whose first lingering version has a path of this many steps.
+fn one_path(route: Route, steps: Int) -> Report {
+  var runtime = Runtime.new(), rng = random.new(steps)
+  oldest = runtime.load(layout(0))
+  if route is :imports {
+    var newest = oldest
+    for n in 1..=steps {
+      newest = runtime.load(Manifest { name: "layout", version: "v{n}", imports: [newest] })
     }
 
-    best
-  })
+    return runtime.collect()
+  }
+
+  cell_types =
+    List.filled_by(8, n => runtime.type_named(runtime.load(layout(0, "list {n}")), "Page"))
+  var head = runtime.allocate(runtime.type_named(oldest, "Page"))
+  for n in 0..steps - 3 {
+    (kind, link) = match route {
+      :alternating => (n % 2, 0)
+      :mixed => (rng.below(8), rng.below(2))
+      else => (0, 0)
+    }
+
+    cell = runtime.allocate(cell_types[kind])
+    runtime.set_field(cell, link, head)
+    head = cell
+  }
+
+  _ = runtime.pin("list", head)
+  runtime.retire(oldest)
+  runtime.collect()
+}
+
+// Whatever is on a path, explaining it takes no longer than if it had a hundred steps.
+fn long_paths(count: Int) {
+  for route in Route.all {
+    steps = if route is :imports { count / 10 } else { count }
+    (short, long) = (one_path(route, 100), one_path(route, steps))
+    (short_end, long_end) = (short.lingering[0].id, long.lingering[0].id)
+    verify(long.holding_path(long_end)?.size == steps, "the path is whole")
+    verify(
+      micros_to_explain(long, long_end) <= micros_to_explain(short, short_end) * 10,
+      "a longer path takes no more time ({route})",
+    )
+  }
+}
+
+// This is the best of five tries. A try takes microseconds, so a busy machine can't interrupt them
+// all, and it has ten calls, so that the clock can see it.
+fn micros_to_explain(report: Report, id: PluginId) -> Int {
+  var best = Int.max_value()
+  for _ in 0..5 {
+    start = Clock.monotonic()
+    for _ in 0..10 { verify(report.explain(id) is not none, "it lingers") }
+    best = min(best, (Clock.monotonic() - start).micros())
+  }
+
+  best
+}
+
+fn micros_to_explain_all(report: Report) -> Int {
+  report.lingering.sum(version => micros_to_explain(report, version.id))
 }
 
 // Returns how many lines that took.
@@ -255,6 +308,7 @@ fn main() {
   tangle(count)
   history(count)
   stretched_trees(count)
+  long_paths(count)
   archive(count)
   import_chain(count / 10)
   busy_day(count)

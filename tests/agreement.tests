@@ -2,8 +2,8 @@
 
 import random
 import unload {
-  Function, FunctionId, Holder, Manifest, Method, ObjectId, PluginId, Report, Runtime, Step, TypeId,
-  TypeSpec, Version,
+  Function, FunctionId, Holder, Manifest, Method, ObjectId, PluginId, Report, Runtime, TypeId,
+  TypeSpec,
 }
 import ./helpers { layout }
 import ./model as plain { Model }
@@ -252,17 +252,9 @@ fn Pair.check_paths(edit self, report: Report, lingering: [PluginId]) {
       expect references.has(plain.Reference { from: step.holder, link: step.link, to })
     }
 
-    expect report.explain(id) == in_words(@runtime.version(id), path)
+    expect report.explain(id) == plain.in_words(@runtime.version(id), path)
     @longest_path = max(@longest_path, path.size)
   }
-}
-
-fn in_words(version: Version, path: [Step]) -> Text {
-  lines = path.map(step => step.text).chunks_by(text => text).map(run => {
-    if run.size == 1 { run[0] } else { "{run[0]} ({run.size.with_commas()} of these in a row)" }
-  })
-
-  "{version} is still loaded, because\n  {lines.join("\n  ")}\n  {version}"
 }
 
 fn Pair.check_contents(self) {

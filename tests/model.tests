@@ -3,7 +3,8 @@
 // the package's ids as names, and calls none of its code.
 
 import unload {
-  CallId, CallSiteId, Function, FunctionId, Holder, Link, ObjectId, PinId, PluginId, TypeId,
+  CallId, CallSiteId, Function, FunctionId, Holder, Link, ObjectId, PinId, PluginId, Step, TypeId,
+  Version,
 }
 
 pub data Plugin {
@@ -109,4 +110,20 @@ pub fn Model.collect(edit self) {
   } else {
     true
   })
+}
+
+// What `explain` should say, worked out from the whole path.
+pub fn in_words(version: Version, path: [Step]) -> Text {
+  runs = path.map(step => step.text).chunks_by(text => text)
+  var lines = runs.map(run => {
+    if run.size == 1 { run[0] } else { "{run[0]} ({run.size.with_commas()} of these in a row)" }
+  })
+
+  if lines.size > 41 {
+    left_out = runs[20..runs.size - 20].sum(run => run.size)
+    lines.remove_range(20, lines.size - 20)
+    lines.insert(20, "({left_out.with_commas()} steps left out)")
+  }
+
+  "{version} is still loaded, because\n  {lines.join("\n  ")}\n  {version}"
 }
