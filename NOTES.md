@@ -5,7 +5,6 @@
 - **What does "shortest" count?** We count one step for each reference, so getting from an object to its plug-in takes two: one to its type, and one from there.
 - **May a retired version gain new users?** We assume so, since its running calls still allocate its types and call its code. Each new use shows up in a holding path.
 - **Should `begin_call` refuse a receiver whose type doesn't have that function?** We assume not, since a helper or an imported function may run on any object. So a host that skips `resolve` can run one version's code on another's object.
-- **Should `explain` shorten a path that repeats a longer pattern?** We assume that it shows every step that differs from the one before. So a list of 10 million objects that alternates between two types takes 10 million lines. A limit on lines would leave out the middle of the path.
 - **Should a collection get cheaper again after a burst?** We assume that it needn't. It looks at every table entry that was ever used, so after a million each of pins, calls and call sites at once, it takes 30 ms even on an empty heap. A bit set of the entries in use would avoid that.
 
 ## Rules that must always hold
@@ -16,6 +15,7 @@
 5. Every retired version that lingers has a holding path that's real and as short as any, and finding it takes no second scan of the heap.
 6. An id of something that was freed never finds what took its place.
 7. A runtime never reads, changes or holds anything through an id with another tag.
+8. An explanation is short however long its path is, and the steps that it shows and those that it says it left out add up to the holding path.
 
 ## Other rules
 - Loading a plug-in retires the current version of the same name. A version is only a label, so two loads may share one.

@@ -52,7 +52,7 @@ demo/main.stet goes on to globals, running calls and call sites. Build and run i
 | Find a method, with a cache | `add_call_site`, `resolve`, `remove_call_site`, `cache_misses` |
 | Free memory | `collect`, `usage` |
 
-`collect` returns a `Report` with the versions that were `unloaded` and those that are `lingering`. For each that lingers, `holding_path` returns a shortest path as data, and `explain` puts it in words.
+`collect` returns a `Report` with the versions that were `unloaded` and those that are `lingering`. For each that lingers, `holding_path` returns a shortest path as data, and `explain` puts it in words. There, steps in a row through the same field of the same type share a line. If the steps still take more than 41 lines, it shows the first 20 and the last 20, with a line such as `(99,963 steps left out)` between them. `holding_path` always has every step.
 
 - The roots are pins, running calls and the plug-ins that aren't retired. A cached call target holds nothing.
 - **An id holds nothing either.** Pin an object, or store it in something that's held, before the next `collect`. Nothing is freed at any other time.
@@ -78,7 +78,7 @@ test/large_heaps.stet checks and times large heaps: `stet build test/large_heaps
 | Allocate an object | 25 ns |
 | Resolve a cached call | 7 ns |
 
-An object takes 24 bytes, and 4 for each field. A collection borrows 16 more for each live object, and a second copy of its fields. A report stores each step once, however many paths share it. `holding_path` takes time for each step that it returns, and `explain` for each line. Steps in a row through the same field of the same type share a line.
+An object takes 24 bytes, and 4 for each field. A collection borrows 16 more for each live object, and a second copy of its fields. A report stores each step once, however many paths share it. `holding_path` takes time for each step that it returns, and `explain` only for the lines that it shows.
 
 ## What's proved
 

@@ -55,10 +55,26 @@ type Paths {
   }
 
 // `text` is a position in `texts`, and `previous` is the step that's one nearer to the root.
-type SharedStep { holder: Holder, link: Link, text: u32, previous: u32?, run: Run }
+type SharedStep { holder: Holder, link: Link, text: u32, previous: u32?, progress: Progress }
 
-// The steps in a row that end with this one and share its text. `start` is the first of them.
+// What `explain` needs to know of the path up to and including a step, so that it needn't walk it.
+type Progress {
+  steps: u32,
+  lines: u32,
+  // The steps in a row that end with this one and share its text.
+  run: Run,
+  // The last step in the first `end_lines` lines.
+  head_end: u32,
+}
+
+// The steps that share a line. `start` is the first of them.
 type Run { start: u32, size: u32 }
+
+// How many lines an explanation shows at each end of a long path.
+const end_lines = 20
+
+// The lines that an explanation shows, and how many steps it leaves out between them.
+type Outline { head: List<Run>, left_out: Int, tail: List<Run> }
 
 type Ending { last_step: u32, title: Text }
 
@@ -80,28 +96,53 @@ pub fn Report.holding_path(self, plugin: PluginId) -> List<Step>? {
 }
 
 // Returns the holding path in words, with a line for each step. Steps in a row through the same
-// field of the same type, as along a linked list, share a line, and take no longer than one step.
+// field of the same type, as along a linked list, share a line. Of more than 41 lines it shows the
+// first 20 and the last 20, and says how many steps are between them. It never walks the path.
 pub fn Report.explain(self, plugin: PluginId) -> Text? {
   ending = try @paths.endings.get(plugin)
-  var lines = "{ending.title} is still loaded, because\n"
-  for run in @paths.runs_to(ending) {
-    lines.add("  {@paths.texts.value_at(@paths.steps[run.start].text)}")
-    if run.size > 1 {
-      lines.add(" ({Int(run.size).with_commas()} of these in a row)")
-    }
-
-    lines.add("\n")
+  outline = @paths.outline(ending)
+  var words = "{ending.title} is still loaded, because\n"
+  @paths.add_lines(edit words, outline.head)
+  if outline.left_out > 0 {
+    words.add("  ({outline.left_out.with_commas()} steps left out)\n")
   }
 
-  lines + "  {ending.title}"
+  @paths.add_lines(edit words, outline.tail)
+  words + "  {ending.title}"
 }
 
-fn Paths.runs_to(self, ending: Ending) -> List<Run> {
-  var runs = List<Run>(), last_step: u32? = ending.last_step
-  while last_step is some(at) {
-    run = @steps[at].run
+fn Paths.add_lines(self, edit words: Text, runs: [Run]) {
+  for run in runs {
+    words.add("  {@texts.value_at(@steps[run.start].text)}")
+    if run.size > 1 {
+      words.add(" ({Int(run.size).with_commas()} of these in a row)")
+    }
+
+    words.add("\n")
+  }
+}
+
+fn Paths.outline(self, ending: Ending) -> Outline {
+  whole = @steps[ending.last_step].progress
+
+  // It would take a line to say that one line was left out.
+  if whole.lines <= 2 * end_lines + 1 {
+    return Outline { head: @runs_to(ending.last_step, whole.lines), left_out: 0, tail: [] }
+  }
+
+  head = @runs_to(whole.head_end, end_lines)
+  tail = @runs_to(ending.last_step, end_lines)
+  shown = head.sum(run => Int(run.size)) + tail.sum(run => Int(run.size))
+  Outline { head, left_out: whole.steps - shown, tail }
+}
+
+// Returns the last `count` lines of the path that ends with this step.
+fn Paths.runs_to(self, last_step: u32, count: Size) -> List<Run> {
+  var runs = List<Run>(), next: u32? = last_step
+  while runs.size < count and next is some(at) {
+    run = @steps[at].progress.run
     runs.push(run)
-    last_step = @steps[run.start].previous
+    next = @steps[run.start].previous
   }
 
   runs.reverse()
@@ -225,15 +266,33 @@ fn Graph.add_step(self, edit paths: Paths, holder: Node, held: Visit, previous: 
   }
 
   number = u32(paths.steps.size)
-  run = if previous is some(at) and paths.steps[at].text == text {
-    Run { start: paths.steps[at].run.start, size: paths.steps[at].run.size + 1 }
-  } else {
-    Run { start: number, size: 1 }
-  }
+  progress = paths.progress_after(previous, u32(text))
+  paths.steps.push(SharedStep {
+    holder: @holder(holder),
+    link,
+    text: u32(text),
+    previous,
+    progress,
+  })
 
-  paths.steps.push(SharedStep { holder: @holder(holder), link, text: u32(text), previous, run })
   paths.arrivals = proof_only(paths.arrivals + [Arrival { node: held.node, distance }])
   number
+}
+
+// Returns the progress of the next step to be added, which has this text.
+fn Paths.progress_after(self, previous: u32?, text: u32) -> Progress {
+  number = u32(@steps.size)
+  new_run = Run { start: number, size: 1 }
+  at = previous else return Progress { steps: 1, lines: 1, run: new_run, head_end: number }
+  before = @steps[at].progress
+  (run, lines) = if @steps[at].text == text {
+    (Run { ..before.run, size: before.run.size + 1 }, before.lines)
+  } else {
+    (new_run, before.lines + 1)
+  }
+
+  head_end = if lines <= end_lines { number } else { before.head_end }
+  Progress { steps: before.steps + 1, lines, run, head_end }
 }
 
 fn link_between(holder: Node, held: Visit) -> Link {

@@ -93,7 +93,14 @@ fn history(count: Int) {
     report.holding_path(oldest)?.size == per_version * (versions - 1) + 3,
     "the path is the list",
   )
-  verify(report.explain(oldest)?.lines().size == versions + 4, "each version takes one line")
+
+  // The pin, the oldest page and its type take 3 of the 40 lines that are shown.
+  left_out = per_version * (versions - 1 - 37)
+  lines = (report.explain(oldest) else panic("it lingers")).lines()
+  verify(
+    lines.size == 43 and lines[21] == "  ({left_out.with_commas()} steps left out)",
+    "each version takes one line, and the middle ones are left out",
+  )
 }
 
 // One list of the archive's own entries leads to a page of each version. So the paths are long, and
