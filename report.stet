@@ -48,14 +48,17 @@ type Paths {
   arrivals: ProofOnly<List<Arrival>> = proof_only([]),
 }
   claim @arrivals.size == @steps.size
-  claim every at in 0..@steps.size { is_real_step(@graph, @steps, @arrivals, at) }
+  claim every at in 0..@steps.size {
+    is_real_step(@graph, @texts, @arrivals, @steps[at], @arrivals[at])
+  }
   claim every id, ending in @endings {
     ending.last_step < @arrivals.size
       and is_nearest_arrival(@graph, @arrivals[ending.last_step], id)
   }
 
-// `text` is a position in `texts`, and `previous` is the step that's one nearer to the root.
-type SharedStep { holder: Holder, link: Link, text: u32, previous: u32?, progress: Progress }
+// `text` is a position in `texts`, whose key there has the step's link. `previous` is the step
+// that's one nearer to the root.
+type SharedStep { holder: Holder, text: u32, previous: u32?, progress: Progress }
 
 // What `explain` needs to know of the path up to and including a step, so that it needn't walk it.
 type Progress {
@@ -88,7 +91,11 @@ pub fn Report.holding_path(self, plugin: PluginId) -> List<Step>? {
   chain = @paths.steps_to(ending)
   path = chain.map(at => {
     step = @paths.steps[at]
-    Step { holder: step.holder, link: step.link, text: @paths.texts.value_at(step.text) }
+    Step {
+      holder: step.holder,
+      link: @paths.texts.key_at(step.text).1,
+      text: @paths.texts.value_at(step.text),
+    }
   })
 
   proof chain_is_a_path(@paths, chain, path)
@@ -267,14 +274,7 @@ fn Graph.add_step(self, edit paths: Paths, holder: Node, held: Visit, previous: 
 
   number = u32(paths.steps.size)
   progress = paths.progress_after(previous, u32(text))
-  paths.steps.push(SharedStep {
-    holder: @holder(holder),
-    link,
-    text: u32(text),
-    previous,
-    progress,
-  })
-
+  paths.steps.push(SharedStep { holder: @holder(holder), text: u32(text), previous, progress })
   paths.arrivals = proof_only(paths.arrivals + [Arrival { node: held.node, distance }])
   number
 }

@@ -5,14 +5,18 @@ part of unload
 // The node that a step leads to, and how many steps it takes to get there that way.
 spec data Arrival { node: Node, distance: Int }
 
-spec fn is_real_step(graph: Graph, steps: [SharedStep], arrivals: [Arrival], at: Int) -> Bool {
-  require 0 <= at < steps.size, at < arrivals.size
-
-  step = steps[at]
+spec fn is_real_step(
+  graph: Graph,
+  texts: Map<(Node, Link), Text>,
+  arrivals: [Arrival],
+  step: SharedStep,
+  arrival: Arrival,
+) -> Bool {
   graph.has(step.holder)
-    and graph.holds(step.holder.node(), step.link, arrivals[at].node)
+    and step.text < texts.size
+    and graph.holds(step.holder.node(), texts.keys()[step.text].1, arrival.node)
     and can_precede(graph, arrivals, step.previous, step.holder.node())
-    and arrivals[at].distance == distance_after(arrivals, step.previous)
+    and arrival.distance == distance_after(arrivals, step.previous)
 }
 
 // The step before has to arrive at the holder. If there's none, the holder has to be a root.
@@ -113,7 +117,8 @@ proof fn no_arrival_is_nearer(graph: Graph, visits: [Visit], place: Int) {
 proof fn chain_is_a_path(paths: Paths, chain: [u32], path: [Step]) {
   require paths.is_chain(chain), path.size == chain.size
   require every at, step in path {
-    step.holder == paths.steps[chain[at]].holder and step.link == paths.steps[chain[at]].link
+    step.holder == paths.steps[chain[at]].holder
+      and step.link == paths.texts.key_at(paths.steps[chain[at]].text).1
   }
 
   claim paths.graph.is_path(path, paths.arrivals[chain[chain.size - 1]].node)
