@@ -88,6 +88,7 @@ These hold after any sequence of calls on a runtime. A thing is *reachable* if a
 - **Whole plug-ins.** One that stays keeps all of its types, code and globals, and one that goes leaves none of its types. An object that stays keeps its type, its value and its fields.
 - **Nothing dangles.** No pin, call, field, global, import or type refers to anything that was freed, and an object's type is always loaded (soundness.stet). No cached target is left pointing into an unloaded plug-in.
 - **Holding paths.** `holding_path` has a path for each lingering version, and for no other. It starts at a root, each step is a reference that was there when `collect` was called, and no chain is shorter.
+- **Short explanations.** `explain` answers for just the versions that have a path. It picks at most 41 lines of steps: all of them if there are no more than that, and otherwise 20 for each end. Their steps and those that it counts as left out add up to the holding path. That they're the right lines, and putting them in words, are only tested.
 - **One scan.** A collection makes its pass once, and fetches each reachable object's fields from the heap once. Nothing else in it calls `fields_of`, which is how a field is read. That counts calls, and isn't a limit on time.
 - **The right code.** `resolve` returns the function that the receiver's own manifest names for the site's method, in a plug-in that's loaded, whatever is cached and however type numbers were reused. It fails only if the site or the receiver is gone, or the type lacks that method (methods.stet).
 - **Ids.** The id of a plug-in, type, object, pin, call or call site that was freed is refused by every call on the runtime from then on. Only `collect` frees a plug-in or an object. A pin holds its object until its own `unpin`, a call holds its code and its receiver until its own `end_call`, and an import lasts as long as its importer (changes.stet).
@@ -105,8 +106,8 @@ Tests run generated actions on the runtime and on a plain model (tests/model.tes
 - that `set_field` changes nothing in the heap but its own object's fields
 - that `load`, `allocate`, `add_call_site` and `function_named` accept what's valid, that `load` refuses each kind of bad manifest, and which `Problem` a call fails with, apart from the above
 - how many fields a new object has, and the answers of `current_version`, `version`, `type_named`, `type_of`, `plugin_of` and `field_count`
-- the words of `explain` and of each step, the names in a report, and the counts in a report and in `usage`
+- which lines `explain` shows, its words and those of each step, the names in a report, and the counts in a report and in `usage`
 - that a call site lasts until it's removed or the plug-in that it's in is unloaded, that a cache saves lookups, and which entry a full one drops
-- that paths share their steps, that a long list takes no longer to explain than a short one, and that large heaps are collected without a panic
+- that paths share their steps, that a long path takes no longer to explain than a short one, and that large heaps are collected without a panic
 
 Indexes and counts are checked at run time. Running out of 32-bit numbers is tested for objects and fields, with lowered limits, and not for the other tables.

@@ -51,6 +51,9 @@ type Paths {
   claim every at in 0..@steps.size {
     is_real_step(@graph, @texts, @arrivals, @steps[at], @arrivals[at])
   }
+  claim every at in 0..@steps.size {
+    has_right_progress(@steps, at) and @steps[at].progress.steps == @arrivals[at].distance
+  }
   claim every id, ending in @endings {
     ending.last_step < @arrivals.size
       and is_nearest_arrival(@graph, @arrivals[ending.last_step], id)
@@ -86,6 +89,9 @@ type Ending { last_step: u32, title: Text }
 pub fn Report.holding_path(self, plugin: PluginId) -> List<Step>? {
   claim (result is not none) == @paths.endings.has(plugin)
   claim if result is some(path) { @paths.graph.is_shortest_path(path, plugin) }
+  claim if result is some(path) and @paths.endings.get(plugin) is some(ending) {
+    path.size == @paths.arrivals[ending.last_step].distance
+  }
 
   ending = try @paths.endings.get(plugin)
   chain = @paths.steps_to(ending)
@@ -106,6 +112,8 @@ pub fn Report.holding_path(self, plugin: PluginId) -> List<Step>? {
 // field of the same type, as along a linked list, share a line. Of more than 41 lines it shows the
 // first 20 and the last 20, and says how many steps are between them. It never walks the path.
 pub fn Report.explain(self, plugin: PluginId) -> Text? {
+  claim (result is not none) == @paths.endings.has(plugin)
+
   ending = try @paths.endings.get(plugin)
   outline = @paths.outline(ending)
   var words = "{ending.title} is still loaded, because\n"
@@ -130,6 +138,21 @@ fn Paths.add_lines(self, edit words: Text, runs: [Run]) {
 }
 
 fn Paths.outline(self, ending: Ending) -> Outline {
+  proved require ending.last_step < @steps.size
+  spec lines = @steps[ending.last_step].progress.lines
+
+  // However long the path is, the outline is short, and each step is either shown or counted.
+  claim result.head.size + result.tail.size <= 41
+  claim steps_in(result.head) + result.left_out + steps_in(result.tail)
+    == @arrivals[ending.last_step].distance
+
+  // Nothing is left out of 41 lines, and of more, 20 are kept at each end.
+  claim if lines <= 41 {
+    result.head.size == lines and result.left_out == 0 and result.tail.is_empty()
+  } else {
+    result.head.size == 20 and result.left_out >= 2 and result.tail.size == 20
+  }
+
   whole = @steps[ending.last_step].progress
 
   // It would take a line to say that one line was left out.
@@ -145,8 +168,14 @@ fn Paths.outline(self, ending: Ending) -> Outline {
 
 // Returns the last `count` lines of the path that ends with this step.
 fn Paths.runs_to(self, last_step: u32, count: Size) -> List<Run> {
+  proved require last_step < @steps.size and count <= @steps[last_step].progress.lines
+  claim result.size == count
+  claim any rest: u32? { has_walked(@steps, last_step, result, rest) }
+
   var runs = List<Run>(), next: u32? = last_step
   while runs.size < count and next is some(at) {
+    invariant runs.size <= count and has_walked(@steps, last_step, runs, next)
+
     run = @steps[at].progress.run
     runs.push(run)
     next = @steps[run.start].previous
