@@ -370,7 +370,6 @@ fn remove_types(edit types: Slots<Type>, plugin: Plugin, edit numbers: BitSet) {
       )
     }
 
-    prove (old types).get(type_id.key) is not none
     prove types.has_number(type_id.key.number) == (types.get(type_id.key) is not none) by {
       prove identical(
         types.get(types.key_for(type_id.key.number)),

@@ -33,12 +33,7 @@ proof fn adding_a_type_is_sound(before: Graph, after: Graph, key: SlotKey, entry
   require before.plugins.get(entry.plugin.key) is some(plugin) and not plugin.types.has(entry.name)
   claim after.is_sound() and after.lists_current_versions()
 
-  prove every other: SlotKey {
-    (after.plugins.get(other) is none) == (before.plugins.get(other) is none)
-  }
-
   prove after.owns_its_types()
-  prove after.lists_current_versions()
 }
 
 spec fn are_positions_of(positions: Map<Text, u32>, functions: [Function]) -> Bool {

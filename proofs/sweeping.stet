@@ -146,7 +146,6 @@ proof fn sweep_is_sound(before: Graph, after: Graph, queue: [Visit]) {
     object_can_still_be_read(before, after, queue, number)
   }
 
-  prove after.owns_its_types()
   prove every key: SlotKey {
     if after.plugins.get(key) is some(plugin) { after.is_whole(plugin) }
   } by {
