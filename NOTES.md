@@ -1,11 +1,7 @@
 # Notes
 
 ## Open questions about the spec
-- **Does a plug-in that isn't retired stay loaded when nothing uses it?** We assume so, since the server may call it at any time. Only retired versions are unloaded.
-- **What does "shortest" count?** We count one step for each reference, so getting from an object to its plug-in takes two: one to its type, and one from there.
-- **May a retired version gain new users?** We assume so, since its running calls still allocate its types and call its code. Each new use shows up in a holding path.
-- **Should `begin_call` refuse a receiver whose type doesn't have that function?** We assume not, since a helper or an imported function may run on any object. So a host that skips `resolve` can run one version's code on another's object.
-- **Should a collection get cheaper again after a burst?** We assume that it needn't. It looks at every table entry that was ever used, so after a million each of pins, calls and call sites at once, it takes 30 ms even on an empty heap. A bit set of the entries in use would avoid that.
+None.
 
 ## Rules that must always hold
 1. A plug-in is never unloaded while one of its objects is reachable, one of its calls is running, or a plug-in that stays imports it.
@@ -18,6 +14,11 @@
 8. An explanation is short however long its path is, and the steps that it shows and those that it says it left out add up to the holding path.
 
 ## Other rules
+- A version that isn't retired stays loaded, even if nothing uses it.
+- "Shortest" counts one step for each reference, so from an object to its plug-in is two: one to its type, and one from there.
+- A retired version may gain new users, and each new use can show up in a holding path.
+- `begin_call` takes a receiver of any type, even one that doesn't have that function.
+- If a call has an id with another tag and something else is wrong with it too, either problem may be given.
 - Loading a plug-in retires the current version of the same name. A version is only a label, so two loads may share one.
 - Retiring a version twice does nothing, and a retired version never becomes current again.
 - An import is of one version, and doesn't move to its successor. It lasts until the importer is unloaded.

@@ -80,6 +80,8 @@ test/large_heaps.stet checks and times large heaps: `stet build test/large_heaps
 
 An object takes 24 bytes, and 4 for each field. A collection borrows 16 more for each live object, and a second copy of its fields. A report stores each step once, however many paths share it. `holding_path` takes time for each step that it returns, and `explain` only for the lines that it shows.
 
+A collection doesn't get cheaper again after a burst, since it looks at every table entry that was ever used. After a million each of pins, calls and call sites at once, it takes up to 30 ms, even on an empty heap.
+
 ## What's proved
 
 These hold after any sequence of calls on a runtime. A thing is *reachable* if a chain of references leads to it from a pin, a running call or a plug-in that isn't retired. holding.stet defines that, apart from the collector's code.
