@@ -92,12 +92,12 @@ These hold after any sequence of calls on a runtime. A thing is *reachable* if a
 - **Holding paths.** `holding_path` has a path for each lingering version, and for no other. It starts at a root, each step is a reference that was there when `collect` was called, and no chain is shorter.
 - **Short explanations.** `explain` answers for just the versions that have a path. It picks at most 41 lines of steps: all of them if there are no more than that, and otherwise 20 for each end. Their steps and those that it counts as left out add up to the holding path. That they're the right lines, and putting them in words, are only tested.
 - **One scan.** A collection makes its pass once, and fetches each reachable object's fields from the heap once. Nothing else in it calls `fields_of`, which is how a field is read. That counts calls, and isn't a limit on time.
-- **The right code.** `resolve` returns the function that the receiver's own manifest names for the site's method, in a plug-in that's loaded, whatever is cached and however type numbers were reused. It fails only if the site or the receiver is gone, or the type lacks that method (methods.stet).
+- **The right code.** `resolve` returns the function that the receiver's own manifest names for the site's method, in a plug-in that's loaded, whatever is cached and however type numbers were reused. It fails only if the site or the receiver is gone or has another tag, or the type lacks that method (methods.stet).
 - **Ids.** The id of a plug-in, type, object, pin, call or call site that was freed is refused by every call on the runtime from then on. Only `collect` frees a plug-in or an object. A pin holds its object until its own `unpin`, a call holds its code and its receiver until its own `end_call`, and an import lasts as long as its importer (changes.stet).
-- **Another runtime's ids.** A runtime keeps the tag that it was given. Every call that can fail refuses an id with another tag, in any argument or inside a manifest, and changes nothing. If it's the call's only id, the problem is `:foreign_id`, except that `load`'s problem is only tested. For such an id, `is_loaded` and `is_allocated` are false, and a report has no path.
+- **Another runtime's ids.** A runtime keeps the tag that it was given. Every call that can fail refuses an id with another tag, in any argument or inside a manifest, and changes nothing. A call that takes just one id fails with `:foreign_id`. For `load` and the calls that take two, the choice of problem is only tested. For such an id, `is_loaded` and `is_allocated` are false, and a report has no path.
 - **Retiring.** `load` retires just the other versions of the same name, and `retire` just the one that it's given. No other call retires a version, and none makes one current again.
 - **What's stored.** Fields, globals and locals start empty. They and an object's value change only through their setters, and read back what was set. A plug-in imports just what its manifest and `add_import` said.
-- **Failures.** A call on a `Runtime` that fails changes nothing. Apart from `load`, `allocate`, `add_call_site` and `function_named`, a call is proved to fail only for a stale id, a position or a name that isn't there, or a full table.
+- **Failures.** A call on a `Runtime` that fails changes nothing. Apart from `load`, `allocate`, `add_call_site` and `function_named`, a call is proved to fail only for an id that's stale or has another tag, a position or a name that isn't there, or a full table.
 
 The proofs are about calls that return, so they don't rule out a panic or a loop that never ends. They rely on the claims of Stet's `bitset` package. Their lemmas are in proofs/.
 
