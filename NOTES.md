@@ -12,10 +12,12 @@ None.
 6. An id of something that was freed never finds what took its place.
 7. A runtime never reads, changes or holds anything through an id with another tag.
 8. An explanation is short however long its path is, and the steps that it shows and those that it says it left out add up to the holding path.
+9. A weak field or a table never gives back an object that was freed, or whatever took its place.
+10. An entry keeps its value for as long as its key is reachable and its table stays, and keeps nothing after that.
 
 ## Other rules
 - A version that isn't retired stays loaded, even if nothing uses it.
-- "Shortest" counts one step for each reference, so from an object to its plug-in is two: one to its type, and one from there.
+- "Shortest" counts one step for each reference, so from an object to its plug-in is two: one to its type, and one from there. An entry's value is one step beyond its key or its table's plug-in, whichever is farther from the roots.
 - A retired version may gain new users, and each new use can show up in a holding path.
 - `begin_call` takes a receiver of any type, even one that doesn't have that function.
 - If a call has an id with another tag and something else is wrong with it too, either problem may be given.
@@ -24,8 +26,13 @@ None.
 - An import is of one version, and doesn't move to its successor. It lasts until the importer is unloaded.
 - A method may run a function of another plug-in only if the manifest imports that plug-in.
 - A manifest is refused if it repeats a name among its types, its functions, its globals, or one type's fields or methods.
+- A manifest marks a field as weak by its name, and is refused with `unknown_name` if that type has no such field. Marking a field twice is the same as marking it once.
+- Until a collection frees it, an object that nothing holds can still be read from a weak field or a table, and held again.
+- A table's label is only for holding paths, so two tables may share one. Their steps don't share a line.
+- A table may be added inside a retired version, and a key or a value may be of any plug-in's type.
+- Getting or removing the entry of a freed key is refused, and doesn't count as a key with no entry.
 - A call site that's inside a plug-in is freed with it. A full cache drops its oldest entry.
 - Calls may end in any order.
 - Of several shortest paths, the report gives one. The same calls on a new runtime give the same one.
-- Numbers are 32 bits, so a runtime has room for 2^31 objects, 2^32 - 1 fields in all, and 2^29 each of plug-ins, types, pins, calls and call sites. Past that a call fails with `full`.
-- Object slots and table entries are reused but never given back, so that stale ids can be recognized.
+- Numbers are 32 bits, so a runtime has room for 2^31 objects, 2^32 - 1 fields in all, and 2^29 each of plug-ins, types, pins, calls, call sites and tables. Past that a call fails with `full`.
+- The slots of objects, and of all else that has an id, are reused but never given back, so that stale ids can be recognized.
