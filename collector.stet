@@ -26,6 +26,8 @@ type Trace {
   // The place in the queue of each plug-in that has been reached, by its number.
   plugins: Map<u32, u32> = Map(),
   kept_fields: List<u32> = [],
+  // Where in `kept_fields` the weak fields are, apart from the empty ones.
+  weak_places: List<u32> = [],
 }
   // The marks say just what's in the queue, and no object is there twice.
   claim every number: u32 { @objects.has(number) == has_node(@queue, :object(number)) }
@@ -109,6 +111,7 @@ pub fn Runtime.collect(edit self) -> Report {
   spec finished = trace
   paths = @graph.paths_to(lingering, take trace.queue, trace.plugins, proof_only(before))
   objects_before = @graph.objects.size
+  emptied_fields = empty_weak_fields(edit trace.kept_fields, trace.weak_places, trace.objects)
   @graph.objects.keep_only(trace.objects, take trace.kept_fields)
   cleared_targets = @graph.unload(unloaded, edit @dispatch)
   proof plugins_are_swept(before, @graph, finished, unloaded)
@@ -119,6 +122,7 @@ pub fn Runtime.collect(edit self) -> Report {
     unloaded,
     lingering,
     freed_objects: objects_before - @graph.objects.size,
+    emptied_fields,
     cleared_targets,
     paths,
   }
@@ -202,7 +206,7 @@ inline fn Graph.visit(edit self, edit trace: Trace, at: u32) {
   match trace.queue[at].node {
     :object(number) => {
       header = @objects.evacuate(number, edit trace.kept_fields)
-      trace.reach_from_object(header, at)
+      trace.reach_from_object(header, @types.at(header.type_number).weakness, at)
     }
     :object_type(number) => trace.reach_plugin(@types.at(number).plugin, at)
     :plugin(number) => trace.reach_from_plugin(@plugins.at(number), at)
@@ -211,7 +215,7 @@ inline fn Graph.visit(edit self, edit trace: Trace, at: u32) {
   }
 }
 
-inline fn Trace.reach_from_object(edit self, header: Header, holder: u32) {
+inline fn Trace.reach_from_object(edit self, header: Header, weakness: Weakness?, holder: u32) {
   spec fields = fields_in(old @kept_fields, header)
   claim has_grown(old @queue, @queue, holder) and @kept_fields == old @kept_fields
   claim has_node(@queue, :object_type(header.type_number)) and has_all(@queue, fields)
@@ -225,7 +229,12 @@ inline fn Trace.reach_from_object(edit self, header: Header, holder: u32) {
   for position in 0..header.field_count {
     invariant has_all(@queue, fields[..position])
 
-    @reach_object(@kept_fields[header.first_field + position], holder, position)
+    place = header.first_field + position
+    if weakness is some(marks) and marks.has(position) {
+      if @kept_fields[place] != no_object { @weak_places.push(place) }
+    } else {
+      @reach_object(@kept_fields[place], holder, position)
+    }
   }
 }
 
@@ -294,6 +303,19 @@ fn Trace.reach_plugin(edit self, id: PluginId, holder: u32) {
   if @plugins.has(number) { return }
   @plugins[number] = @end()
   @queue.push(Visit { node: :plugin(number), holder, position: 0 })
+}
+
+// Empties those of these fields whose objects weren't reached, and returns how many there were.
+fn empty_weak_fields(edit fields: [u32], places: [u32], reached: BitSet) -> Int {
+  var emptied = 0
+  for place in places {
+    if not reached.has(fields[place]) {
+      fields[place] = no_object
+      emptied += 1
+    }
+  }
+
+  emptied
 }
 
 // Returns the retired versions that were reached, and then those that weren't.

@@ -19,7 +19,7 @@ spec fn Graph.holds(self, from: Node, link: Link, to: Node) -> Bool {
   match from {
     :pin(number) => @pins.numbered(number) is some(pin) and pin.holds(link, to)
     :call(number) => @calls.numbered(number) is some(call) and call.holds(link, to)
-    :object(number) => object_holds(@objects, number, link, to)
+    :object(number) => @object_holds(number, link, to)
     :object_type(number) => @types.numbered(number) is some(entry) and entry.holds(link, to)
     :plugin(number) => @plugins.numbered(number) is some(plugin) and plugin.holds(link, to)
   }
@@ -36,12 +36,24 @@ spec fn Call.holds(self, link: Link, to: Node) -> Bool {
   }
 }
 
-spec fn object_holds(objects: ObjectStore, number: u32, link: Link, to: Node) -> Bool {
+spec fn Graph.object_holds(self, number: u32, link: Link, to: Node) -> Bool {
   match link {
-    :instance_of => to is :object_type(type_number) and objects.type_number(number) == type_number
-    :field(position) => refers_at(objects.references(number), position, to)
+    :instance_of => to is :object_type(type_number) and @objects.type_number(number) == type_number
+    :field(position) =>
+      refers_at(@objects.references(number), position, to) and @is_strong(number, position)
     else => false
   }
+}
+
+spec fn Graph.is_strong(self, object: u32, position: Int) -> Bool {
+  @objects.type_number(object) is some(number)
+    and @types.numbered(number) is some(entry)
+    and not is_weak(entry.weakness, position)
+}
+
+spec fn is_weak(weakness: Weakness?, position: Int) -> Bool {
+  weakness is some(marks)
+    and if 0 <= position < marks.named.size { marks.named[position] } else { marks.extra }
 }
 
 spec fn Type.holds(self, link: Link, to: Node) -> Bool {

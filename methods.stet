@@ -10,6 +10,13 @@ spec fn Graph.declares(self, id: PluginId, type_spec: TypeSpec) -> Bool {
     and entry.plugin == id
     and entry.field_names == type_spec.fields
     and entry.methods == type_spec.methods
+    and every position: Size {
+      is_weak(entry.weakness, position) == type_spec.marks_as_weak(position)
+    }
+}
+
+spec fn TypeSpec.marks_as_weak(self, position: Size) -> Bool {
+  if position < @fields.size { @weak_fields.has(@fields[position]) } else { @has_weak_extra_fields }
 }
 
 spec fn Graph.function_at(self, id: FunctionId) -> Function? {

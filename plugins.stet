@@ -13,7 +13,15 @@ pub data Manifest {
   globals: List<Text> = [],
 }
 
-pub data TypeSpec { name: Text, fields: List<Text> = [], methods: List<Method> = [] }
+// `weak_fields` names those of `fields` that are weak. A weak field holds nothing, and is emptied
+// by the collection that frees its object.
+pub data TypeSpec {
+  name: Text,
+  fields: List<Text> = [],
+  methods: List<Method> = [],
+  weak_fields: List<Text> = [],
+  has_weak_extra_fields: Bool = false,
+}
 
 // Says which function a method runs. That's one of the plug-in's own, or one `from` an import.
 pub data Method { name: Text, function: Text, from: PluginId? = none }
@@ -46,8 +54,15 @@ type Type {
   name: Text,
   plugin: PluginId,
   field_names: List<Text>,
+  // This is none if no field is weak.
+  weakness: Weakness?,
   methods: ProofOnly<List<Method>>,
 }
+
+// Whether each named field is weak, and whether the extra ones are.
+type Weakness { named: List<Bool>, extra: Bool }
+
+fn Weakness.has(self, position: Int) -> Bool { @named.get(position) else @extra }
 
 // Loads a plug-in, and retires the current version of the same name if there is one.
 pub fn Runtime.load(edit self, take manifest: Manifest) -> PluginId fails Problem {
@@ -115,12 +130,19 @@ fn Runtime.check_manifest(self, manifest: Manifest, imports: Set<PluginId>) -> M
   _ = positions_by_name(manifest.types.map(type_spec => type_spec.name))
   _ = positions_by_name(manifest.globals)
   for type_spec in manifest.types {
-    _ = positions_by_name(type_spec.fields)
+    check_fields(type_spec)
     _ = positions_by_name(type_spec.methods.map(method => method.name))
     for method in type_spec.methods { @check_method(method, imports, function_positions) }
   }
 
   function_positions
+}
+
+fn check_fields(type_spec: TypeSpec) fails Problem {
+  positions = positions_by_name(type_spec.fields)
+  for name in type_spec.weak_fields {
+    if not positions.has(name) { fail :unknown_name(name) }
+  }
 }
 
 spec fn has_no_name_twice(types: [TypeSpec]) -> Bool {
@@ -162,6 +184,7 @@ fn Graph.add_types(edit self, id: PluginId, take types: List<TypeSpec>, edit dis
       name: type_spec.name,
       plugin: id,
       field_names: type_spec.fields,
+      weakness: type_spec.weakness(),
       methods: proof_only(type_spec.methods),
     }
 
@@ -172,6 +195,14 @@ fn Graph.add_types(edit self, id: PluginId, take types: List<TypeSpec>, edit dis
     dispatch.define(key.number, table)
     proof new_table_matches(before, self, dispatch_before, dispatch, key, added, defined)
   }
+}
+
+fn TypeSpec.weakness(self) -> Weakness? {
+  claim every position: Size { is_weak(result, position) == @marks_as_weak(position) }
+
+  if @weak_fields.is_empty() and not @has_weak_extra_fields { return none }
+  names = Set.of(@weak_fields)
+  Weakness { named: @fields.map(name => names.has(name)), extra: @has_weak_extra_fields }
 }
 
 fn Graph.add_type(edit self, take entry: Type) -> SlotKey {

@@ -9,6 +9,8 @@ pub type Report {
   // The retired versions that are still loaded. Each has a holding path.
   pub readonly lingering: List<Version>,
   pub readonly freed_objects: Size,
+  // How many weak fields were emptied in the objects that remain.
+  pub readonly emptied_fields: Int,
   // How many cached targets were cleared from the call sites that remain.
   pub readonly cleared_targets: Int,
   paths: Paths,

@@ -36,6 +36,7 @@ type Pair {
   // Every id that has been freed, which has to stay stale for good.
   freed: Set<Holder> = Set(),
   longest_path: Int = 0,
+  emptied_fields: Int = 0,
 }
 
 fn pick<K: Key + Copy, V>(things: Map<K, V>, choice: u8) -> K? {
@@ -71,7 +72,7 @@ fn Pair.apply(edit self, action: Action) {
       @model.objects[object] = plain.Object {
         type_id,
         value,
-        fields: List.filled(@model.types[type_id].field_count + value % 3, none),
+        fields: List.filled(@model.types[type_id].declared.fields.size + value % 3, none),
       }
     }
     :set_field(from, place, to) => {
@@ -166,7 +167,16 @@ fn Pair.random_manifest(edit self, name: Str, seed: Int) -> Manifest {
   for type_name in numbered("type", random_count(edit rng)) {
     fields = numbered("field", random_count(edit rng))
     methods = method_names.filter_map(method => @random_method(edit rng, method, manifest))
-    manifest.types.push(TypeSpec { name: type_name, fields, methods })
+    var weak_fields = fields.filter(_ => rng.below(4) == 0)
+    rng.shuffle(edit weak_fields)
+    has_weak_extra_fields = rng.below(4) == 0
+    manifest.types.push(TypeSpec {
+      name: type_name,
+      fields,
+      methods,
+      weak_fields,
+      has_weak_extra_fields,
+    })
   }
 
   manifest.globals = numbered("global", random_count(edit rng))
@@ -210,7 +220,7 @@ fn Pair.load(edit self, manifest: Manifest) {
 
     @model.types[@runtime.type_named(id, type_spec.name)] = plain.Type {
       plugin: id,
-      field_count: type_spec.fields.size,
+      declared: type_spec,
       methods,
     }
   }
@@ -218,7 +228,7 @@ fn Pair.load(edit self, manifest: Manifest) {
 
 fn Pair.collect(edit self) {
   before = copy @model
-  @model.collect()
+  cleared = @model.collect()
   report = @runtime.collect()
   unloaded = before.plugins.keys().filter(id => not @model.plugins.has(id))
   lingering = @model.plugins.filter((_, plugin) => plugin.is_retired).keys()
@@ -226,6 +236,8 @@ fn Pair.collect(edit self) {
   expect Set.of(report.unloaded.map(version => version.id)) == Set.of(unloaded)
   expect Set.of(report.lingering.map(version => version.id)) == Set.of(lingering)
   expect report.freed_objects == before.objects.size - @model.objects.size
+  expect report.emptied_fields == cleared.fields
+  @emptied_fields += cleared.fields
 
   for id in unloaded { @freed.add(:plugin(id)) }
   for id, _ in before.types {
@@ -346,6 +358,7 @@ test "a long random run agrees with the plain model" (seed: Int) { _ = long_run(
 test "random runs do reach long paths and unload many versions" {
   pair = long_run(1, 5000)
   expect pair.longest_path >= 8 and pair.freed.count(thing => thing is :plugin(_)) >= 100
+  expect pair.emptied_fields >= 10
 }
 
 // Returns a random heap whose newest plug-in, object, call and site are good in any argument.

@@ -4,7 +4,7 @@
 
 import unload {
   CallId, CallSiteId, Function, FunctionId, Holder, Link, ObjectId, PinId, PluginId, Step, TypeId,
-  Version,
+  TypeSpec, Version,
 }
 
 pub data Plugin {
@@ -15,7 +15,7 @@ pub data Plugin {
   functions: Map<FunctionId, Function>,
 }
 
-pub data Type { plugin: PluginId, field_count: Int, methods: Map<Text, FunctionId> }
+pub data Type { plugin: PluginId, declared: TypeSpec, methods: Map<Text, FunctionId> }
 pub data Object { type_id: TypeId, value: Int, fields: List<ObjectId?> }
 pub data Call { plugin: PluginId, receiver: ObjectId?, locals: List<ObjectId?> }
 pub data Site { method: Text, inside: PluginId? }
@@ -38,6 +38,12 @@ pub fn Model.function_named(self, plugin: PluginId, name: Str) -> FunctionId {
   panic("the plug-in has that function")
 }
 
+fn Model.is_weak(self, object: Object, position: Int) -> Bool {
+  declared = @types[object.type_id].declared
+  name = declared.fields.get(position) else return declared.has_weak_extra_fields
+  declared.weak_fields.has(name)
+}
+
 pub fn Model.references(self) -> List<Reference> {
   var all = List<Reference>()
   for id, object in @pins {
@@ -56,7 +62,11 @@ pub fn Model.references(self) -> List<Reference> {
 
   for id, object in @objects {
     all.push(Reference { from: :object(id), link: :instance_of, to: :object_type(object.type_id) })
-    add_places(edit all, :object(id), object.fields, position => :field(position))
+    strong = List.filled_by(object.fields.size, position => {
+      if @is_weak(object, position) { none } else { object.fields[position] }
+    })
+
+    add_places(edit all, :object(id), strong, position => :field(position))
   }
 
   for id, plugin in @plugins {
@@ -100,9 +110,21 @@ pub fn Model.distances(self) -> Map<Holder, Int> {
   }
 }
 
-pub fn Model.collect(edit self) {
+pub data Cleared { fields: Int = 0 }
+
+pub fn Model.collect(edit self) -> Cleared {
   reached = @distances()
+  var cleared = Cleared {}
   @objects.retain((id, _) => reached.has(:object(id)))
+  for _, edit object in @objects {
+    for edit field in object.fields {
+      if field is some(target) and not reached.has(:object(target)) {
+        field = none
+        cleared.fields += 1
+      }
+    }
+  }
+
   @plugins.retain((id, _) => reached.has(:plugin(id)))
   @types.retain((_, entry) => reached.has(:plugin(entry.plugin)))
   @sites.retain((_, site) => if site.inside is some(plugin) {
@@ -110,6 +132,8 @@ pub fn Model.collect(edit self) {
   } else {
     true
   })
+
+  cleared
 }
 
 // What `explain` should say, worked out from the whole path.
