@@ -113,6 +113,7 @@ pub fn Runtime.collect(edit self) -> Report {
   objects_before = @graph.objects.size
   emptied_fields = empty_weak_fields(edit trace.kept_fields, trace.weak_places, trace.objects)
   @graph.objects.keep_only(trace.objects, take trace.kept_fields)
+  sweep_tables(edit @graph.tables, trace.plugins)
   cleared_targets = @graph.unload(unloaded, edit @dispatch)
   proof plugins_are_swept(before, @graph, finished, unloaded)
   proof sweep_is_sound(before, @graph, queue)
@@ -316,6 +317,17 @@ fn empty_weak_fields(edit fields: [u32], places: [u32], reached: BitSet) -> Int 
   }
 
   emptied
+}
+
+// Frees the tables of the plug-ins that weren't reached.
+fn sweep_tables(edit tables: Slots<Table>, plugins: Map<u32, u32>) {
+  for number in 0..tables.number_limit() {
+    key = tables.key_at(u32(number))
+    table = tables.get(key) else continue
+    if table.inside is some(plugin) and not plugins.has(plugin.key.number) {
+      _ = tables.remove(key)
+    }
+  }
 }
 
 // Returns the retired versions that were reached, and then those that weren't.

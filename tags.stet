@@ -18,4 +18,5 @@ spec fn Graph.has_tag(self, tag: u32) -> Bool {
     and @objects.tag == tag
     and @pins.tag == tag
     and @calls.tag == tag
+    and @tables.tag == tag
 }

@@ -3,7 +3,7 @@
 
 pub module
 
-part plugins, objects, calls, call_sites, collector, report
+part plugins, objects, calls, call_sites, tables, collector, report
 part soundness, holding, methods, changes, tags
 part proofs/search, proofs/tracing, proofs/sweeping, proofs/loading, proofs/paths, proofs/tables
 part proofs/outlines
@@ -23,6 +23,7 @@ pub type ObjectId { key: SlotKey }
 pub type PinId { key: SlotKey }
 pub type CallId { key: SlotKey }
 pub type CallSiteId { key: SlotKey }
+pub type TableId { key: SlotKey }
 
 PluginId is Equal
 TypeId is Equal
@@ -31,6 +32,7 @@ ObjectId is Equal
 PinId is Equal
 CallId is Equal
 CallSiteId is Equal
+TableId is Equal
 
 // A call that fails with one of these has changed nothing.
 pub type Problem =
@@ -40,6 +42,7 @@ pub type Problem =
   | stale_pin
   | stale_call
   | stale_call_site
+  | stale_table
   | foreign_id
   | out_of_range(Int)
   | unknown_name(Text)
@@ -56,6 +59,7 @@ Problem is Shown {
       :stale_pin => "the pin has been removed"
       :stale_call => "the call has ended"
       :stale_call_site => "the call site has been freed"
+      :stale_table => "the table has been freed"
       :foreign_id => "the id belongs to another runtime"
       :out_of_range(position) => "there's nothing at position {position}"
       :unknown_name(name) => "nothing there is named {name}"
@@ -112,6 +116,7 @@ type Graph {
   objects: ObjectStore,
   pins: Slots<Pin>,
   calls: Slots<Call>,
+  tables: Slots<Table>,
 }
 
 // Give each of a host's runtimes its own tag. Those that share one can't tell their ids apart.
@@ -125,6 +130,7 @@ pub fn Runtime.new(tag: u32 = 0) -> Runtime {
     objects: ObjectStore.new(tag),
     pins: Slots.new(tag),
     calls: Slots.new(tag),
+    tables: Slots.new(tag),
   }
 
   Runtime { tag, graph, dispatch: Dispatch.new(tag) }
@@ -144,6 +150,7 @@ pub data Usage {
   objects: Size,
   call_sites: Size,
   cached_targets: Int,
+  tables: Size = 0,
 }
 
 pub fn Runtime.usage(self) -> Usage {
@@ -161,5 +168,6 @@ pub fn Runtime.usage(self) -> Usage {
     objects: @graph.objects.size,
     call_sites: @dispatch.site_count(),
     cached_targets: @dispatch.cached_count(),
+    tables: @graph.tables.size,
   }
 }

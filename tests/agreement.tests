@@ -2,8 +2,8 @@
 
 import random
 import unload {
-  Function, FunctionId, Holder, Manifest, Method, ObjectId, PluginId, Report, Runtime, TypeId,
-  TypeSpec,
+  Function, FunctionId, Holder, Manifest, Method, ObjectId, PluginId, Report, Runtime, TableId,
+  TypeId, TypeSpec,
 }
 import ./helpers { layout }
 import ./model as plain { Model }
@@ -25,6 +25,8 @@ type Action =
   | add_site(u8, u8)
   | remove_site(u8)
   | resolve(u8, u8)
+  | add_table(u8)
+  | remove_table(u8)
   | collect
 
 const method_names: List<Text> = ["render", "measure", "wrap", "print"]
@@ -35,6 +37,7 @@ type Pair {
   loads: Int = 0,
   // Every id that has been freed, which has to stay stale for good.
   freed: Set<Holder> = Set(),
+  freed_tables: List<TableId> = [],
   longest_path: Int = 0,
   emptied_fields: Int = 0,
 }
@@ -137,6 +140,18 @@ fn Pair.apply(edit self, action: Action) {
       } else {
         expect @runtime.resolve(site, object) fails :unknown_name(_)
       }
+    }
+    :add_table(owner) => {
+      inside = if owner % 4 == 0 { none } else { pick(@model.plugins, owner / 4) }
+      id = @runtime.add_table("table", inside)
+      expect not @model.tables.has(id)
+      @model.tables[id] = plain.Table { inside }
+    }
+    :remove_table(choice) => {
+      id = pick(@model.tables, choice) else return
+      @runtime.remove_table(id)
+      @model.tables.swap_remove(id)
+      @freed_tables.push(id)
     }
     :collect => @collect()
   }
@@ -248,6 +263,9 @@ fn Pair.collect(edit self) {
     if not @model.objects.has(id) { @freed.add(:object(id)) }
   }
 
+  @freed_tables.extend(before.tables.keys().filter(id => not @model.tables.has(id)))
+  for id in @freed_tables { expect @runtime.remove_table(id) fails :stale_table }
+
   @check_paths(report, lingering)
   @check_contents()
 }
@@ -273,6 +291,7 @@ fn Pair.check_contents(self) {
   usage = @runtime.usage()
   expect usage.plugins == @model.plugins.size and usage.types == @model.types.size
   expect usage.objects == @model.objects.size and usage.call_sites == @model.sites.size
+  expect usage.tables == @model.tables.size
   plugins = @model.plugins.values()
   expect usage.globals == plugins.sum(plugin => plugin.globals.size)
   expect usage.code_bytes
@@ -327,7 +346,7 @@ test "any list of actions agrees with the plain model" (actions: List<Action>, t
 // numbers are reused many times.
 fn random_action(edit rng: random.Rng) -> Action {
   (a, b, c) = (u8(rng.below(256)), u8(rng.below(256)), u8(rng.below(256)))
-  match rng.below(200) {
+  match rng.below(204) {
     0..=9 => :load(a, u16(rng.below(1 << 16)))
     10 => :retire(a)
     11 => :add_import(a, b)
@@ -342,6 +361,8 @@ fn random_action(edit rng: random.Rng) -> Action {
     155..=157 => :add_site(a, b)
     158 => :remove_site(a)
     159..=195 => :resolve(a, b)
+    196..=198 => :add_table(a)
+    199 => :remove_table(a)
     else => :collect
   }
 }
@@ -370,6 +391,7 @@ fn busy_pair(tag: u32, seed: Int) -> Pair {
   pair.apply(:pin(0))
   pair.apply(:begin_call(u8(pair.model.plugins.size - 1), 0, 0))
   pair.apply(:add_site(0, 0))
+  pair.apply(:add_table(0))
   pair
 }
 
@@ -391,6 +413,7 @@ fn Pair.check_refusals(edit self, other: Model) {
     expect @runtime.global(id, 0) fails :foreign_id
     expect @runtime.set_global(id, 0, object) fails :foreign_id
     expect @runtime.add_call_site("render", inside: id) fails :foreign_id
+    expect @runtime.add_table("table", inside: id) fails :foreign_id
     expect @runtime.load(Manifest { ..layout("next"), imports: [plugin, id] }) fails :foreign_id
     methods: List<Method> = [Method { name: "render", function: "render", from: id }]
     types: List<TypeSpec> = [TypeSpec { name: "Page", methods }]
@@ -441,6 +464,11 @@ fn Pair.check_refusals(edit self, other: Model) {
     expect not @model.sites.has(id)
     expect @runtime.resolve(id, object) fails :foreign_id
     expect @runtime.remove_call_site(id) fails :foreign_id
+  }
+
+  for id, _ in other.tables {
+    expect not @model.tables.has(id)
+    expect @runtime.remove_table(id) fails :foreign_id
   }
 }
 

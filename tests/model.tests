@@ -3,8 +3,8 @@
 // the package's ids as names, and calls none of its code.
 
 import unload {
-  CallId, CallSiteId, Function, FunctionId, Holder, Link, ObjectId, PinId, PluginId, Step, TypeId,
-  TypeSpec, Version,
+  CallId, CallSiteId, Function, FunctionId, Holder, Link, ObjectId, PinId, PluginId, Step, TableId,
+  TypeId, TypeSpec, Version,
 }
 
 pub data Plugin {
@@ -19,6 +19,7 @@ pub data Type { plugin: PluginId, declared: TypeSpec, methods: Map<Text, Functio
 pub data Object { type_id: TypeId, value: Int, fields: List<ObjectId?> }
 pub data Call { plugin: PluginId, receiver: ObjectId?, locals: List<ObjectId?> }
 pub data Site { method: Text, inside: PluginId? }
+pub data Table { inside: PluginId? }
 pub data Reference { from: Holder, link: Link, to: Holder }
 
 pub data Model {
@@ -28,6 +29,7 @@ pub data Model {
   pins: Map<PinId, ObjectId> = Map(),
   calls: Map<CallId, Call> = Map(),
   sites: Map<CallSiteId, Site> = Map(),
+  tables: Map<TableId, Table> = Map(),
 }
 
 pub fn Model.function_named(self, plugin: PluginId, name: Str) -> FunctionId {
@@ -127,13 +129,13 @@ pub fn Model.collect(edit self) -> Cleared {
 
   @plugins.retain((id, _) => reached.has(:plugin(id)))
   @types.retain((_, entry) => reached.has(:plugin(entry.plugin)))
-  @sites.retain((_, site) => if site.inside is some(plugin) {
-    reached.has(:plugin(plugin))
-  } else {
-    true
-  })
-
+  @sites.retain((_, site) => stays(site.inside, reached))
+  @tables.retain((_, table) => stays(table.inside, reached))
   cleared
+}
+
+fn stays(inside: PluginId?, reached: Map<Holder, Int>) -> Bool {
+  if inside is some(plugin) { reached.has(:plugin(plugin)) } else { true }
 }
 
 // What `explain` should say, worked out from the whole path.
