@@ -8,8 +8,14 @@ part of unload
 type Node = pin(u32) | call(u32) | object(u32) | object_type(u32) | plugin(u32)
 
 // `holder` is the place in the queue of what first led here, and a root is its own holder.
-// `position` says which of the holder's fields, globals or locals it was, and is otherwise 0.
-type Visit { node: Node, holder: u32, position: u32 }
+// `position` says which of the holder's fields, globals or locals it was. For an entry it's the
+// table's number, and otherwise it's 0.
+type Visit { node: Node, holder: u32, position: u32, is_entry: Bool = false }
+
+// An entry waits for the pass to visit both its key and its table's plug-in, and is listed under
+// each. `partner` is the other of the two, or the key again if the table is in no plug-in.
+type WaitingEntry { partner: Node, table: u32, value: u32 }
+type Waiting = Map<Node, List<WaitingEntry>>
 
 // Stands for a call's receiver among the positions of its locals.
 const receiver_position = u32.max_value()
@@ -113,7 +119,7 @@ pub fn Runtime.collect(edit self) -> Report {
   objects_before = @graph.objects.size
   emptied_fields = empty_weak_fields(edit trace.kept_fields, trace.weak_places, trace.objects)
   @graph.objects.keep_only(trace.objects, take trace.kept_fields)
-  sweep_tables(edit @graph.tables, trace.plugins)
+  removed_entries = sweep_tables(edit @graph.tables, trace.plugins, trace.objects)
   cleared_targets = @graph.unload(unloaded, edit @dispatch)
   proof plugins_are_swept(before, @graph, finished, unloaded)
   proof sweep_is_sound(before, @graph, queue)
@@ -124,6 +130,7 @@ pub fn Runtime.collect(edit self) -> Report {
     lingering,
     freed_objects: objects_before - @graph.objects.size,
     emptied_fields,
+    removed_entries,
     cleared_targets,
     paths,
   }
@@ -175,6 +182,7 @@ fn Graph.trace_from_roots(edit self, edit trace: Trace) {
   // It reads the fields of each object that it reaches just once.
   claim ObjectStore.evacuate.calls.size == object_count(trace.queue)
 
+  var waiting = @waiting_entries()
   var at: u32 = 0
   while at < trace.queue.size {
     // The queue is a search of the graph as it was, though the objects before `at` have since
@@ -189,9 +197,49 @@ fn Graph.trace_from_roots(edit self, edit trace: Trace) {
     spec graph = self
     spec earlier = trace
     @visit(edit trace, at)
+    if not waiting.is_empty() { trace.reach_values(edit waiting, at) }
     proof visit_advances(old self, graph, self, earlier, trace, at)
     prove trace.queue[..at] == earlier.queue[..at]
     at += 1
+  }
+}
+
+fn Graph.waiting_entries(self) -> Waiting {
+  var waiting: Waiting = Map()
+  @tables.each((id, table) => {
+    for key, value in table.entries {
+      partner: Node = if table.inside is some(plugin) {
+        :plugin(plugin.key.number)
+      } else {
+        :object(key)
+      }
+
+      waiting.get_or_insert(:object(key), [])
+        .push(WaitingEntry { partner, table: id.number, value })
+      if table.inside is not none {
+        waiting.get_or_insert(partner, [])
+          .push(WaitingEntry { partner: :object(key), table: id.number, value })
+      }
+    }
+  })
+
+  waiting
+}
+
+// Adds the values of the entries that were waiting for nothing but the node at this place. A
+// partner has to have been visited, and not just reached, so that the holder is the farther of the
+// two.
+fn Trace.reach_values(edit self, edit waiting: Waiting, at: u32) {
+  entries = waiting.swap_remove(@queue[at].node) else return
+  for entry in entries {
+    if not waiting.has(entry.partner) and @objects.add(entry.value) {
+      @queue.push(Visit {
+        node: :object(entry.value),
+        holder: at,
+        position: entry.table,
+        is_entry: true,
+      })
+    }
   }
 }
 
@@ -319,15 +367,23 @@ fn empty_weak_fields(edit fields: [u32], places: [u32], reached: BitSet) -> Int 
   emptied
 }
 
-// Frees the tables of the plug-ins that weren't reached.
-fn sweep_tables(edit tables: Slots<Table>, plugins: Map<u32, u32>) {
+// Frees the tables of the plug-ins that weren't reached. From the others it removes the entries
+// whose keys weren't, and returns how many those were.
+fn sweep_tables(edit tables: Slots<Table>, plugins: Map<u32, u32>, objects: BitSet) -> Int {
+  var removed = 0
   for number in 0..tables.number_limit() {
     key = tables.key_at(u32(number))
-    table = tables.get(key) else continue
+    edit table = tables.get(key) else continue
     if table.inside is some(plugin) and not plugins.has(plugin.key.number) {
       _ = tables.remove(key)
+    } else {
+      size_before = table.entries.size
+      table.entries.retain((object, _) => objects.has(object))
+      removed += size_before - table.entries.size
     }
   }
+
+  removed
 }
 
 // Returns the retired versions that were reached, and then those that weren't.

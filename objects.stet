@@ -164,7 +164,11 @@ fn Runtime.reference_to(self, target: ObjectId?) -> u32 fails Problem {
 
 fn Runtime.object_in(self, references: [u32], position: Int) -> ObjectId? fails Problem {
   reference = references.get(position) else fail :out_of_range(position)
-  if reference == no_object { none } else { ObjectId { key: @graph.objects.key_at(reference) } }
+  if reference == no_object { none } else { @object_at(reference) }
+}
+
+fn Runtime.object_at(self, number: u32) -> ObjectId {
+  ObjectId { key: @graph.objects.key_at(number) }
 }
 
 fn store(edit references: [u32], position: Int, reference: u32) fails Problem {

@@ -11,6 +11,8 @@ pub type Report {
   pub readonly freed_objects: Size,
   // How many weak fields were emptied in the objects that remain.
   pub readonly emptied_fields: Int,
+  // How many entries were removed from the tables that remain.
+  pub readonly removed_entries: Int,
   // How many cached targets were cleared from the call sites that remain.
   pub readonly cleared_targets: Int,
   paths: Paths,
@@ -28,15 +30,16 @@ pub type Holder =
   | plugin(PluginId)
 
 pub type Link =
-  | pinned       // from a pin to its object
-  | running      // from a call to its code's plug-in
-  | receiver     // from a call to an object
-  | local(Int)   // from a call to an object
-  | field(Int)   // from an object to an object
-  | instance_of  // from an object to its type
-  | defined_by   // from a type to its plug-in
-  | global(Int)  // from a plug-in to an object
-  | imports      // from a plug-in to a plug-in
+  | pinned          // from a pin to its object
+  | running         // from a call to its code's plug-in
+  | receiver        // from a call to an object
+  | local(Int)      // from a call to an object
+  | field(Int)      // from an object to an object
+  | instance_of     // from an object to its type
+  | defined_by      // from a type to its plug-in
+  | global(Int)     // from a plug-in to an object
+  | imports         // from a plug-in to a plug-in
+  | entry(TableId)  // from a key, or its table's plug-in, to the value
 
 // Paths share their common steps. A typical leak is one long list that holds many versions, and
 // separate paths would take the list's length times their number.
@@ -111,8 +114,9 @@ pub fn Report.holding_path(self, plugin: PluginId) -> List<Step>? {
 }
 
 // Returns the holding path in words, with a line for each step. Steps in a row through the same
-// field of the same type, as along a linked list, share a line. Of more than 41 lines it shows the
-// first 20 and the last 20, and says how many steps are between them. It never walks the path.
+// field or table from objects of the same type, as along a linked list, share a line. Of more than
+// 41 lines it shows the first 20 and the last 20, and says how many steps are between them. It
+// never walks the path.
 pub fn Report.explain(self, plugin: PluginId) -> Text? {
   claim (result is not none) == @paths.endings.has(plugin)
 
@@ -292,7 +296,7 @@ fn Graph.add_step(self, edit paths: Paths, holder: Node, held: Visit, previous: 
   claim result == old paths.arrivals.size
   claim identical(paths.graph, old paths.graph) and identical(paths.endings, old paths.endings)
 
-  link = link_between(holder, held)
+  link = @link_to(holder, held)
   subject: Node = if holder is :object(number) {
     :object_type(@objects.type_at(number))
   } else {
@@ -324,6 +328,14 @@ fn Paths.progress_after(self, previous: u32?, text: u32) -> Progress {
 
   head_end = if lines <= end_lines { number } else { before.head_end }
   Progress { steps: before.steps + 1, lines, run, head_end }
+}
+
+fn Graph.link_to(self, holder: Node, held: Visit) -> Link {
+  if held.is_entry {
+    :entry(TableId { key: @tables.key_at(held.position) })
+  } else {
+    link_between(holder, held)
+  }
 }
 
 fn link_between(holder: Node, held: Visit) -> Link {
@@ -371,6 +383,11 @@ fn Graph.describe(self, holder: Node, link: Link) -> Text {
     :object(number) => {
       object_type = @types.at(@objects.type_at(number))
       subject = "an object of type {object_type.name}"
+      if link is :entry(id) {
+        table = @tables.at(id.key.number).label
+        return "{subject} from {@title(object_type.plugin)}, whose entry in the table \"{table}\" holds"
+      }
+
       :field(position) = link else return "{subject}, which keeps"
       field = if position < object_type.field_names.size {
         object_type.field_names[position]
@@ -383,10 +400,10 @@ fn Graph.describe(self, holder: Node, link: Link) -> Text {
     :object_type(number) => "the type {@types.at(number).name}, which belongs to"
     :plugin(number) => {
       plugin = @plugins.at(number)
-      action = if link is :global(position) {
-        "whose global {plugin.global_names[position]} holds"
-      } else {
-        "which imports"
+      action = match link {
+        :global(position) => "whose global {plugin.global_names[position]} holds"
+        :entry(id) => "whose table \"{@tables.at(id.key.number).label}\" holds"
+        else => "which imports"
       }
 
       clause = "{plugin.name} {plugin.version}, {action}"

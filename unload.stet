@@ -151,15 +151,17 @@ pub data Usage {
   call_sites: Size,
   cached_targets: Int,
   tables: Size = 0,
+  entries: Int = 0,
 }
 
 pub fn Runtime.usage(self) -> Usage {
-  var code_bytes = 0, globals = 0
+  var code_bytes = 0, globals = 0, entries = 0
   @graph.plugins.each((_, plugin) => {
     code_bytes += plugin.functions.sum(function => function.code.size)
     globals += plugin.global_names.size
   })
 
+  @graph.tables.each((_, table) => { entries += table.entries.size })
   Usage {
     plugins: @graph.plugins.size,
     types: @graph.types.size,
@@ -169,5 +171,6 @@ pub fn Runtime.usage(self) -> Usage {
     call_sites: @dispatch.site_count(),
     cached_targets: @dispatch.cached_count(),
     tables: @graph.tables.size,
+    entries,
   }
 }

@@ -59,3 +59,7 @@ pub fn Newsroom.new_slot(edit self, extra_fields: Size = 0) -> ObjectId {
 pub fn Newsroom.new_page(edit self) -> ObjectId {
   @runtime.allocate(@runtime.type_named(@layout, "Page"))
 }
+
+pub fn Newsroom.new_banner(edit self) -> ObjectId {
+  @runtime.allocate(@runtime.type_named(@ads, "Banner"))
+}
