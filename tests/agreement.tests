@@ -2,8 +2,8 @@
 
 import random
 import unload {
-  Function, FunctionId, Holder, Manifest, Method, ObjectId, PluginId, Report, Runtime, TableId,
-  TypeId, TypeSpec,
+  Entry, Function, FunctionId, Holder, Manifest, Method, ObjectId, PluginId, Report, Runtime,
+  TableId, TypeId, TypeSpec,
 }
 import ./helpers { layout }
 import ./model as plain { Model }
@@ -27,6 +27,8 @@ type Action =
   | resolve(u8, u8)
   | add_table(u8)
   | remove_table(u8)
+  | put_entry(u8, u8, u8)
+  | remove_entry(u8, u8)
   | collect
 
 const method_names: List<Text> = ["render", "measure", "wrap", "print"]
@@ -40,6 +42,10 @@ type Pair {
   freed_tables: List<TableId> = [],
   longest_path: Int = 0,
   emptied_fields: Int = 0,
+  removed_entries: Int = 0,
+  // How many steps on holding paths were entries, by their holder.
+  steps_from_keys: Int = 0,
+  steps_from_tables: Int = 0,
 }
 
 fn pick<K: Key + Copy, V>(things: Map<K, V>, choice: u8) -> K? {
@@ -153,6 +159,20 @@ fn Pair.apply(edit self, action: Action) {
       @model.tables.swap_remove(id)
       @freed_tables.push(id)
     }
+    :put_entry(choice, from, to) => {
+      id = pick(@model.tables, choice) else return
+      key = pick(@model.objects, from) else return
+      value = pick(@model.objects, to) else return
+      @runtime.put_entry(id, key, value)
+      @model.tables[id].entries[key] = value
+    }
+    :remove_entry(choice, from) => {
+      id = pick(@model.tables, choice) else return
+      key = pick(@model.objects, from) else return
+      expect @runtime.entry(id, key) == @model.tables[id].entries.get(key)
+      @runtime.remove_entry(id, key)
+      @model.tables[id].entries.swap_remove(key)
+    }
     :collect => @collect()
   }
 }
@@ -251,8 +271,9 @@ fn Pair.collect(edit self) {
   expect Set.of(report.unloaded.map(version => version.id)) == Set.of(unloaded)
   expect Set.of(report.lingering.map(version => version.id)) == Set.of(lingering)
   expect report.freed_objects == before.objects.size - @model.objects.size
-  expect report.emptied_fields == cleared.fields
+  expect report.emptied_fields == cleared.fields and report.removed_entries == cleared.entries
   @emptied_fields += cleared.fields
+  @removed_entries += cleared.entries
 
   for id in unloaded { @freed.add(:plugin(id)) }
   for id, _ in before.types {
@@ -273,13 +294,17 @@ fn Pair.collect(edit self) {
 // Ties may be broken either way, so this asks for a real path of the least length.
 fn Pair.check_paths(edit self, report: Report, lingering: [PluginId]) {
   distances = @model.distances()
-  references = @model.references()
+  references = @model.references() + @model.entry_references(distances)
   for id in lingering {
     path = report.holding_path(id) else panic("a lingering version has no path")
     expect path.size == distances[:plugin(id)] and distances[path[0].holder] == 0
     for at, step in path {
       to: Holder = if at + 1 < path.size { path[at + 1].holder } else { :plugin(id) }
       expect references.has(plain.Reference { from: step.holder, link: step.link, to })
+      expect distances[step.holder] == at
+      if step.link is :entry(_) {
+        if step.holder is :object(_) { @steps_from_keys += 1 } else { @steps_from_tables += 1 }
+      }
     }
 
     expect report.explain(id) == plain.in_words(@runtime.version(id), path)
@@ -292,6 +317,7 @@ fn Pair.check_contents(self) {
   expect usage.plugins == @model.plugins.size and usage.types == @model.types.size
   expect usage.objects == @model.objects.size and usage.call_sites == @model.sites.size
   expect usage.tables == @model.tables.size
+  expect usage.entries == @model.tables.values().sum(table => table.entries.size)
   plugins = @model.plugins.values()
   expect usage.globals == plugins.sum(plugin => plugin.globals.size)
   expect usage.code_bytes
@@ -317,6 +343,14 @@ fn Pair.check_contents(self) {
     for position, target in object.fields { expect @runtime.field(id, position) == target }
   }
 
+  for id, table in @model.tables {
+    expect @runtime.entry_count(id) == table.entries.size
+    listed = @runtime.entries(id)
+    expect listed.size == table.entries.size
+    expect table.entries.all((key, value) => listed.has(Entry { key, value }))
+    for key, _ in @model.objects { expect @runtime.entry(id, key) == table.entries.get(key) }
+  }
+
   for thing in @freed {
     if thing is :plugin(id) { expect not @runtime.is_loaded(id) }
     if thing is :object_type(id) { expect @runtime.plugin_of(id) fails :stale_type }
@@ -334,6 +368,7 @@ fn Pair.shut_down(edit self) {
   usage = @runtime.usage()
   expect usage.plugins == 0 and usage.types == 0 and usage.objects == 0
   expect usage.code_bytes == 0 and usage.globals == 0 and usage.cached_targets == 0
+  expect usage.entries == 0
 }
 
 test "any list of actions agrees with the plain model" (actions: List<Action>, tag: u32) {
@@ -342,11 +377,13 @@ test "any list of actions agrees with the plain model" (actions: List<Action>, t
   pair.shut_down()
 }
 
+fn random_byte(edit rng: random.Rng) -> u8 { u8(rng.below(256)) }
+
 // Generated lists are short. This mix keeps few roots and many links, so that paths get long and
 // numbers are reused many times.
 fn random_action(edit rng: random.Rng) -> Action {
-  (a, b, c) = (u8(rng.below(256)), u8(rng.below(256)), u8(rng.below(256)))
-  match rng.below(204) {
+  (a, b, c) = (random_byte(edit rng), random_byte(edit rng), random_byte(edit rng))
+  match rng.below(224) {
     0..=9 => :load(a, u16(rng.below(1 << 16)))
     10 => :retire(a)
     11 => :add_import(a, b)
@@ -363,6 +400,8 @@ fn random_action(edit rng: random.Rng) -> Action {
     159..=195 => :resolve(a, b)
     196..=198 => :add_table(a)
     199 => :remove_table(a)
+    200..=216 => :put_entry(a, b, c)
+    217..=219 => :remove_entry(a, b)
     else => :collect
   }
 }
@@ -379,10 +418,57 @@ test "a long random run agrees with the plain model" (seed: Int) { _ = long_run(
 test "random runs do reach long paths and unload many versions" {
   pair = long_run(1, 5000)
   expect pair.longest_path >= 8 and pair.freed.count(thing => thing is :plugin(_)) >= 100
-  expect pair.emptied_fields >= 10
+  expect pair.emptied_fields >= 10 and pair.removed_entries >= 10
 }
 
-// Returns a random heap whose newest plug-in, object, call and site are good in any argument.
+// A heap that's held together mostly by entries, in the tables of many retired versions. It has few
+// roots, so a key and its table's plug-in are often far from them, and either may be the farther.
+fn tangle_of_tables(seed: Int) -> Pair {
+  var pair = Pair {}, rng = random.new(seed)
+  for n in 0..12 { pair.load(layout("v{n}")) }
+  for _ in 0..12 { pair.apply(:add_table(random_byte(edit rng))) }
+  for _ in 0..30 { pair.apply(:allocate(random_byte(edit rng), 0)) }
+  for _ in 0..rng.below(200) {
+    (a, b, c) = (random_byte(edit rng), random_byte(edit rng), random_byte(edit rng))
+    pair.apply(if rng.below(8) == 0 { :set_field(a, b, c) } else { :put_entry(a, b, c) })
+  }
+
+  for _ in 0..3 { pair.apply(:pin(random_byte(edit rng))) }
+  for _ in 0..3 {
+    pair.collect()
+    pair.apply(:unpin(0))
+  }
+
+  pair
+}
+
+test "any tangle of tables agrees with the plain model" (seed: Int) {
+  var pair = tangle_of_tables(seed)
+  pair.shut_down()
+}
+
+test "tangles do have paths through entries, from keys and from plug-ins" {
+  pairs = List.filled_by(25, seed => tangle_of_tables(seed))
+  expect pairs.sum(pair => pair.steps_from_keys) >= 50
+  expect pairs.sum(pair => pair.steps_from_tables) >= 50
+  expect pairs.sum(pair => pair.removed_entries) >= 50
+}
+
+test "the same calls list entries in the same order" (seed: Int) {
+  var first = Pair {}, second = Pair {}, rng = random.new(seed)
+  for _ in 0..400 {
+    action = random_action(edit rng)
+    first.apply(action)
+    second.apply(action)
+  }
+
+  for id, _ in first.model.tables {
+    expect first.runtime.entries(id) == second.runtime.entries(id)
+  }
+}
+
+// Returns a random heap whose newest plug-in, object, call, site and table are good in any
+// argument.
 fn busy_pair(tag: u32, seed: Int) -> Pair {
   var pair = Pair { runtime: Runtime.new(tag) }, rng = random.new(seed)
   for _ in 0..200 { pair.apply(random_action(edit rng)) }
@@ -401,6 +487,7 @@ fn newest<K: Key + Copy, V>(things: Map<K, V>) -> K { things.key_at(things.size 
 fn Pair.check_refusals(edit self, other: Model) {
   (plugin, object) = (newest(@model.plugins), newest(@model.objects))
   (call, site) = (newest(@model.calls), newest(@model.sites))
+  own_table = newest(@model.tables)
   function = newest(@model.plugins[plugin].functions)
   for id, entry in other.plugins {
     expect not @model.plugins.has(id) and not @runtime.is_loaded(id)
@@ -446,6 +533,10 @@ fn Pair.check_refusals(edit self, other: Model) {
     expect @runtime.pin("pin", id) fails :foreign_id
     expect @runtime.begin_call(function, id) fails :foreign_id
     expect @runtime.resolve(site, id) fails :foreign_id
+    expect @runtime.put_entry(own_table, id, object) fails :foreign_id
+    expect @runtime.put_entry(own_table, object, id) fails :foreign_id
+    expect @runtime.entry(own_table, id) fails :foreign_id
+    expect @runtime.remove_entry(own_table, id) fails :foreign_id
   }
 
   for id, _ in other.pins {
@@ -468,6 +559,11 @@ fn Pair.check_refusals(edit self, other: Model) {
 
   for id, _ in other.tables {
     expect not @model.tables.has(id)
+    expect @runtime.put_entry(id, object, object) fails :foreign_id
+    expect @runtime.entry(id, object) fails :foreign_id
+    expect @runtime.remove_entry(id, object) fails :foreign_id
+    expect @runtime.entry_count(id) fails :foreign_id
+    expect @runtime.entries(id) fails :foreign_id
     expect @runtime.remove_table(id) fails :foreign_id
   }
 }

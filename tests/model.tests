@@ -19,7 +19,7 @@ pub data Type { plugin: PluginId, declared: TypeSpec, methods: Map<Text, Functio
 pub data Object { type_id: TypeId, value: Int, fields: List<ObjectId?> }
 pub data Call { plugin: PluginId, receiver: ObjectId?, locals: List<ObjectId?> }
 pub data Site { method: Text, inside: PluginId? }
-pub data Table { inside: PluginId? }
+pub data Table { inside: PluginId?, entries: Map<ObjectId, ObjectId> = Map() }
 pub data Reference { from: Holder, link: Link, to: Holder }
 
 pub data Model {
@@ -89,6 +89,26 @@ fn add_places(edit all: List<Reference>, from: Holder, places: [ObjectId?], link
   }
 }
 
+// The entries that hold their values if these things are at these distances. Each is a reference
+// from the farther of its key and its table's plug-in, and on a tie from both.
+pub fn Model.entry_references(self, distances: Map<Holder, Int>) -> List<Reference> {
+  var all = List<Reference>()
+  for id, table in @tables {
+    for key, value in table.entries {
+      var needed: List<Holder> = [:object(key)]
+      if table.inside is some(plugin) { needed.push(:plugin(plugin)) }
+      if not needed.all(thing => distances.has(thing)) { continue }
+      for from in needed {
+        if needed.all(other => distances[other] <= distances[from]) {
+          all.push(Reference { from, link: :entry(id), to: :object(value) })
+        }
+      }
+    }
+  }
+
+  all
+}
+
 // Returns how many steps each thing is from the nearest root. What can't be reached is left out.
 pub fn Model.distances(self) -> Map<Holder, Int> {
   var distances = Map<Holder, Int>()
@@ -101,8 +121,9 @@ pub fn Model.distances(self) -> Map<Holder, Int> {
   references = @references()
   loop {
     var has_changed = false
-    for reference in references {
-      distance = distances.get(reference.from) else continue
+    so_far = copy distances
+    for reference in references + @entry_references(so_far) {
+      distance = so_far.get(reference.from) else continue
       if distances.get(reference.to) is some(known) and known <= distance + 1 { continue }
       distances[reference.to] = distance + 1
       has_changed = true
@@ -112,7 +133,7 @@ pub fn Model.distances(self) -> Map<Holder, Int> {
   }
 }
 
-pub data Cleared { fields: Int = 0 }
+pub data Cleared { fields: Int = 0, entries: Int = 0 }
 
 pub fn Model.collect(edit self) -> Cleared {
   reached = @distances()
@@ -131,6 +152,11 @@ pub fn Model.collect(edit self) -> Cleared {
   @types.retain((_, entry) => reached.has(:plugin(entry.plugin)))
   @sites.retain((_, site) => stays(site.inside, reached))
   @tables.retain((_, table) => stays(table.inside, reached))
+  for _, edit table in @tables {
+    cleared.entries += table.entries.count((key, _) => not reached.has(:object(key)))
+    table.entries.retain((key, _) => reached.has(:object(key)))
+  }
+
   cleared
 }
 
@@ -140,9 +166,10 @@ fn stays(inside: PluginId?, reached: Map<Holder, Int>) -> Bool {
 
 // What `explain` should say, worked out from the whole path.
 pub fn in_words(version: Version, path: [Step]) -> Text {
-  runs = path.map(step => step.text).chunks_by(text => text)
+  runs = path.map(step => (step.text, step.link)).chunks_by(words_and_link => words_and_link)
   var lines = runs.map(run => {
-    if run.size == 1 { run[0] } else { "{run[0]} ({run.size.with_commas()} of these in a row)" }
+    text = run[0].0
+    if run.size == 1 { text } else { "{text} ({run.size.with_commas()} of these in a row)" }
   })
 
   if lines.size > 41 {
