@@ -308,6 +308,115 @@ fn cached_calls(count: Int) {
   verify(found == count.ceil_div(4) and runtime.cache_misses() == 4, "each type misses once")
 }
 
+// The server's Articles have no fields, and its Slots have just weak ones.
+fn server_type(edit runtime: Runtime, name: Str) -> TypeId {
+  types: List<TypeSpec> = [
+    TypeSpec { name: "Article" },
+    TypeSpec { name: "Slot", has_weak_extra_fields: true },
+  ]
+  runtime.type_named(runtime.load(Manifest { name: "server", version: "v1", types }), name)
+}
+
+// A collection that went round again for each entry would take hours. This allows five seconds for
+// a million.
+fn quick_collect(edit runtime: Runtime, label: Str, count: Int) -> Report {
+  start = Clock.monotonic()
+  report = runtime.collect()
+  print_time(label, start, count)
+  verify(Clock.monotonic() - start <= 5us * max(count, 1_000_000), "it's quick to {label}")
+  report
+}
+
+fn shuffled(count: Int) -> List<Int> {
+  var order = List.filled_by(count, n => n), rng = random.new(count)
+  rng.shuffle(edit order)
+  order
+}
+
+// One table maps each article to the next, and the last to a page.
+fn entry_chain(count: Int) {
+  var runtime = Runtime.new()
+  article_type = server_type(edit runtime, "Article")
+  page_type = reload(edit runtime, 1)
+  v1 = runtime.plugin_of(page_type)
+  objects = List.filled_by(
+    count + 1,
+    n => runtime.allocate(if n < count { article_type } else { page_type }),
+  )
+  pin = runtime.pin("lead", objects[0])
+  links = runtime.add_table("links")
+  order = shuffled(count)
+  start = Clock.monotonic()
+  for n in order { runtime.put_entry(links, objects[n], objects[n + 1]) }
+  print_time("put entries in a shuffled order", start, count)
+
+  _ = reload(edit runtime, 2)
+  held = quick_collect(edit runtime, "collect a chain of entries", count)
+  verify(held.freed_objects == 0 and held.holding_path(v1)?.size == count + 3, "the chain holds")
+  lines = (held.explain(v1) else panic("it lingers")).lines()
+  verify(
+    lines.size == 6 and lines[2].ends_with("({count.with_commas()} of these in a row)"),
+    "the chain takes one line",
+  )
+
+  verify(runtime.entries(links).size == count, "every entry is listed")
+  again = Clock.monotonic()
+  for n in order {
+    verify(runtime.entry(links, objects[n]) == objects[n + 1], "each key has its value")
+    runtime.remove_entry(links, objects[n])
+    runtime.put_entry(links, objects[n], objects[n + 1])
+  }
+
+  print_time("get, remove and put each entry", again, count)
+  verify(Clock.monotonic() - again <= 5us * max(count, 1_000_000), "a large table is quick")
+
+  runtime.unpin(pin)
+  freed = quick_collect(edit runtime, "collect the chain once it's garbage", count)
+  verify(
+    freed.freed_objects == count + 1 and freed.removed_entries == count,
+    "the chain goes at once",
+  )
+}
+
+// Each version has a table that maps the lead to a page of the version before. So the lead is a key
+// in every table, and each entry has to wait for its plug-in.
+fn table_chain(count: Int) {
+  var runtime = Runtime.new()
+  lead = runtime.allocate(server_type(edit runtime, "Article"))
+  pin = runtime.pin("lead", lead)
+  plugins = List.filled_by(count, n => {
+    runtime.load(Manifest { name: "layout", version: "v{n}", types: [TypeSpec { name: "Page" }] })
+  })
+
+  for n in shuffled(count - 1) {
+    page = runtime.allocate(runtime.type_named(plugins[n], "Page"))
+    runtime.put_entry(runtime.add_table("pages", inside: plugins[n + 1]), lead, page)
+  }
+
+  held = quick_collect(edit runtime, "collect a chain of {count.with_commas()} tables", count)
+  verify(held.holding_path(plugins[0])?.size == 3 * count - 2, "the path goes through every table")
+  runtime.unpin(pin)
+  freed = quick_collect(edit runtime, "collect it once their key has gone", count)
+  verify(freed.unloaded.size == count - 1 and freed.removed_entries == 1, "the tables go at once")
+}
+
+// One list of weak fields, of which every other one refers to a page that nothing holds.
+fn listeners(count: Int) {
+  var runtime = Runtime.new()
+  list = runtime.allocate(server_type(edit runtime, "Slot"), extra_fields: count)
+  _ = runtime.pin("listeners", list)
+  page_type = reload(edit runtime, 1)
+  for n in shuffled(count) {
+    runtime.set_field(list, n, if n % 2 == 0 { list } else { runtime.allocate(page_type) })
+  }
+
+  report = quick_collect(edit runtime, "collect a list of weak fields", count)
+  verify(
+    report.freed_objects == count / 2 and report.emptied_fields == count / 2,
+    "half are emptied",
+  )
+}
+
 fn main() {
   count = if Env.args().first() is some(arg) { arg.to_int() else 0 } else { 1_000_000 }
   verify(count >= versions, "the argument is a number of objects, from {versions} up")
@@ -320,4 +429,7 @@ fn main() {
   import_chain(count / 10)
   busy_day(count)
   cached_calls(count)
+  entry_chain(count)
+  table_chain(count / 10)
+  listeners(count)
 }
