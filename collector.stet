@@ -255,7 +255,11 @@ inline fn Graph.visit(edit self, edit trace: Trace, at: u32) {
   match trace.queue[at].node {
     :object(number) => {
       header = @objects.evacuate(number, edit trace.kept_fields)
-      trace.reach_from_object(header, @types.at(header.type_number).weakness, at)
+      if @types.at(header.type_number).weakness is some(weakness) {
+        trace.reach_from_weak_object(header, weakness, at)
+      } else {
+        trace.reach_from_object(header, at)
+      }
     }
     :object_type(number) => trace.reach_plugin(@types.at(number).plugin, at)
     :plugin(number) => trace.reach_from_plugin(@plugins.at(number), at)
@@ -264,7 +268,7 @@ inline fn Graph.visit(edit self, edit trace: Trace, at: u32) {
   }
 }
 
-inline fn Trace.reach_from_object(edit self, header: Header, weakness: Weakness?, holder: u32) {
+inline fn Trace.reach_from_object(edit self, header: Header, holder: u32) {
   spec fields = fields_in(old @kept_fields, header)
   claim has_grown(old @queue, @queue, holder) and @kept_fields == old @kept_fields
   claim has_node(@queue, :object_type(header.type_number)) and has_all(@queue, fields)
@@ -278,11 +282,19 @@ inline fn Trace.reach_from_object(edit self, header: Header, weakness: Weakness?
   for position in 0..header.field_count {
     invariant has_all(@queue, fields[..position])
 
+    @reach_object(@kept_fields[header.first_field + position], holder, position)
+  }
+}
+
+// This is apart from `reach_from_object` so that other objects don't pay for a test on each field.
+fn Trace.reach_from_weak_object(edit self, header: Header, weakness: Weakness, holder: u32) {
+  @reach_type(header.type_number, holder)
+  for position in 0..header.field_count {
     place = header.first_field + position
-    if weakness is some(marks) and marks.has(position) {
-      if @kept_fields[place] != no_object { @weak_places.push(place) }
-    } else {
+    if not weakness.has(position) {
       @reach_object(@kept_fields[place], holder, position)
+    } else if @kept_fields[place] != no_object {
+      @weak_places.push(place)
     }
   }
 }
