@@ -10,6 +10,7 @@ internal spec fn Graph.keeps_ids_of(self, before: Graph) -> Bool {
     and @objects.revives_none_of(before.objects)
     and @pins.revives_none_of(before.pins)
     and @calls.revives_none_of(before.calls)
+    and @tables.revives_none_of(before.tables)
     and (every key: SlotKey {
       if before.types.get(key) is some(was) and @types.get(key) is some(entry) {
         identical(entry, was)
@@ -74,4 +75,22 @@ spec fn has_stored(references: [u32], before: [u32], position: Int, target: Obje
   references.size == before.size and every at, reference in references {
     reference == if at == position { target?.key.number else no_object } else { before[at] }
   }
+}
+
+// The key has this value in this table, or no entry, and all else in the tables is as it was.
+spec fn Graph.has_set_entry(
+  self,
+  before: Graph,
+  id: TableId,
+  key: ObjectId,
+  value: ObjectId?,
+) -> Bool {
+  @tables.has_only_changed(before.tables, id.key)
+    and before.tables.get(id.key) is some(was)
+    and @tables.get(id.key) is some(table)
+    and identical(table, Table { ..was, entries: table.entries })
+    and every number: u32 {
+      table.entries.get(number)
+        == if number == key.key.number { value?.key.number } else { was.entries.get(number) }
+    }
 }

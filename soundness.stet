@@ -17,6 +17,9 @@ spec fn Graph.is_sound(self) -> Bool {
     and (every key: SlotKey {
       if @plugins.get(key) is some(plugin) { @is_whole(plugin) }
     })
+    and (every key: SlotKey {
+      if @tables.get(key) is some(table) { @can_look_in(table) }
+    })
 }
 
 // Each type and its plug-in name each other.
@@ -52,6 +55,11 @@ spec fn Graph.can_read(self, object: u32) -> Bool {
 spec fn Graph.is_whole(self, plugin: Plugin) -> Bool {
   (every id in plugin.imports { @plugins.get(id.key) is not none })
     and can_follow(@objects, plugin.globals)
+}
+
+spec fn Graph.can_look_in(self, table: Table) -> Bool {
+  (if table.inside is some(plugin) { @plugins.get(plugin.key) is not none })
+    and every key, value in table.entries { @objects.is_live(key) and @objects.is_live(value) }
 }
 
 spec fn can_follow(objects: ObjectStore, references: [u32]) -> Bool {

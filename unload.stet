@@ -105,6 +105,9 @@ pub type Runtime { tag: u32, graph: Graph, dispatch: Dispatch }
     identical(@graph.calls, old @graph.calls)
   }
   claim every pub method except [pin, unpin] { identical(@graph.pins, old @graph.pins) }
+  claim every pub method except [add_table, remove_table, put_entry, remove_entry, collect] {
+    identical(@graph.tables, old @graph.tables)
+  }
 
 // Everything that can hold or be held. A Runtime's claims have to be true whenever it's passed to a
 // function, so a helper that runs in the middle of a load or a collection takes only this.
