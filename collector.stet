@@ -35,12 +35,12 @@ type Trace {
   // Where in `kept_fields` the weak fields are, apart from the empty ones.
   weak_places: List<u32> = [],
 }
-  // The marks say just what's in the queue, and no object is there twice.
+  // The marks say just what's in the queue, and no object or plug-in is there twice.
   claim every number: u32 { @objects.has(number) == has_node(@queue, :object(number)) }
   claim every number: u32 { @types.has(number) == has_node(@queue, :object_type(number)) }
   claim every number: u32 { @plugins.has(number) == has_node(@queue, :plugin(number)) }
   claim every number, place in @plugins { @queue.get(place)?.node == :plugin(number) }
-  claim has_no_object_twice(@queue)
+  claim has_no_object_or_plugin_twice(@queue)
 
 // Frees the objects that nothing holds, and unloads the retired plug-ins that nothing holds.
 // Nothing is ever freed at any other time.
@@ -138,7 +138,7 @@ pub fn Runtime.collect(edit self) -> Report {
 
 fn Graph.roots(self) -> Trace {
   proved require @lists_current_versions()
-  claim @is_search(result.queue, 0)
+  claim @is_search(result.queue, 0) and result.kept_fields.is_empty()
 
   var trace = Trace {}
   trace.add_pins(self)
@@ -175,20 +175,24 @@ fn Trace.add_current_versions(edit self, graph: Graph) {
 }
 
 fn Graph.trace_from_roots(edit self, edit trace: Trace) {
-  proved require @is_search(trace.queue, 0)
+  proved require @is_search(trace.queue, 0) and trace.kept_fields.is_empty()
   claim (old self).is_search(trace.queue, trace.queue.size)
   claim @is_evacuated(old self, trace, trace.queue.size)
+  claim trace.accounts_for_fields(trace.kept_fields.size)
 
   // It reads the fields of each object that it reaches just once.
   claim ObjectStore.evacuate.calls.size == object_count(trace.queue)
 
   var waiting = @waiting_entries()
+  proof all_entries_wait(self, waiting, trace.queue)
   var at: u32 = 0
   while at < trace.queue.size {
     // The queue is a search of the graph as it was, though the objects before `at` have since
     // moved.
     invariant at <= trace.queue.size and (old self).is_search(trace.queue, at)
     invariant @is_evacuated(old self, trace, at)
+    invariant (old self).is_waiting(waiting, trace.queue, at)
+    invariant trace.accounts_for_fields(trace.kept_fields.size)
     invariant ObjectStore.evacuate.calls.size == object_count(trace.queue[..at])
 
     if trace.object_at(at + 2 * lookahead) is some(number) { @objects.prefetch_header(number) }
@@ -197,41 +201,82 @@ fn Graph.trace_from_roots(edit self, edit trace: Trace) {
     spec graph = self
     spec earlier = trace
     @visit(edit trace, at)
+    spec followed = trace.queue
+    spec waited = waiting
     if not waiting.is_empty() { trace.reach_values(edit waiting, at) }
-    proof visit_advances(old self, graph, self, earlier, trace, at)
+    proof release_advances(old self, waited, waiting, earlier.queue, trace.queue, at, followed.size)
+    proof visit_advances(old self, graph, self, earlier, followed, trace, at)
     prove trace.queue[..at] == earlier.queue[..at]
     at += 1
   }
 }
 
 fn Graph.waiting_entries(self) -> Waiting {
-  var waiting: Waiting = Map()
-  @tables.each((id, table) => {
-    for key, value in table.entries {
-      partner: Node = if table.inside is some(plugin) {
-        :plugin(plugin.key.number)
-      } else {
-        :object(key)
-      }
+  claim @lists_only_entries(result)
+  claim every key: SlotKey {
+    if @tables.get(key) is some(table) { has_listed_all(result, table) }
+  }
 
-      waiting.get_or_insert(:object(key), [])
-        .push(WaitingEntry { partner, table: id.number, value })
-      if table.inside is not none {
-        waiting.get_or_insert(partner, [])
-          .push(WaitingEntry { partner: :object(key), table: id.number, value })
-      }
+  var waiting: Waiting = Map()
+  for number in 0..@tables.number_limit() {
+    invariant @lists_only_entries(waiting)
+    invariant every key: SlotKey {
+      if key.number < number and @tables.get(key) is some(table) { has_listed_all(waiting, table) }
     }
-  })
+
+    @list_entries(edit waiting, @tables.key_at(u32(number)))
+  }
 
   waiting
+}
+
+fn Graph.list_entries(self, edit waiting: Waiting, id: SlotKey) {
+  proved require @lists_only_entries(waiting)
+  claim @lists_only_entries(waiting) and still_lists(waiting, old waiting)
+  claim if @tables.get(id) is some(table) { has_listed_all(waiting, table) }
+
+  table = @tables.get(id) else return
+  for key, value in table.entries {
+    invariant @lists_only_entries(waiting) and still_lists(waiting, old waiting)
+    invariant every done, held in table.entries {
+      _rest.has(done) or has_listed(waiting, table, done, held)
+    }
+
+    entry = WaitingEntry { partner: :object(key), table: id.number, value }
+    if table.inside is some(plugin) {
+      @list_entry(edit waiting, :plugin(plugin.key.number), entry)
+      @list_entry(edit waiting, :object(key), WaitingEntry {
+        ..entry,
+        partner: :plugin(plugin.key.number),
+      })
+    } else {
+      @list_entry(edit waiting, :object(key), entry)
+    }
+  }
+}
+
+fn Graph.list_entry(self, edit waiting: Waiting, holder: Node, entry: WaitingEntry) {
+  proved require @lists_only_entries(waiting)
+  proved require @holds_with(holder, entry.partner, @entry_link(entry.table), :object(entry.value))
+  claim @lists_only_entries(waiting) and still_lists(waiting, old waiting)
+  claim is_listed(waiting, holder, entry.partner, :object(entry.value))
+
+  waiting.get_or_insert(holder, []).push(entry)
 }
 
 // Adds the values of the entries that were waiting for nothing but the node at this place. A
 // partner has to have been visited, and not just reached, so that the holder is the farther of the
 // two.
 fn Trace.reach_values(edit self, edit waiting: Waiting, at: u32) {
+  require at < @queue.size
+  claim has_grown(old @queue, @queue, at)
+  claim has_released(old waiting, waiting, (old @queue)[at].node, @queue, old @queue.size)
+
   entries = waiting.swap_remove(@queue[at].node) else return
-  for entry in entries {
+  for done, entry in entries {
+    invariant has_grown(old @queue, @queue, at)
+    invariant has_added_values(entries[..done], waiting, @queue, old @queue.size)
+
     if not waiting.has(entry.partner) and @objects.add(entry.value) {
       @queue.push(Visit {
         node: :object(entry.value),
@@ -250,6 +295,10 @@ inline fn Graph.visit(edit self, edit trace: Trace, at: u32) {
   claim has_grown(old trace.queue, trace.queue, at)
   claim (old self).has_followed(node, trace.queue, old trace.queue.size)
   claim @has_evacuated(old self, node, old trace.kept_fields, trace.kept_fields)
+  claim if (old trace).accounts_for_fields(old trace.kept_fields.size) {
+    trace.accounts_for_fields(trace.kept_fields.size)
+  }
+
   claim ObjectStore.evacuate.calls.size == if node is :object(_) { 1 } else { 0 }
 
   match trace.queue[at].node {
@@ -276,6 +325,8 @@ inline fn Trace.reach_from_object(edit self, header: Header, holder: u32) {
     @queue[place].node == :object_type(header.type_number) or is_from(fields, @queue[place])
   }
 
+  claim has_no_entry(@queue, old @queue.size)
+
   proved require header.first_field + header.field_count <= @kept_fields.size
 
   @reach_type(header.type_number, holder)
@@ -288,8 +339,28 @@ inline fn Trace.reach_from_object(edit self, header: Header, holder: u32) {
 
 // This is apart from `reach_from_object` so that other objects don't pay for a test on each field.
 fn Trace.reach_from_weak_object(edit self, header: Header, weakness: Weakness, holder: u32) {
+  spec fields = fields_in(old @kept_fields, header)
+  claim has_grown(old @queue, @queue, holder) and @kept_fields == old @kept_fields
+  claim has_node(@queue, :object_type(header.type_number)) and has_no_entry(@queue, old @queue.size)
+  claim has_all_strong(@queue, fields, weakness)
+  claim every place in old @queue.size..@queue.size {
+    @queue[place].node == :object_type(header.type_number)
+      or (is_from(fields, @queue[place]) and not is_weak(weakness, @queue[place].position))
+  }
+
+  claim if (old self).accounts_for_fields(header.first_field) {
+    @accounts_for_fields(header.first_field + header.field_count)
+  }
+
+  proved require header.first_field + header.field_count <= @kept_fields.size
+
   @reach_type(header.type_number, holder)
   for position in 0..header.field_count {
+    invariant has_all_strong(@queue, fields[..position], weakness)
+    invariant if (old self).accounts_for_fields(header.first_field) {
+      @accounts_for_fields(header.first_field + position)
+    }
+
     place = header.first_field + position
     if not weakness.has(position) {
       @reach_object(@kept_fields[place], holder, position)
@@ -301,6 +372,7 @@ fn Trace.reach_from_weak_object(edit self, header: Header, weakness: Weakness, h
 
 fn Trace.reach_from_plugin(edit self, plugin: Plugin, holder: u32) {
   claim has_grown(old @queue, @queue, holder) and has_all(@queue, plugin.globals)
+  claim has_no_entry(@queue, old @queue.size)
   claim every imported in plugin.imports { has_node(@queue, :plugin(imported.key.number)) }
   claim every place in old @queue.size..@queue.size {
     is_from(plugin.globals, @queue[place]) or plugin.holds(:imports, @queue[place].node)
@@ -311,7 +383,7 @@ fn Trace.reach_from_plugin(edit self, plugin: Plugin, holder: u32) {
 }
 
 fn Trace.reach_from_call(edit self, call: Call, holder: u32) {
-  claim has_grown(old @queue, @queue, holder)
+  claim has_grown(old @queue, @queue, holder) and has_no_entry(@queue, old @queue.size)
   claim every link: Link {
     every to: Node {
       if call.holds(link, to) { has_node(@queue, to) }

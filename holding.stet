@@ -13,7 +13,26 @@ spec fn Graph.is_root(self, node: Node) -> Bool {
   }
 }
 
-// Whether `from` has a reference of this kind to `to`.
+// Whether `from` holds `to` for as long as `partner` is reachable too. An entry's key and its
+// table's plug-in are each other's partners. In any other case a holder is its own.
+spec fn Graph.holds_with(self, from: Node, partner: Node, link: Link, to: Node) -> Bool {
+  opaque
+  if link is :entry(id) {
+    @tables.get(id.key) is some(table)
+      and (table.holds(from, partner, to) or table.holds(partner, from, to))
+  } else {
+    partner == from and @holds(from, link, to)
+  }
+}
+
+spec fn Table.holds(self, key: Node, partner: Node, to: Node) -> Bool {
+  key is :object(number)
+    and @entries.get(number) is some(value)
+    and to == :object(value)
+    and if @inside is some(plugin) { partner == :plugin(plugin.key.number) } else { partner == key }
+}
+
+// Whether `from` has a strong reference of this kind to `to`. An entry isn't one.
 spec fn Graph.holds(self, from: Node, link: Link, to: Node) -> Bool {
   opaque
   match from {
@@ -76,14 +95,21 @@ spec fn refers_at(references: [u32], position: Int, to: Node) -> Bool {
   0 <= position < references.size and refers(references[position], to)
 }
 
-// Whether a chain of at most this many references leads from a root to the node.
+// Whether a chain of at most this many references leads from a root to the node. An entry is one
+// step beyond the farther of its key and its table's plug-in.
 spec fn Graph.is_within(self, steps: Int, node: Node) -> Bool {
   decreases max(steps, 0)
 
   if steps < 0 { return false }
   @is_root(node)
     or (steps > 0 and any from: Node {
-      any link: Link { @holds(from, link, node) and @is_within(steps - 1, from) }
+      any partner: Node {
+        any link: Link {
+          @holds_with(from, partner, link, node)
+            and @is_within(steps - 1, from)
+            and @is_within(steps - 1, partner)
+        }
+      }
     })
 }
 

@@ -290,7 +290,7 @@ fn Visit.moved_to(self) -> u32? {
 fn Graph.add_step(self, edit paths: Paths, holder: Node, held: Visit, previous: u32?) -> u32 {
   spec distance = distance_after(old paths.arrivals, previous)
   proved require @has_tables_of(paths.graph) and paths.graph.has_numbered(holder)
-  proved require paths.graph.leads_to(holder, held)
+  proved require paths.graph.holds(holder, link_between(holder, held), held.node)
     and can_precede(paths.graph, paths.arrivals, previous, holder)
   claim paths.arrivals == old paths.arrivals + [Arrival { node: held.node, distance }]
   claim result == old paths.arrivals.size

@@ -6,7 +6,7 @@ pub module
 part plugins, objects, calls, call_sites, tables, collector, report
 part soundness, holding, methods, changes, tags
 part proofs/search, proofs/tracing, proofs/sweeping, proofs/loading, proofs/paths, proofs/tables
-part proofs/outlines
+part proofs/outlines, proofs/entries
 
 import bitset { BitSet }
 import ./internals/dispatch { Dispatch, Target }

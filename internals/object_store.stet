@@ -139,6 +139,8 @@ pub fn ObjectStore.prefetch_fields(self, number: u32) {
 pub fn ObjectStore.evacuate(edit self, number: u32, edit kept_fields: List<u32>) -> Header {
   claim @has_objects_of(old self) and @has_moved(old self, number, kept_fields)
   claim @slot(number) == result and (old kept_fields).is_prefix_of(kept_fields)
+  claim result.first_field == old kept_fields.size
+  claim kept_fields.size == result.first_field + result.field_count
   claim every other: u32 { other == number or @slot(other) == (old self).slot(other) }
 
   header = @headers[number]

@@ -1,5 +1,6 @@
 // Why a breadth-first queue ends up with all that's reachable and nothing else, and why its holders
-// lead back to a root by a shortest path. These lemmas don't depend on what `holds` means.
+// lead back to a root by a shortest path. These lemmas need nothing of `holds_with` but that a
+// holder and its partner can change places.
 
 part of unload
 
@@ -14,7 +15,7 @@ spec fn Graph.is_search(self, queue: [Visit], done: Int) -> Bool {
     and (every node: Node {
       if @is_root(node) { has_node(queue, node) }
     })
-    and (every place in 0..done { @has_all_held_by(queue, queue[place].node) })
+    and (every place in 0..done { @has_all_held_at(queue, place) })
     and (every place in 0..queue.size { @is_explained(queue, place) })
     and (every place in 0..queue.size {
       queue[place].holder == place or queue[place].holder < done
@@ -22,10 +23,15 @@ spec fn Graph.is_search(self, queue: [Visit], done: Int) -> Bool {
     and is_in_order(queue)
 }
 
-spec fn Graph.has_all_held_by(self, queue: [Visit], from: Node) -> Bool {
-  every link: Link {
-    every to: Node {
-      if @holds(from, link, to) { has_node(queue, to) }
+// The queue has all that the visit at this place holds with a partner that comes no later.
+spec fn Graph.has_all_held_at(self, queue: [Visit], place: Int) -> Bool {
+  require 0 <= place < queue.size
+
+  every other in 0..=place {
+    every link: Link {
+      every to: Node {
+        if @holds_with(queue[place].node, queue[other].node, link, to) { has_node(queue, to) }
+      }
     }
   }
 }
@@ -38,14 +44,37 @@ spec fn Graph.is_explained(self, queue: [Visit], place: Int) -> Bool {
   if visit.holder == place { return @is_root(visit.node) and visit.position == 0 }
   visit.holder < place
     and not @is_root(visit.node)
-    and @leads_to(queue[visit.holder].node, visit)
+    and @is_held_at(queue, visit.holder, visit)
     and every earlier in 0..visit.holder {
-      every link: Link { not @holds(queue[earlier].node, link, visit.node) }
+      every other in 0..=earlier {
+        every link: Link {
+          not @holds_with(queue[earlier].node, queue[other].node, link, visit.node)
+        }
+      }
     }
 }
 
-spec fn Graph.leads_to(self, from: Node, visit: Visit) -> Bool {
-  @holds(from, link_between(from, visit), visit.node)
+// The visit at this place holds this one, with a partner that comes no later.
+spec fn Graph.is_held_at(self, queue: [Visit], place: Int, visit: Visit) -> Bool {
+  require 0 <= place < queue.size
+
+  from = queue[place].node
+  any other in 0..=place {
+    @holds_with(from, queue[other].node, @link_of(from, visit), visit.node)
+  }
+}
+
+spec fn Graph.link_of(self, from: Node, visit: Visit) -> Link {
+  if visit.is_entry { @entry_link(visit.position) } else { link_between(from, visit) }
+}
+
+spec fn Graph.entry_link(self, table: u32) -> Link {
+  :entry(TableId { key: @tables.key_for(table) })
+}
+
+proof fn partners_change_places(graph: Graph, from: Node, partner: Node, link: Link, to: Node) {
+  require graph.holds_with(from, partner, link, to)
+  claim graph.holds_with(partner, from, link, to)
 }
 
 // The roots come first, and then the other visits in the order of their holders.
@@ -67,16 +96,21 @@ spec fn has_grown(before: [Visit], queue: [Visit], holder: Int) -> Bool {
     }
 }
 
-// The visits from `start` on are of all that the node holds and the queue lacked, and of no more.
-spec fn Graph.has_followed(self, from: Node, queue: [Visit], start: Size) -> Bool {
-  @has_all_held_by(queue, from)
-    and every place in start..queue.size { @leads_to(from, queue[place]) }
-}
-
 proof fn search_advances(graph: Graph, before: [Visit], queue: [Visit], done: Size) {
   require done < before.size, graph.is_search(before, done), has_grown(before, queue, done)
-  require graph.has_followed(before[done].node, queue, before.size)
+  require graph.has_all_held_at(queue, done)
+  require every place in before.size..queue.size { graph.is_held_at(queue, done, queue[place]) }
   claim graph.is_search(queue, done + 1)
+
+  prove every place in 0..done { graph.has_all_held_at(queue, place) } by {
+    prove graph.has_all_held_at(before, place)
+  }
+
+  prove every place in 0..before.size { graph.is_explained(queue, place) } by {
+    prove graph.is_explained(before, place)
+  }
+
+  prove every place in before.size..queue.size { graph.is_explained(queue, place) }
 }
 
 // How many holders there are between a visit and its root, counting the root.
@@ -101,12 +135,19 @@ proof fn depths_never_fall(graph: Graph, queue: [Visit], earlier: Int, later: In
   }
 }
 
-proof fn visit_is_within_its_depth(graph: Graph, queue: [Visit], place: Int) {
-  require graph.is_search(queue, queue.size), 0 <= place < queue.size
+proof fn visit_is_within(graph: Graph, queue: [Visit], place: Int, steps: Int) {
+  require graph.is_search(queue, queue.size), 0 <= place < queue.size, depth(queue, place) <= steps
   decreases place
-  claim graph.is_within(depth(queue, place), queue[place].node)
+  claim graph.is_within(steps, queue[place].node)
 
-  if queue[place].holder < place { visit_is_within_its_depth(graph, queue, queue[place].holder) }
+  holder = queue[place].holder
+  prove graph.is_explained(queue, place)
+  if holder < place {
+    prove every other in 0..=holder { graph.is_within(steps - 1, queue[other].node) } by {
+      depths_never_fall(graph, queue, other, holder)
+      visit_is_within(graph, queue, other, steps - 1)
+    }
+  }
 }
 
 proof fn no_chain_is_shorter(graph: Graph, queue: [Visit], steps: Int, node: Node) {
@@ -116,15 +157,22 @@ proof fn no_chain_is_shorter(graph: Graph, queue: [Visit], steps: Int, node: Nod
 
   if not graph.is_root(node) {
     prove every from: Node {
-      every link: Link {
-        if graph.holds(from, link, node) and graph.is_within(steps - 1, from) {
-          is_found_within(queue, steps, node)
+      every partner: Node {
+        every link: Link {
+          if graph.holds_with(from, partner, link, node)
+              and graph.is_within(steps - 1, from)
+              and graph.is_within(steps - 1, partner) {
+            is_found_within(queue, steps, node)
+          }
         }
       }
     } by {
       no_chain_is_shorter(graph, queue, steps - 1, from)
-      if queue.find_where(visit => visit.node == from) is some(at) {
-        one_step_further(graph, queue, at, link, node)
+      no_chain_is_shorter(graph, queue, steps - 1, partner)
+      if queue.find_where(visit => visit.node == from) is some(at)
+          and queue.find_where(visit => visit.node == partner) is some(other) {
+        partners_change_places(graph, from, partner, link, node)
+        one_step_further(graph, queue, max(at, other), min(at, other), link, node)
       }
     }
   }
@@ -136,14 +184,23 @@ spec fn is_found_within(queue: [Visit], steps: Int, node: Node) -> Bool {
   }
 }
 
-proof fn one_step_further(graph: Graph, queue: [Visit], at: Int, link: Link, node: Node) {
-  require graph.is_search(queue, queue.size), 0 <= at < queue.size
-  require graph.holds(queue[at].node, link, node)
+proof fn one_step_further(
+  graph: Graph,
+  queue: [Visit],
+  at: Int,
+  other: Int,
+  link: Link,
+  node: Node,
+) {
+  require graph.is_search(queue, queue.size), 0 <= other <= at < queue.size
+  require graph.holds_with(queue[at].node, queue[other].node, link, node)
   claim is_found_within(queue, depth(queue, at) + 1, node)
 
+  prove graph.has_all_held_at(queue, at)
   prove every place in 0..queue.size {
     if queue[place].node == node { depth(queue, place) <= depth(queue, at) + 1 }
   } by {
+    prove graph.is_explained(queue, place)
     if queue[place].holder < place { depths_never_fall(graph, queue, queue[place].holder, at) }
   }
 }
@@ -153,7 +210,7 @@ proof fn search_finds_the_reachable(graph: Graph, queue: [Visit]) {
   claim every node: Node { has_node(queue, node) == graph.is_reachable(node) }
 
   prove every place in 0..queue.size { graph.is_reachable(queue[place].node) } by {
-    visit_is_within_its_depth(graph, queue, place)
+    visit_is_within(graph, queue, place, depth(queue, place))
   }
 
   prove every node: Node {

@@ -3,10 +3,10 @@
 
 part of unload
 
-spec fn has_no_object_twice(queue: [Visit]) -> Bool {
+spec fn has_no_object_or_plugin_twice(queue: [Visit]) -> Bool {
   every later in 0..queue.size {
     every earlier in 0..later {
-      queue[later].node is not :object(_) or queue[earlier].node != queue[later].node
+      queue[later].node is not :object(_) | :plugin(_) or queue[earlier].node != queue[later].node
     }
   }
 }
@@ -19,8 +19,41 @@ spec fn has_all(queue: [Visit], references: [u32]) -> Bool {
   }
 }
 
+spec fn has_all_strong(queue: [Visit], fields: [u32], weakness: Weakness) -> Bool {
+  every position, reference in fields {
+    reference == no_object or is_weak(weakness, position) or has_node(queue, :object(reference))
+  }
+}
+
 spec fn is_from(references: [u32], visit: Visit) -> Bool {
-  refers_at(references, visit.position, visit.node)
+  not visit.is_entry and refers_at(references, visit.position, visit.node)
+}
+
+// The visits from `start` on are of all that the node holds by itself and the queue lacked, and of
+// no more.
+spec fn Graph.has_followed(self, from: Node, queue: [Visit], start: Size) -> Bool {
+  (every link: Link {
+    every to: Node {
+      if @holds(from, link, to) { has_node(queue, to) }
+    }
+  })
+    and has_no_entry(queue, start)
+    and every place in start..queue.size {
+      @holds(from, link_between(from, queue[place]), queue[place].node)
+    }
+}
+
+spec fn has_no_entry(queue: [Visit], start: Size) -> Bool {
+  every place in start..queue.size { not queue[place].is_entry }
+}
+
+// Each field is empty, or its object has been reached, or it's noted as weak.
+spec fn Trace.accounts_for_fields(self, count: Int) -> Bool {
+  every place in 0..min(count, @kept_fields.size) {
+    @kept_fields[place] == no_object
+      or @objects.has(@kept_fields[place])
+      or any weak in @weak_places { weak == place }
+  }
 }
 
 spec fn Graph.has_tables_of(self, before: Graph) -> Bool {
@@ -58,17 +91,22 @@ spec fn Graph.has_evacuated(
 }
 
 // `start` is the graph that the pass began with, and the others are before and after one visit.
+// `followed` is the queue before that visit's entries were added.
 proof fn visit_advances(
   start: Graph,
   before: Graph,
   after: Graph,
   earlier: Trace,
+  followed: [Visit],
   trace: Trace,
   at: u32,
 ) {
-  require at < earlier.queue.size, has_grown(earlier.queue, trace.queue, at)
+  require at < earlier.queue.size,
+    has_grown(earlier.queue, followed, at),
+    has_grown(followed, trace.queue, at)
+  require start.has_followed_entries(trace.queue, at, followed.size)
   require start.is_search(earlier.queue, at), before.is_evacuated(start, earlier, at)
-  require before.has_followed(earlier.queue[at].node, trace.queue, earlier.queue.size)
+  require before.has_followed(earlier.queue[at].node, followed, earlier.queue.size)
   require after.has_evacuated(
     before,
     earlier.queue[at].node,
@@ -82,7 +120,27 @@ proof fn visit_advances(
     every to: Node { before.holds(node, link, to) == start.holds(node, link, to) }
   }
 
+  visit_is_complete(start, earlier.queue, followed, trace.queue, at)
   search_advances(start, earlier.queue, trace.queue, at)
+}
+
+proof fn visit_is_complete(
+  graph: Graph,
+  before: [Visit],
+  followed: [Visit],
+  queue: [Visit],
+  at: u32,
+) {
+  require at < before.size, has_grown(before, followed, at), has_grown(followed, queue, at)
+  require graph.has_followed(before[at].node, followed, before.size)
+  require graph.has_followed_entries(queue, at, followed.size)
+  claim has_grown(before, queue, at), graph.has_all_held_at(queue, at)
+  claim every place in before.size..queue.size { graph.is_held_at(queue, at, queue[place]) }
+
+  node = queue[at].node
+  prove every place in before.size..followed.size { graph.is_held_at(queue, at, queue[place]) } by {
+    prove graph.holds_with(node, node, graph.link_of(node, queue[place]), queue[place].node)
+  }
 }
 
 proof fn root_is_current(graph: Graph, number: u32) {
