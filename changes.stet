@@ -56,6 +56,12 @@ internal spec fn Graph.keeps_pins_of(self, before: Graph) -> Bool {
   }
 }
 
+spec fn Graph.keeps_strong_fields_of(self, before: Graph, object: u32) -> Bool {
+  every position, was in before.objects.references(object) {
+    if before.is_strong(object, position) { @objects.references(object).get(position) == was }
+  }
+}
+
 // The plug-ins of this name have been retired, and only `added` is new.
 spec fn Graph.has_replaced(self, before: Graph, name: Str, added: PluginId) -> Bool {
   before.plugins.get(added.key) is none and every key: SlotKey {

@@ -73,7 +73,8 @@ pub fn Runtime.collect(edit self) -> Report {
     }
   }
 
-  // An object stays exactly if it can be reached, and keeps its type, its value and its fields.
+  // An object stays exactly if it can be reached, and keeps its type, its value and its fields,
+  // apart from emptying those that referred to what has gone.
   claim every id: ObjectId {
     @is_allocated(id)
       == ((old self).is_allocated(id) and before.is_reachable(:object(id.key.number)))
@@ -81,7 +82,26 @@ pub fn Runtime.collect(edit self) -> Report {
 
   claim every id: ObjectId {
     if @is_allocated(id) {
-      @graph.objects.has_same_object(before.objects, id.key.number)
+      @graph.objects.has_swept_object(before.objects, id.key.number)
+    }
+  }
+
+  // No strong field is emptied.
+  claim every id: ObjectId {
+    if @is_allocated(id) { @graph.keeps_strong_fields_of(before, id.key.number) }
+  }
+
+  // A table stays unless its plug-in goes, with just the entries whose keys stay.
+  claim every key: SlotKey {
+    if before.tables.get(key) is some(was) and @can_be_inside(was.inside) {
+      @graph.tables.get(key) is some(table)
+        and identical(table, Table { ..was, entries: table.entries })
+        and every number: u32 {
+          table.entries.get(number)
+            == if @graph.objects.is_live(number) { was.entries.get(number) } else { none }
+        }
+    } else {
+      @graph.tables.get(key) is none
     }
   }
 
@@ -115,14 +135,19 @@ pub fn Runtime.collect(edit self) -> Report {
 
   (lingering, unloaded) = @graph.retired_versions(trace)
   spec finished = trace
+  emptied_fields = empty_weak_fields(edit trace.kept_fields, trace.weak_places, trace.objects)
+  spec kept_fields = trace.kept_fields
   paths = @graph.paths_to(lingering, take trace.queue, trace.plugins, proof_only(before))
   objects_before = @graph.objects.size
-  emptied_fields = empty_weak_fields(edit trace.kept_fields, trace.weak_places, trace.objects)
+  spec moved = @graph
   @graph.objects.keep_only(trace.objects, take trace.kept_fields)
+  proof objects_are_swept(before, moved, @graph, finished, kept_fields)
   removed_entries = sweep_tables(edit @graph.tables, trace.plugins, trace.objects)
   cleared_targets = @graph.unload(unloaded, edit @dispatch)
   proof plugins_are_swept(before, @graph, finished, unloaded)
+  proof tables_are_swept(before, @graph, finished)
   proof sweep_is_sound(before, @graph, queue)
+  proof strong_fields_are_kept(before, @graph, queue)
   proof tables_match_after_sweep(before, @graph, old @dispatch, @dispatch, queue)
   proof no_target_is_stale(self)
   Report {
@@ -440,8 +465,12 @@ fn Trace.reach_plugin(edit self, id: PluginId, holder: u32) {
 
 // Empties those of these fields whose objects weren't reached, and returns how many there were.
 fn empty_weak_fields(edit fields: [u32], places: [u32], reached: BitSet) -> Int {
+  claim has_emptied(old fields, fields, places, reached)
+
   var emptied = 0
-  for place in places {
+  for done, place in places {
+    invariant has_emptied(old fields, fields, places[..done], reached)
+
     if not reached.has(fields[place]) {
       fields[place] = no_object
       emptied += 1
@@ -454,8 +483,23 @@ fn empty_weak_fields(edit fields: [u32], places: [u32], reached: BitSet) -> Int 
 // Frees the tables of the plug-ins that weren't reached. From the others it removes the entries
 // whose keys weren't, and returns how many those were.
 fn sweep_tables(edit tables: Slots<Table>, plugins: Map<u32, u32>, objects: BitSet) -> Int {
+  claim every key: SlotKey {
+    has_swept((old tables).get(key), tables.get(key), plugins, objects)
+  }
+
+  claim tables.revives_none_of(old tables) and tables.tag == old tables.tag
+
   var removed = 0
   for number in 0..tables.number_limit() {
+    invariant tables.revives_none_of(old tables)
+    invariant every other: SlotKey {
+      if other.number < number {
+        has_swept((old tables).get(other), tables.get(other), plugins, objects)
+      } else {
+        identical(tables.get(other), (old tables).get(other))
+      }
+    }
+
     key = tables.key_at(u32(number))
     edit table = tables.get(key) else continue
     if table.inside is some(plugin) and not plugins.has(plugin.key.number) {

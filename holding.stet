@@ -126,11 +126,21 @@ spec fn Graph.is_shortest_path(self, path: [Step], plugin: PluginId) -> Bool {
 spec fn Graph.is_path(self, path: [Step], end: Node) -> Bool {
   path.size > 0 and @is_root(path[0].holder.node()) and every at, step in path {
     @has(step.holder)
-      and @holds(
+      and @is_step(
+        at,
         step.holder.node(),
         step.link,
         if at + 1 < path.size { path[at + 1].holder.node() } else { end },
       )
+  }
+}
+
+// Whether `from` holds `to`, with a partner that's within this many steps of a root, and isn't any
+// nearer than that itself. So an entry's holder is the farther of its key and its table's plug-in.
+spec fn Graph.is_step(self, steps: Int, from: Node, link: Link, to: Node) -> Bool {
+  opaque
+  not @is_within(steps - 1, from) and any partner: Node {
+    @holds_with(from, partner, link, to) and @is_within(steps, partner)
   }
 }
 

@@ -271,6 +271,7 @@ fn Graph.move_path(
     prove visit == visits[place] and visit.holder == reached and reached < place
     prove paths.graph.is_explained(visits, place) and paths.graph.is_explained(visits, reached)
     proof holder_exists(paths.graph, visits, place)
+    proof visit_is_a_step(paths.graph, visits, place)
     step = @add_step(edit paths, queue[visit.holder].node, visit, last_step)
     prove paths.arrives_at(step, visits, place)
     queue[place] = Visit { node: visit.node, holder: place, position: step + 1 }
@@ -290,8 +291,12 @@ fn Visit.moved_to(self) -> u32? {
 fn Graph.add_step(self, edit paths: Paths, holder: Node, held: Visit, previous: u32?) -> u32 {
   spec distance = distance_after(old paths.arrivals, previous)
   proved require @has_tables_of(paths.graph) and paths.graph.has_numbered(holder)
-  proved require paths.graph.holds(holder, link_between(holder, held), held.node)
-    and can_precede(paths.graph, paths.arrivals, previous, holder)
+  proved require paths.graph.is_step(
+    distance - 1,
+    holder,
+    paths.graph.link_of(holder, held),
+    held.node,
+  ) and can_precede(paths.graph, paths.arrivals, previous, holder)
   claim paths.arrivals == old paths.arrivals + [Arrival { node: held.node, distance }]
   claim result == old paths.arrivals.size
   claim identical(paths.graph, old paths.graph) and identical(paths.endings, old paths.endings)

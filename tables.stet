@@ -12,12 +12,11 @@ pub data Entry { key: ObjectId, value: ObjectId }
 // other lasts until it's removed. The label names the table in holding paths.
 pub fn Runtime.add_table(edit self, label: Str, inside: PluginId? = none) -> TableId fails Problem {
   claim if @is_foreign(inside?.key) { fails :foreign_id }
-  claim succeeds
-    == ((if inside is some(plugin) { (old self).is_loaded(plugin) } else { true })
-      and (old @graph.tables).has_room(1))
+  claim succeeds == ((old self).can_be_inside(inside) and (old @graph.tables).has_room(1))
   claim if succeeds {
     (old @graph.tables).get(result.key) is none
       and @graph.tables.get(result.key) is some(table)
+      and table.label == label
       and table.inside == inside
       and table.entries.is_empty()
   }
@@ -105,3 +104,7 @@ fn Runtime.table(self, id: TableId) -> edit Table fails Problem {
 }
 
 spec fn Runtime.has_table(self, id: TableId) -> Bool { @graph.tables.get(id.key) is not none }
+
+spec fn Runtime.can_be_inside(self, inside: PluginId?) -> Bool {
+  if inside is some(plugin) { @is_loaded(plugin) } else { true }
+}

@@ -200,6 +200,18 @@ pub spec fn ObjectStore.has_same_object(self, before: ObjectStore, number: u32) 
     and @references(number) == before.references(number)
 }
 
+// The same, except that each field that referred to an object that has gone is empty.
+pub spec fn ObjectStore.has_swept_object(self, before: ObjectStore, number: u32) -> Bool {
+  @has_its_fields(number)
+    and @slot(number)?.generation == before.slot(number)?.generation
+    and @type_number(number) == before.type_number(number)
+    and @values.get(number) == before.values.get(number)
+    and @references(number).size == before.references(number).size
+    and every position, was in before.references(number) {
+      @references(number)[position] == if @is_live(was) { was } else { no_object }
+    }
+}
+
 // Whether this is the store that `keep_only` makes of `before`.
 pub spec fn ObjectStore.has_kept(
   self,

@@ -14,7 +14,12 @@ spec fn is_real_step(
 ) -> Bool {
   graph.has(step.holder)
     and step.text < texts.size
-    and graph.holds(step.holder.node(), texts.keys()[step.text].1, arrival.node)
+    and graph.is_step(
+      arrival.distance - 1,
+      step.holder.node(),
+      texts.keys()[step.text].1,
+      arrival.node,
+    )
     and can_precede(graph, arrivals, step.previous, step.holder.node())
     and arrival.distance == distance_after(arrivals, step.previous)
 }
@@ -37,9 +42,15 @@ spec fn is_nearest_arrival(graph: Graph, arrival: Arrival, id: PluginId) -> Bool
 }
 
 spec fn Graph.is_finished_search(self, visits: [Visit]) -> Bool {
-  @is_search(visits, visits.size) and every number: u32 {
-    if has_node(visits, :object(number)) { @objects.is_live(number) }
-  }
+  @is_search(visits, visits.size)
+    and (every number: u32 {
+      if has_node(visits, :object(number)) { @objects.is_live(number) }
+    })
+    and every key: SlotKey {
+      if @tables.get(key) is some(table) and table.inside is some(plugin) {
+        @plugins.get(plugin.key) is not none
+      }
+    }
 }
 
 spec fn Graph.has_numbered(self, node: Node) -> Bool {
@@ -102,6 +113,27 @@ proof fn holders_come_first(graph: Graph, visits: [Visit]) {
 proof fn holder_exists(graph: Graph, visits: [Visit], place: Int) {
   require graph.is_finished_search(visits), 0 <= place < visits.size, visits[place].holder < place
   claim graph.has_numbered(visits[visits[place].holder].node)
+
+  prove graph.is_explained(visits, place)
+}
+
+proof fn visit_is_a_step(graph: Graph, visits: [Visit], place: Int) {
+  require graph.is_search(visits, visits.size),
+    0 <= place < visits.size,
+    visits[place].holder < place
+
+  spec visit = visits[place]
+  spec from = visits[visit.holder].node
+  claim graph.is_step(depth(visits, place) - 1, from, graph.link_of(from, visit), visit.node)
+
+  prove graph.is_explained(visits, place)
+  no_arrival_is_nearer(graph, visits, visit.holder)
+  prove every other in 0..=Int(visit.holder) {
+    graph.is_within(depth(visits, visit.holder), visits[other].node)
+  } by {
+    depths_never_fall(graph, visits, other, visit.holder)
+    visit_is_within(graph, visits, other, depth(visits, visit.holder))
+  }
 }
 
 proof fn no_arrival_is_nearer(graph: Graph, visits: [Visit], place: Int) {
@@ -122,4 +154,16 @@ proof fn chain_is_a_path(paths: Paths, chain: [u32], path: [Step]) {
   }
 
   claim paths.graph.is_path(path, paths.arrivals[chain[chain.size - 1]].node)
+
+  prove every at in 0..chain.size { paths.arrivals[chain[at]].distance == at + 1 } by {
+    distance_along(paths, chain, at)
+  }
+}
+
+proof fn distance_along(paths: Paths, chain: [u32], at: Int) {
+  require paths.is_chain(chain), 0 <= at < chain.size
+  decreases at
+  claim paths.arrivals[chain[at]].distance == at + 1
+
+  if at > 0 { distance_along(paths, chain, at - 1) }
 }

@@ -24,8 +24,75 @@ spec fn Graph.has_unloaded_from(self, before: Graph, versions: [Version]) -> Boo
 spec fn Graph.has_only_objects_in(self, before: Graph, queue: [Visit]) -> Bool {
   every number: u32 {
     @objects.is_live(number) == has_node(queue, :object(number))
-      and if @objects.is_live(number) { @objects.has_same_object(before.objects, number) }
+      and if @objects.is_live(number) { @objects.has_swept_object(before.objects, number) }
   }
+}
+
+// The fields at these places are empty unless their objects were reached, and no other has changed.
+spec fn has_emptied(before: [u32], fields: [u32], places: [u32], reached: BitSet) -> Bool {
+  fields.size == before.size and every place, was in before {
+    fields[place]
+      == if not reached.has(was) and any weak in places { weak == place } { no_object } else { was }
+  }
+}
+
+// `moved` is the graph as the pass left it, and `kept_fields` has had its weak fields emptied.
+proof fn objects_are_swept(
+  before: Graph,
+  moved: Graph,
+  after: Graph,
+  trace: Trace,
+  kept_fields: [u32],
+) {
+  require moved.is_evacuated(before, trace, trace.queue.size)
+  require trace.accounts_for_fields(trace.kept_fields.size)
+  require has_emptied(trace.kept_fields, kept_fields, trace.weak_places, trace.objects)
+  require after.objects.has_kept(moved.objects, trace.objects, kept_fields)
+  claim after.has_only_objects_in(before, trace.queue)
+
+  prove every number: u32 { after.objects.is_live(number) == trace.objects.has(number) }
+  prove every place, was in trace.kept_fields {
+    kept_fields[place] == if after.objects.is_live(was) { was } else { no_object }
+  }
+
+  prove every number: u32 {
+    if after.objects.is_live(number) { after.objects.has_swept_object(before.objects, number) }
+  } by {
+    prove moved.objects.has_moved(before.objects, number, trace.kept_fields)
+  }
+}
+
+// A table has gone if its plug-in wasn't reached, and otherwise has the entries whose keys were.
+spec fn has_swept(before: Table?, after: Table?, plugins: Map<u32, u32>, objects: BitSet) -> Bool {
+  was = before else return after is none
+  if was.inside is some(plugin) and not plugins.has(plugin.key.number) { return after is none }
+  after is some(table)
+    and identical(table, Table { ..was, entries: table.entries })
+    and every key: u32 {
+      table.entries.get(key) == if objects.has(key) { was.entries.get(key) } else { none }
+    }
+}
+
+// Each table was there before, in a plug-in that's in the queue, and so were its entries and keys.
+spec fn Graph.has_only_entries_in(self, before: Graph, queue: [Visit]) -> Bool {
+  every id: SlotKey {
+    if @tables.get(id) is some(table) {
+      before.tables.get(id) is some(was)
+        and table.inside == was.inside
+        and (if was.inside is some(plugin) { has_node(queue, :plugin(plugin.key.number)) })
+        and every key, value in table.entries {
+          was.entries.get(key) == value and has_node(queue, :object(key))
+        }
+    }
+  }
+}
+
+proof fn tables_are_swept(before: Graph, after: Graph, trace: Trace) {
+  require every key: SlotKey {
+    has_swept(before.tables.get(key), after.tables.get(key), trace.plugins, trace.objects)
+  }
+
+  claim after.has_only_entries_in(before, trace.queue)
 }
 
 spec fn Graph.has_only_plugins_in(self, before: Graph, queue: [Visit]) -> Bool {
@@ -64,10 +131,16 @@ proof fn visit_is_live(graph: Graph, queue: [Visit], place: Int) {
   claim if queue[place].node is :object(number) { graph.objects.is_live(number) }
 
   visit = queue[place]
+  prove graph.is_explained(queue, place)
   if visit.holder < place and visit.node is :object(number) {
     visit_is_live(graph, queue, visit.holder)
     from = queue[visit.holder].node
-    held_object_is_live(graph, from, link_between(from, visit), number)
+    link = graph.link_of(from, visit)
+    if link is :entry(id) {
+      prove graph.tables.get(id.key) is some(table) and graph.can_look_in(table)
+    } else {
+      held_object_is_live(graph, from, link, number)
+    }
   }
 }
 
@@ -107,6 +180,27 @@ proof fn plugins_are_swept(before: Graph, after: Graph, trace: Trace, unloaded: 
 proof fn search_is_closed(graph: Graph, queue: [Visit], from: Node, link: Link, to: Node) {
   require graph.is_search(queue, queue.size), has_node(queue, from), graph.holds(from, link, to)
   claim has_node(queue, to)
+
+  search_has_all_held(graph, queue, from, from, link, to)
+}
+
+proof fn search_has_all_held(
+  graph: Graph,
+  queue: [Visit],
+  from: Node,
+  partner: Node,
+  link: Link,
+  to: Node,
+) {
+  require graph.is_search(queue, queue.size), has_node(queue, from), has_node(queue, partner)
+  require graph.holds_with(from, partner, link, to)
+  claim has_node(queue, to)
+
+  if queue.find_where(visit => visit.node == from) is some(at)
+      and queue.find_where(visit => visit.node == partner) is some(other) {
+    partners_change_places(graph, from, partner, link, to)
+    one_step_further(graph, queue, max(at, other), min(at, other), link, to)
+  }
 }
 
 // `after` has just what a finished search of `before` reached, and the types of those plug-ins.
@@ -114,6 +208,7 @@ spec fn is_sweep(before: Graph, after: Graph, queue: [Visit]) -> Bool {
   before.is_search(queue, queue.size)
     and after.has_only_objects_in(before, queue)
     and after.has_only_plugins_in(before, queue)
+    and after.has_only_entries_in(before, queue)
     and identical(after.pins, before.pins)
     and identical(after.calls, before.calls)
 }
@@ -153,6 +248,57 @@ proof fn sweep_is_sound(before: Graph, after: Graph, queue: [Visit]) {
       plugin_is_still_whole(before, after, queue, key.number, plugin)
     }
   }
+
+  prove every key: SlotKey {
+    if after.tables.get(key) is some(table) { after.can_look_in(table) }
+  } by {
+    table_keeps_its_values(before, after, queue, key)
+  }
+}
+
+proof fn table_keeps_its_values(before: Graph, after: Graph, queue: [Visit], id: SlotKey) {
+  require before.is_sound(), is_sweep(before, after, queue)
+  claim if after.tables.get(id) is some(table) { after.can_look_in(table) }
+
+  if after.tables.get(id) is some(table) and before.tables.get(id) is some(was) {
+    prove before.can_look_in(was)
+    prove every key, value in table.entries {
+      after.objects.is_live(key) and after.objects.is_live(value)
+    } by {
+      partner: Node = if was.inside is some(plugin) {
+        :plugin(plugin.key.number)
+      } else {
+        :object(key)
+      }
+
+      search_has_all_held(
+        before,
+        queue,
+        :object(key),
+        partner,
+        :entry(TableId { key: id }),
+        :object(value),
+      )
+    }
+  }
+}
+
+proof fn strong_fields_are_kept(before: Graph, after: Graph, queue: [Visit]) {
+  require before.is_search(queue, queue.size), after.has_only_objects_in(before, queue)
+  claim every number: u32 {
+    if after.objects.is_live(number) { after.keeps_strong_fields_of(before, number) }
+  }
+
+  prove every number: u32 {
+    if after.objects.is_live(number) { after.keeps_strong_fields_of(before, number) }
+  } by {
+    prove after.objects.has_swept_object(before.objects, number)
+    prove every at, was in before.objects.references(number) {
+      if was != no_object and before.is_strong(number, at) { has_node(queue, :object(was)) }
+    } by {
+      search_is_closed(before, queue, :object(number), :field(at), :object(was))
+    }
+  }
 }
 
 proof fn call_can_still_run(before: Graph, after: Graph, queue: [Visit], number: u32, call: Call) {
@@ -181,7 +327,7 @@ proof fn object_can_still_be_read(before: Graph, after: Graph, queue: [Visit], n
   claim after.can_read(number)
 
   node: Node = :object(number)
-  prove has_node(queue, node) and after.objects.has_same_object(before.objects, number)
+  prove has_node(queue, node) and after.objects.has_swept_object(before.objects, number)
   if before.objects.type_number(number) is some(type_number)
       and before.types.numbered(type_number) is some(entry) {
     search_is_closed(before, queue, node, :instance_of, :object_type(type_number))
@@ -195,29 +341,7 @@ proof fn object_can_still_be_read(before: Graph, after: Graph, queue: [Visit], n
     prove after.types.get(before.types.key_for(type_number)) is not none
   }
 
-  fields = before.objects.references(number)
-  prove every at in 0..fields.size {
-    fields[at] == no_object or has_node(queue, :object(fields[at]))
-  } by {
-    if fields[at] != no_object { field_is_reached(before, queue, number, at) }
-  }
-
-  prove can_follow(after.objects, fields)
-}
-
-proof fn field_is_reached(graph: Graph, queue: [Visit], number: u32, at: Size) {
-  require graph.is_search(queue, queue.size), has_node(queue, :object(number))
-  require at < graph.objects.references(number).size,
-    graph.objects.references(number)[at] != no_object
-  claim has_node(queue, :object(graph.objects.references(number)[at]))
-
-  search_is_closed(
-    graph,
-    queue,
-    :object(number),
-    :field(at),
-    :object(graph.objects.references(number)[at]),
-  )
+  prove can_follow(after.objects, after.objects.references(number))
 }
 
 proof fn plugin_is_still_whole(
