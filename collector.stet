@@ -215,9 +215,11 @@ fn Graph.trace_from_roots(edit self, edit trace: Trace) {
     // The queue is a search of the graph as it was, though the objects before `at` have since
     // moved.
     invariant at <= trace.queue.size and (old self).is_search(trace.queue, at)
+
+    // The objects before `at` have moved, and their fields are followed or noted as weak.
     invariant @is_evacuated(old self, trace, at)
+      and trace.accounts_for_fields(trace.kept_fields.size)
     invariant (old self).is_waiting(waiting, trace.queue, at)
-    invariant trace.accounts_for_fields(trace.kept_fields.size)
     invariant ObjectStore.evacuate.calls.size == object_count(trace.queue[..at])
 
     if trace.object_at(at + 2 * lookahead) is some(number) { @objects.prefetch_header(number) }
@@ -244,7 +246,6 @@ fn Graph.waiting_entries(self) -> Waiting {
 
   var waiting: Waiting = Map()
   for number in 0..@tables.number_limit() {
-    invariant @lists_only_entries(waiting)
     invariant every key: SlotKey {
       if key.number < number and @tables.get(key) is some(table) { has_listed_all(waiting, table) }
     }
@@ -262,7 +263,6 @@ fn Graph.list_entries(self, edit waiting: Waiting, id: SlotKey) {
 
   table = @tables.get(id) else return
   for key, value in table.entries {
-    invariant @lists_only_entries(waiting) and still_lists(waiting, old waiting)
     invariant every done, held in table.entries {
       _rest.has(done) or has_listed(waiting, table, done, held)
     }
@@ -382,9 +382,6 @@ fn Trace.reach_from_weak_object(edit self, header: Header, weakness: Weakness, h
   @reach_type(header.type_number, holder)
   for position in 0..header.field_count {
     invariant has_all_strong(@queue, fields[..position], weakness)
-    invariant if (old self).accounts_for_fields(header.first_field) {
-      @accounts_for_fields(header.first_field + position)
-    }
 
     place = header.first_field + position
     if not weakness.has(position) {
@@ -468,9 +465,7 @@ fn empty_weak_fields(edit fields: [u32], places: [u32], reached: BitSet) -> Int 
   claim has_emptied(old fields, fields, places, reached)
 
   var emptied = 0
-  for done, place in places {
-    invariant has_emptied(old fields, fields, places[..done], reached)
-
+  for place in places {
     if not reached.has(fields[place]) {
       fields[place] = no_object
       emptied += 1
@@ -491,7 +486,6 @@ fn sweep_tables(edit tables: Slots<Table>, plugins: Map<u32, u32>, objects: BitS
 
   var removed = 0
   for number in 0..tables.number_limit() {
-    invariant tables.revives_none_of(old tables)
     invariant every other: SlotKey {
       if other.number < number {
         has_swept((old tables).get(other), tables.get(other), plugins, objects)

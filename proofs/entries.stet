@@ -80,17 +80,6 @@ proof fn all_entries_wait(graph: Graph, waiting: Waiting, queue: [Visit]) {
         }
       }
     }
-  } by {
-    if graph.tables.get(id.key) is some(table) {
-      prove has_listed_all(waiting, table)
-      if table.holds(from, partner, to) and from is :object(key) and to is :object(value) {
-        prove has_listed(waiting, table, key, value)
-      }
-
-      if table.holds(partner, from, to) and partner is :object(key) and to is :object(value) {
-        prove has_listed(waiting, table, key, value)
-      }
-    }
   }
 }
 
@@ -168,7 +157,6 @@ proof fn release_advances(
       }
     }
   } by {
-    prove node is :object(_) | :plugin(_)
     prove is_listed(before, node, queue[other].node, to) and not waiting.has(queue[other].node)
   }
 

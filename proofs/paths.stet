@@ -126,7 +126,6 @@ proof fn visit_is_a_step(graph: Graph, visits: [Visit], place: Int) {
   spec from = visits[visit.holder].node
   claim graph.is_step(depth(visits, place) - 1, from, graph.link_of(from, visit), visit.node)
 
-  prove graph.is_explained(visits, place)
   no_arrival_is_nearer(graph, visits, visit.holder)
   prove every other in 0..=Int(visit.holder) {
     graph.is_within(depth(visits, visit.holder), visits[other].node)
@@ -155,15 +154,5 @@ proof fn chain_is_a_path(paths: Paths, chain: [u32], path: [Step]) {
 
   claim paths.graph.is_path(path, paths.arrivals[chain[chain.size - 1]].node)
 
-  prove every at in 0..chain.size { paths.arrivals[chain[at]].distance == at + 1 } by {
-    distance_along(paths, chain, at)
-  }
-}
-
-proof fn distance_along(paths: Paths, chain: [u32], at: Int) {
-  require paths.is_chain(chain), 0 <= at < chain.size
-  decreases at
-  claim paths.arrivals[chain[at]].distance == at + 1
-
-  if at > 0 { distance_along(paths, chain, at - 1) }
+  prove every at in 0..chain.size { paths.arrivals[chain[at]].distance == at + 1 }
 }

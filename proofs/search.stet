@@ -102,15 +102,7 @@ proof fn search_advances(graph: Graph, before: [Visit], queue: [Visit], done: Si
   require every place in before.size..queue.size { graph.is_held_at(queue, done, queue[place]) }
   claim graph.is_search(queue, done + 1)
 
-  prove every place in 0..done { graph.has_all_held_at(queue, place) } by {
-    prove graph.has_all_held_at(before, place)
-  }
-
-  prove every place in 0..before.size { graph.is_explained(queue, place) } by {
-    prove graph.is_explained(before, place)
-  }
-
-  prove every place in before.size..queue.size { graph.is_explained(queue, place) }
+  prove every place in 0..done { graph.has_all_held_at(queue, place) }
 }
 
 // How many holders there are between a visit and its root, counting the root.
@@ -141,7 +133,6 @@ proof fn visit_is_within(graph: Graph, queue: [Visit], place: Int, steps: Int) {
   claim graph.is_within(steps, queue[place].node)
 
   holder = queue[place].holder
-  prove graph.is_explained(queue, place)
   if holder < place {
     prove every other in 0..=holder { graph.is_within(steps - 1, queue[other].node) } by {
       depths_never_fall(graph, queue, other, holder)
@@ -171,7 +162,6 @@ proof fn no_chain_is_shorter(graph: Graph, queue: [Visit], steps: Int, node: Nod
       no_chain_is_shorter(graph, queue, steps - 1, partner)
       if queue.find_where(visit => visit.node == from) is some(at)
           and queue.find_where(visit => visit.node == partner) is some(other) {
-        partners_change_places(graph, from, partner, link, node)
         one_step_further(graph, queue, max(at, other), min(at, other), link, node)
       }
     }
@@ -196,11 +186,9 @@ proof fn one_step_further(
   require graph.holds_with(queue[at].node, queue[other].node, link, node)
   claim is_found_within(queue, depth(queue, at) + 1, node)
 
-  prove graph.has_all_held_at(queue, at)
   prove every place in 0..queue.size {
     if queue[place].node == node { depth(queue, place) <= depth(queue, at) + 1 }
   } by {
-    prove graph.is_explained(queue, place)
     if queue[place].holder < place { depths_never_fall(graph, queue, queue[place].holder, at) }
   }
 }

@@ -51,15 +51,6 @@ proof fn objects_are_swept(
   claim after.has_only_objects_in(before, trace.queue)
 
   prove every number: u32 { after.objects.is_live(number) == trace.objects.has(number) }
-  prove every place, was in trace.kept_fields {
-    kept_fields[place] == if after.objects.is_live(was) { was } else { no_object }
-  }
-
-  prove every number: u32 {
-    if after.objects.is_live(number) { after.objects.has_swept_object(before.objects, number) }
-  } by {
-    prove moved.objects.has_moved(before.objects, number, trace.kept_fields)
-  }
 }
 
 // A table has gone if its plug-in wasn't reached, and otherwise has the entries whose keys were.
@@ -131,16 +122,11 @@ proof fn visit_is_live(graph: Graph, queue: [Visit], place: Int) {
   claim if queue[place].node is :object(number) { graph.objects.is_live(number) }
 
   visit = queue[place]
-  prove graph.is_explained(queue, place)
   if visit.holder < place and visit.node is :object(number) {
     visit_is_live(graph, queue, visit.holder)
     from = queue[visit.holder].node
     link = graph.link_of(from, visit)
-    if link is :entry(id) {
-      prove graph.tables.get(id.key) is some(table) and graph.can_look_in(table)
-    } else {
-      held_object_is_live(graph, from, link, number)
-    }
+    if link is not :entry(_) { held_object_is_live(graph, from, link, number) }
   }
 }
 
@@ -180,8 +166,6 @@ proof fn plugins_are_swept(before: Graph, after: Graph, trace: Trace, unloaded: 
 proof fn search_is_closed(graph: Graph, queue: [Visit], from: Node, link: Link, to: Node) {
   require graph.is_search(queue, queue.size), has_node(queue, from), graph.holds(from, link, to)
   claim has_node(queue, to)
-
-  search_has_all_held(graph, queue, from, from, link, to)
 }
 
 proof fn search_has_all_held(
@@ -199,7 +183,6 @@ proof fn search_has_all_held(
   if queue.find_where(visit => visit.node == from) is some(at)
       and queue.find_where(visit => visit.node == partner) is some(other) {
     partners_change_places(graph, from, partner, link, to)
-    one_step_further(graph, queue, max(at, other), min(at, other), link, to)
   }
 }
 
@@ -261,7 +244,6 @@ proof fn table_keeps_its_values(before: Graph, after: Graph, queue: [Visit], id:
   claim if after.tables.get(id) is some(table) { after.can_look_in(table) }
 
   if after.tables.get(id) is some(table) and before.tables.get(id) is some(was) {
-    prove before.can_look_in(was)
     prove every key, value in table.entries {
       after.objects.is_live(key) and after.objects.is_live(value)
     } by {

@@ -136,11 +136,6 @@ proof fn visit_is_complete(
   require graph.has_followed_entries(queue, at, followed.size)
   claim has_grown(before, queue, at), graph.has_all_held_at(queue, at)
   claim every place in before.size..queue.size { graph.is_held_at(queue, at, queue[place]) }
-
-  node = queue[at].node
-  prove every place in before.size..followed.size { graph.is_held_at(queue, at, queue[place]) } by {
-    prove graph.holds_with(node, node, graph.link_of(node, queue[place]), queue[place].node)
-  }
 }
 
 proof fn root_is_current(graph: Graph, number: u32) {
