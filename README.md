@@ -40,6 +40,43 @@ unloaded layout v1
 
 demo/main.stet goes on to globals, running calls and call sites. Build and run it with `stet build demo/main.stet -o tmp/demo && tmp/demo`.
 
+## Weak fields and tables
+
+A host's own bookkeeping shouldn't keep old versions loaded. A table maps key objects to value objects, and an entry holds its value only while its key is reachable and its table stays. So this page cache keeps the page that a layout made of each article, and goes with that layout:
+
+```stet
+fn main() {
+  var runtime = Runtime.new()
+  server =
+    runtime.load(Manifest { name: "server", version: "v1", types: [TypeSpec { name: "Article" }] })
+  lead = runtime.allocate(runtime.type_named(server, "Article"))
+  _ = runtime.pin("lead", lead)
+
+  v1 = runtime.load(layout("v1"))
+  pages = runtime.add_table("pages", inside: v1)
+  runtime.put_entry(pages, lead, runtime.allocate(runtime.type_named(v1, "Page")))
+  _ = runtime.collect()
+  if runtime.entry(pages, lead) is not none { Console.print("the lead's page is cached") }
+
+  _ = runtime.load(layout("v2"))
+  for version in runtime.collect().unloaded { Console.print("unloaded {version}") }
+  _ = runtime.entry(pages, lead) catch problem { Console.print("{problem}") }
+}
+```
+```text
+the lead's page is cached
+unloaded layout v1
+the table has been freed
+```
+
+- **Put a cache of a plug-in's objects `inside` that plug-in.** In a table that's in none, the page would keep layout v1 loaded for as long as the lead lives, and the explanation would name the table.
+- An entry doesn't hold its key, and a table doesn't hold its plug-in, even if a value leads back to them. The collection that frees a key removes its entries.
+- On a holding path an entry is one step, with the link `:entry(table)`. Its holder is the key or the table's plug-in, whichever is farther from the roots.
+
+For a list of listeners, use weak fields, as in `TypeSpec { name: "Slot", fields: ["next", "last"], weak_fields: ["last"], has_weak_extra_fields: true }`. A weak field is set and read like any other, but holds nothing, and the collection that frees its object empties it.
+
+A report counts the `emptied_fields` of the objects that stay, and the `removed_entries` of the tables that stay. `usage` counts `tables` and `entries`.
+
 ## Calls
 
 | To | Call on a `Runtime` |
@@ -48,11 +85,12 @@ demo/main.stet goes on to globals, running calls and call sites. Build and run i
 | Find what a plug-in declares | `type_named`, `function_named`, `function`, `plugin_of` |
 | Make and read objects | `allocate`, `is_allocated`, `type_of`, `field_count`, `value`, `set_value` |
 | Hold objects | `field`, `set_field`, `global`, `set_global`, `pin`, `unpin` |
+| Map objects to objects | `add_table`, `remove_table`, `put_entry`, `entry`, `remove_entry`, `entry_count`, `entries` |
 | Say what's running | `begin_call`, `end_call`, `local`, `set_local` |
 | Find a method, with a cache | `add_call_site`, `resolve`, `remove_call_site`, `cache_misses` |
 | Free memory | `collect`, `usage` |
 
-`collect` returns a `Report` with the versions that were `unloaded` and those that are `lingering`. For each that lingers, `holding_path` returns a shortest path as data, and `explain` puts it in words. There, steps in a row through the same field of the same type share a line. If the steps still take more than 41 lines, it shows the first 20 and the last 20, with a line such as `(99,963 steps left out)` between them. `holding_path` always has every step.
+`collect` returns a `Report` with the versions that were `unloaded` and those that are `lingering`. For each that lingers, `holding_path` returns a shortest path as data, and `explain` puts it in words. There, steps in a row through the same field or table, from objects of the same type, share a line. If the steps still take more than 41 lines, it shows the first 20 and the last 20, with a line such as `(99,963 steps left out)` between them. `holding_path` always has every step.
 
 - The roots are pins, running calls and the plug-ins that aren't retired. A cached call target holds nothing.
 - **An id holds nothing either.** Pin an object, or store it in something that's held, before the next `collect`. Nothing is freed at any other time.
@@ -65,6 +103,8 @@ demo/main.stet goes on to globals, running calls and call sites. Build and run i
 
 A collection is one breadth-first pass. Its queue notes what first led to each object, type and plug-in, so the holding paths are read from the queue, with no second scan. The same pass compacts the fields of live objects. Dead objects are never read, only marked vacant in a bit set.
 
+Before the pass, each entry is listed under its key and under its table's plug-in, and whichever is visited later adds the value to the queue. So one pass settles any chain of entries. Afterward the collection looks again at just the weak fields and the entries, to clear them.
+
 Call sites cache up to four targets by bare type number. When a type is unloaded, its cache entries are cleared before its number can be reused, even those whose target is in a plug-in that stays.
 
 test/large_heaps.stet checks and times large heaps: `stet build test/large_heaps.stet -o tmp/large && tmp/large 10000000`. On one core, with ten million objects of 1,000 versions:
@@ -75,41 +115,48 @@ test/large_heaps.stet checks and times large heaps: `stet build test/large_heaps
 | Collect it once it's garbage | 1 ms |
 | Collect one list that holds every version, with all their paths | 0.8 s |
 | Explain each of the versions that one list leads to | 2 ms |
+| Collect a chain of entries, put in a shuffled order | 10 s (0.6 s for a million) |
+| Collect it once it's garbage | 2 s |
+| Put an entry in a table of that size | 200 ns |
 | Allocate an object | 25 ns |
 | Resolve a cached call | 7 ns |
 
-An object takes 24 bytes, and 4 for each field. A collection borrows 16 more for each live object, and a second copy of its fields. A report stores each step once, however many paths share it. `holding_path` takes time for each step that it returns, and `explain` only for the lines that it shows.
+An object takes 24 bytes, and 4 for each field. A collection borrows 16 more for each live object, and a second copy of its fields. A weak field takes no more room than another, but a collection borrows 4 more bytes for each that isn't empty. An entry takes about 25 bytes, and a collection borrows about 100 more. A report stores each step once, however many paths share it. `holding_path` takes time for each step that it returns, and `explain` only for the lines that it shows.
 
-A collection doesn't get cheaper again after a burst, since it looks at every table entry that was ever used. After a million each of pins, calls and call sites at once, it takes up to 30 ms, even on an empty heap.
+A collection doesn't get cheaper again after a burst, since it looks at the slot of every pin, call, call site and table that was ever used. After a million each of pins, calls and call sites at once, it takes up to 30 ms, even on an empty heap, and a million tables add 25 ms.
 
 ## What's proved
 
-These hold after any sequence of calls on a runtime. A thing is *reachable* if a chain of references leads to it from a pin, a running call or a plug-in that isn't retired. holding.stet defines that, apart from the collector's code.
+These hold after any sequence of calls on a runtime. A thing is *reachable* if a chain of references leads to it from a pin, a running call or a plug-in that isn't retired. A weak field isn't such a reference, and an entry is one only if its key and any plug-in that its table is in are both reachable. holding.stet defines that, apart from the collector's code.
 
 - **What stays and what goes.** A collection keeps exactly the plug-ins and the objects that are reachable. So a plug-in stays while one of its objects is reachable, one of its calls is running, or a plug-in that stays imports it, and retired plug-ins that hold only each other go together. `unloaded` and `lingering` have just the versions that went and the retired ones that stayed.
-- **Whole plug-ins.** One that stays keeps all of its types, code and globals, and one that goes leaves none of its types. An object that stays keeps its type, its value and its fields.
-- **Nothing dangles.** No pin, call, field, global, import or type refers to anything that was freed, and an object's type is always loaded (soundness.stet). No cached target is left pointing into an unloaded plug-in.
-- **Holding paths.** `holding_path` has a path for each lingering version, and for no other. It starts at a root, each step is a reference that was there when `collect` was called, and no chain is shorter.
+- **Whole plug-ins.** One that stays keeps all of its types, code and globals, and one that goes leaves none of its types. An object that stays keeps its type, its value and its strong fields.
+- **Weak fields.** A type's weak fields are just those that its manifest marks. A collection empties each field that referred to an object that it frees, and changes no other.
+- **Tables.** A collection keeps a table unless it unloads the table's plug-in. It removes just the entries whose keys it frees, and the others keep their values. Otherwise a table changes only as `put_entry`, `remove_entry` and `remove_table` are asked to, and `entry`, `entry_count` and `entries` give what it has.
+- **Nothing dangles.** No pin, call, field, global, import, type, table or entry refers to anything that was freed, and an object's type is always loaded (soundness.stet). No cached target is left pointing into an unloaded plug-in.
+- **Holding paths.** `holding_path` has a path for each lingering version, and for no other. It starts at a root, each step is a reference that was there when `collect` was called, and no chain is shorter. No step is a weak field, and an entry's holder is no nearer to the roots than its key or its table's plug-in.
 - **Short explanations.** `explain` answers for just the versions that have a path. It picks at most 41 lines of steps: all of them if there are no more than that, and otherwise 20 for each end. Their steps and those that it counts as left out add up to the holding path. That they're the right lines, and putting them in words, are only tested.
-- **One scan.** A collection makes its pass once, and fetches each reachable object's fields from the heap once. Nothing else in it calls `fields_of`, which is how a field is read. That counts calls, and isn't a limit on time.
+- **One scan.** A collection makes its pass once, and fetches each reachable object's fields from the heap once. Nothing else in it calls `fields_of`, which is how a field is read from the heap. Weak fields are emptied in the copy that the pass made. That counts calls, and isn't a limit on time.
 - **The right code.** `resolve` returns the function that the receiver's own manifest names for the site's method, in a plug-in that's loaded, whatever is cached and however type numbers were reused. It fails only if the site or the receiver is gone or has another tag, or the type lacks that method (methods.stet).
-- **Ids.** The id of a plug-in, type, object, pin, call or call site that was freed is refused by every call on the runtime from then on. Only `collect` frees a plug-in or an object. A pin holds its object until its own `unpin`, a call holds its code and its receiver until its own `end_call`, and an import lasts as long as its importer (changes.stet).
-- **Another runtime's ids.** A runtime keeps the tag that it was given. Every call that can fail refuses an id with another tag, in any argument or inside a manifest, and changes nothing. A call that takes just one id fails with `:foreign_id`. For `load` and the calls that take two, the choice of problem is only tested. For such an id, `is_loaded` and `is_allocated` are false, and a report has no path.
+- **Ids.** The id of a plug-in, type, object, pin, call, call site or table that was freed is refused by every call on the runtime from then on. Only `collect` frees a plug-in or an object. A pin holds its object until its own `unpin`, a call holds its code and its receiver until its own `end_call`, and an import lasts as long as its importer (changes.stet).
+- **Another runtime's ids.** A runtime keeps the tag that it was given. Every call that can fail refuses an id with another tag, in any argument or inside a manifest, and changes nothing. A call that takes just one id fails with `:foreign_id`. For `load` and the calls that take more, the choice of problem is only tested. For such an id, `is_loaded` and `is_allocated` are false, and a report has no path.
 - **Retiring.** `load` retires just the other versions of the same name, and `retire` just the one that it's given. No other call retires a version, and none makes one current again.
-- **What's stored.** Fields, globals and locals start empty. They and an object's value change only through their setters, and read back what was set. A plug-in imports just what its manifest and `add_import` said.
-- **Failures.** A call on a `Runtime` that fails changes nothing. Apart from `load`, `allocate`, `add_call_site` and `function_named`, a call is proved to fail only for an id that's stale or has another tag, a position or a name that isn't there, or a full table.
+- **What's stored.** Fields, globals and locals start empty. Apart from the weak fields that a collection empties, they and an object's value change only through their setters, and read back what was set. A plug-in imports just what its manifest and `add_import` said.
+- **Failures.** A call on a `Runtime` that fails changes nothing. Apart from `load`, `allocate`, `add_call_site` and `function_named`, a call is proved to fail only for an id that's stale or has another tag, a position or a name that isn't there, or running out of numbers.
 
 The proofs are about calls that return, so they don't rule out a panic or a loop that never ends. They rely on the claims of Stet's `bitset` package. Their lemmas are in proofs/.
 
 ## What's only tested
 
-Tests run generated actions on the runtime and on a plain model (tests/model.tests), with plug-ins of random shapes. Others have hundreds of types, globals, locals, fields or imports in one place. They check most of the above again, and are all that checks:
+Tests run generated actions on the runtime and on a plain model (tests/model.tests), with plug-ins of random shapes and tangles of tables. Others have hundreds of types, globals, locals, fields or imports in one place. They check most of the above again, and are all that checks:
 
 - that `set_field` changes nothing in the heap but its own object's fields
 - that `load`, `allocate`, `add_call_site` and `function_named` accept what's valid, that `load` refuses each kind of bad manifest, and which `Problem` a call fails with, apart from the above
 - how many fields a new object has, and the answers of `current_version`, `version`, `type_named`, `type_of`, `plugin_of` and `field_count`
 - which lines `explain` shows, its words and those of each step, the names in a report, and the counts in a report and in `usage`
 - that a call site lasts until it's removed or the plug-in that it's in is unloaded, that a cache saves lookups, and which entry a full one drops
+- that the same calls list a table's entries in the same order
+- that a million entries or weak fields are collected within seconds, whether the entries are chained through keys or through plug-ins, and that a large table stays quick
 - that paths share their steps, that a long path takes no longer to explain than a short one, and that large heaps are collected without a panic
 
-Indexes and counts are checked at run time. Running out of 32-bit numbers is tested for objects and fields, with lowered limits, and not for the other tables.
+Indexes and counts are checked at run time. Running out of 32-bit numbers is tested for objects and fields, with lowered limits, and not for anything else.

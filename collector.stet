@@ -4,7 +4,7 @@
 
 part of unload
 
-// Something that can hold another, by its number in its table.
+// Something that can hold another, by the number of its slot.
 type Node = pin(u32) | call(u32) | object(u32) | object_type(u32) | plugin(u32)
 
 // `holder` is the place in the queue of what first led here, and a root is its own holder.

@@ -77,7 +77,8 @@ pub type Runtime { tag: u32, graph: Graph, dispatch: Dispatch }
   claim @graph.is_sound()
   // Each type number's method table is what its present owner's manifest says.
   claim @graph.matches(@dispatch)
-  // Every table has the runtime's tag for good, so none finds anything for an id with another.
+  // Each store of ids has the runtime's tag for good, so none finds anything for an id with
+  // another.
   claim @graph.has_tag(@tag) and @dispatch.has_tag(@tag)
   claim every pub method { @tag == old @tag }
   claim every pub method {
