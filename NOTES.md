@@ -1,7 +1,7 @@
 # Notes
 
 ## Open questions about the spec
-None.
+- Should the host be able to remove an import that one of the importer's methods borrows a function from? The ticket makes no exception, but the lender could then be unloaded while the method and its cached targets point into it, against rule 4. So that removal is refused. To allow it, either the method would have to stop resolving, or it would have to hold the lender by itself.
 
 ## Rules that must always hold
 1. A plug-in is never unloaded while one of its objects is reachable, one of its calls is running, or a plug-in that stays imports it.
@@ -14,6 +14,8 @@ None.
 8. An explanation is short however long its path is, and the steps that it shows and those that it says it left out add up to the holding path.
 9. A weak field or a table never gives back an object that was freed, or whatever took its place.
 10. An entry keeps its value for as long as its key is reachable and its table stays, and keeps nothing after that.
+11. Removing an import changes no other import, including one in the opposite direction.
+12. Removing an import frees nothing by itself. Only a collection does.
 
 ## Other rules
 - A version that isn't retired stays loaded, even if nothing uses it.
@@ -23,8 +25,8 @@ None.
 - If a call has an id with another tag and something else is wrong with it too, either problem may be given.
 - Loading a plug-in retires the current version of the same name. A version is only a label, so two loads may share one.
 - Retiring a version twice does nothing, and a retired version never becomes current again.
-- An import is of one version, and doesn't move to its successor. It lasts until the importer is unloaded.
-- A method may run a function of another plug-in only if the manifest imports that plug-in.
+- An import is of one version, and doesn't move to its successor. It lasts until it's removed or the importer is unloaded.
+- A method may run a function of another plug-in only if the manifest imports that plug-in. Removing that import is refused with `import_in_use`, even if the importer is retired or the type has no objects. If several methods borrow from it, the problem names the manifest's first.
 - A manifest is refused if it repeats a name among its types, its functions, its globals, or one type's fields or methods.
 - A manifest marks a field as weak by its name, and is refused with `unknown_name` if that type has no such field. Marking a field twice is the same as marking it once.
 - Until a collection frees it, an object that nothing holds can still be read from a weak field or a table, and held again.
