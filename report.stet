@@ -41,6 +41,25 @@ pub type Link =
   | imports         // from a plug-in to a plug-in
   | entry(TableId)  // from a key, or its table's plug-in, to the value
 
+// A TableId can't be printed, so Link needs wording of its own. It's a LogLine because a log would
+// put a Text such as `field(0)` in quotes.
+Link is Shown {
+  fn text(self) -> LogLine {
+    match self {
+      :pinned => "pinned"
+      :running => "running"
+      :receiver => "receiver"
+      :local(position) => "local({position})"
+      :field(position) => "field({position})"
+      :instance_of => "instance_of"
+      :defined_by => "defined_by"
+      :global(position) => "global({position})"
+      :imports => "imports"
+      :entry(_) => "entry"
+    }
+  }
+}
+
 // Paths share their common steps. A typical leak is one long list that holds many versions, and
 // separate paths would take the list's length times their number.
 type Paths {

@@ -1,3 +1,4 @@
+import system { FakeLog }
 import unload { Holder, Link, Manifest, ObjectId, PluginId, Runtime }
 import ./helpers { body, last_page, layout, new_page, next }
 
@@ -127,4 +128,26 @@ test "a path can begin at a call's code, its receiver or a local" {
   expect firsts[0].text == "a call of render is running in"
   expect firsts[1].text == "a call of render in layout v0 is running on"
   expect firsts[2].text == "local 1 of a call of render in layout v0 holds"
+}
+
+test "each link prints the same in a text and in a log" {
+  var runtime = Runtime.new(), log = FakeLog.new()
+  pages = runtime.add_table("pages")
+  (link, words) = each(
+    (Link.pinned, "pinned"),
+    (Link.running, "running"),
+    (Link.receiver, "receiver"),
+    (Link.local(1), "local(1)"),
+    (Link.field(0), "field(0)"),
+    (Link.field(1_234_567), "field(1234567)"),
+    (Link.instance_of, "instance_of"),
+    (Link.defined_by, "defined_by"),
+    (Link.global(2), "global(2)"),
+    (Link.imports, "imports"),
+    (Link.entry(pages), "entry"),
+  )
+
+  expect "{link}" == words
+  with Log = edit log { Log.line("{link} is the link {link}") }
+  expect log.lines == ["{words} is the link {words}"]
 }
