@@ -293,7 +293,7 @@ pub fn Runtime.retire(edit self, id: PluginId) fails Problem {
 }
 
 // Adds an import after loading, which is how two plug-ins come to import each other. An import
-// lasts until the importer is unloaded.
+// lasts until it's removed or the importer is unloaded.
 pub fn Runtime.add_import(edit self, importer: PluginId, imported: PluginId) fails Problem {
   claim if @is_foreign(importer.key) or @is_foreign(imported.key) { fails }
   claim succeeds == ((old self).is_loaded(importer) and (old self).is_loaded(imported))
@@ -309,6 +309,27 @@ pub fn Runtime.add_import(edit self, importer: PluginId, imported: PluginId) fai
 
   _ = @plugin(imported)
   @plugin(importer).imports.add(imported)
+}
+
+// Ends an import, however many times it was declared or added, and does nothing if it isn't there.
+// It's refused if a method of the importer runs a function of the imported plug-in, since the
+// import is what keeps that function loaded.
+pub fn Runtime.remove_import(edit self, importer: PluginId, imported: PluginId) fails Problem {
+  _ = @plugin(imported)
+  if not @plugin(importer).imports.has(imported) { return }
+  if @borrowed_method(importer, imported) is some(name) { fail :import_in_use(name) }
+  @plugin(importer).imports.swap_remove(imported)
+}
+
+// Returns the name of the borrower's first method that runs a function of the lender. A plug-in may
+// import itself, but it doesn't borrow its own functions.
+fn Runtime.borrowed_method(self, borrower: PluginId, lender: PluginId) -> Str? {
+  if borrower == lender { return none }
+  for _, id in @graph.plugins.at(borrower.key.number).types {
+    if @dispatch.method_into(id.key.number, lender.key) is some(name) { return name }
+  }
+
+  none
 }
 
 pub fn Runtime.current_version(self, name: Str) -> PluginId? { @graph.current.get(name) }

@@ -48,6 +48,7 @@ pub type Problem =
   | unknown_name(Text)
   | duplicate_name(Text)
   | not_imported(Text)
+  | import_in_use(Text)
   | full
 
 Problem is Shown {
@@ -65,6 +66,7 @@ Problem is Shown {
       :unknown_name(name) => "nothing there is named {name}"
       :duplicate_name(name) => "the manifest declares {name} twice"
       :not_imported(name) => "the function {name} is in a plug-in that the manifest doesn't import"
+      :import_in_use(name) => "the method {name} runs a function of the imported plug-in"
       :full => "the runtime has run out of 32-bit numbers"
     }
   }

@@ -49,6 +49,15 @@ pub fn Dispatch.define(edit self, type_number: u32, take methods: Map<Text, Targ
   @tables[type_number] = methods
 }
 
+// Returns the name of the type's first method whose target is in this plug-in.
+pub fn Dispatch.method_into(self, type_number: u32, plugin: SlotKey) -> Str? {
+  for name, target in try @tables.get(type_number) {
+    if target.plugin == plugin { return name }
+  }
+
+  none
+}
+
 // Returns none if the numbers for sites have run out.
 pub fn Dispatch.add_site(edit self, method: Str, owner: u32?) -> SlotKey? {
   if not @sites.has_room(1) { return none }
@@ -94,7 +103,7 @@ fn Site.remember(edit self, entry: Entry) {
 //
 // Entries are cleared by their type, and not by their target. A type can borrow a method from an
 // import that outlives it, and that entry would otherwise match the number's next owner. The
-// reverse can't happen, since a type's plug-in holds its imports.
+// reverse can't happen, since a type's plug-in holds that import, which can't be removed.
 pub fn Dispatch.unload(edit self, plugins: BitSet, types: BitSet) -> Int {
   claim every number: u32 {
     every name: Text {
