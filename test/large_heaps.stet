@@ -269,6 +269,22 @@ fn import_chain(count: Int) {
   verify(runtime.collect().unloaded.size == count, "the chain goes at once")
 }
 
+// One plug-in imports every version, and lets go of the even ones and then of the odd ones.
+fn many_imports(count: Int) {
+  var runtime = Runtime.new()
+  imports = List.filled_by(count, n => runtime.load(Manifest { name: "layout", version: "v{n}" }))
+  runtime.retire(imports[count - 1])
+  ads = runtime.load(Manifest { ..layout(1, "ads"), imports })
+  for parity in 0..2 {
+    half = shuffled(count).filter(n => n % 2 == parity).map(n => imports[n])
+    start = Clock.monotonic()
+    for imported in half { runtime.remove_import(ads, imported) }
+    print_time("remove {half.size.with_commas()} imports of one plug-in", start, half.size)
+    unloaded = runtime.collect().unloaded.map(version => version.id)
+    verify(Set.of(unloaded) == Set.of(half), "just the versions whose imports were removed go")
+  }
+}
+
 // Each reload renders 100 pages, and the server keeps one page from each of the last three.
 fn busy_day(count: Int) {
   var runtime = Runtime.new(), recent = Deque<unload.PinId>()
@@ -427,6 +443,7 @@ fn main() {
   long_paths(count)
   archive(count)
   import_chain(count / 10)
+  many_imports(count / 10)
   busy_day(count)
   cached_calls(count)
   entry_chain(count)

@@ -14,6 +14,7 @@ type Action =
   | load(u8, u16)
   | retire(u8)
   | add_import(u8, u8)
+  | remove_import(u8, u8)
   | allocate(u8, u8)
   | set_field(u8, u8, u8)
   | set_global(u8, u8, u8)
@@ -43,6 +44,8 @@ type Pair {
   longest_path: Int = 0,
   emptied_fields: Int = 0,
   removed_entries: Int = 0,
+  removed_imports: Int = 0,
+  imports_in_use: Int = 0,
   // How many steps on holding paths were entries, by their holder.
   steps_from_keys: Int = 0,
   steps_from_tables: Int = 0,
@@ -73,6 +76,14 @@ fn Pair.apply(edit self, action: Action) {
       imported = pick(@model.plugins, to) else return
       @runtime.add_import(importer, imported)
       @model.plugins[importer].imports.push(imported)
+    }
+    :remove_import(from, to) => {
+      importer = pick(@model.plugins, from) else return
+
+      // Two plug-ins that are picked at random seldom have an import between them.
+      imports = @model.plugins[importer].imports
+      imported = imports.get(to % 3) else pick(@model.plugins, to / 3) else return
+      @remove_import(importer, imported)
     }
     :allocate(choice, value) => {
       type_id = pick(@model.types, choice) else return
@@ -175,6 +186,19 @@ fn Pair.apply(edit self, action: Action) {
     }
     :collect => @collect()
   }
+}
+
+fn Pair.remove_import(edit self, importer: PluginId, imported: PluginId) {
+  if @model.borrowed_methods(importer, imported).first() is some(method) {
+    expect @runtime.remove_import(importer, imported) fails :import_in_use(name) and name == method
+    @imports_in_use += 1
+    return
+  }
+
+  @runtime.remove_import(importer, imported)
+  edit imports = @model.plugins[importer].imports
+  if imports.has(imported) { @removed_imports += 1 }
+  imports.retain(id => id != imported)
 }
 
 // Mostly a few, sometimes none, and now and then many.
@@ -383,7 +407,7 @@ fn random_byte(edit rng: random.Rng) -> u8 { u8(rng.below(256)) }
 // numbers are reused many times.
 fn random_action(edit rng: random.Rng) -> Action {
   (a, b, c) = (random_byte(edit rng), random_byte(edit rng), random_byte(edit rng))
-  match rng.below(224) {
+  match rng.below(230) {
     0..=9 => :load(a, u16(rng.below(1 << 16)))
     10 => :retire(a)
     11 => :add_import(a, b)
@@ -402,6 +426,7 @@ fn random_action(edit rng: random.Rng) -> Action {
     199 => :remove_table(a)
     200..=216 => :put_entry(a, b, c)
     217..=219 => :remove_entry(a, b)
+    220..=225 => :remove_import(a, b)
     else => :collect
   }
 }
@@ -419,6 +444,7 @@ test "random runs do reach long paths and unload many versions" {
   pair = long_run(1, 5000)
   expect pair.longest_path >= 8 and pair.freed.count(thing => thing is :plugin(_)) >= 100
   expect pair.emptied_fields >= 10 and pair.removed_entries >= 10
+  expect pair.removed_imports >= 5 and pair.imports_in_use >= 5
 }
 
 // A heap that's held together mostly by entries, in the tables of many retired versions. It has few
@@ -495,6 +521,8 @@ fn Pair.check_refusals(edit self, other: Model) {
     expect @runtime.retire(id) fails :foreign_id
     expect @runtime.add_import(id, plugin) fails :foreign_id
     expect @runtime.add_import(plugin, id) fails :foreign_id
+    expect @runtime.remove_import(id, plugin) fails :foreign_id
+    expect @runtime.remove_import(plugin, id) fails :foreign_id
     expect @runtime.type_named(id, "Page") fails :foreign_id
     expect @runtime.function_named(id, "render") fails :foreign_id
     expect @runtime.global(id, 0) fails :foreign_id

@@ -40,6 +40,13 @@ pub fn Model.function_named(self, plugin: PluginId, name: Str) -> FunctionId {
   panic("the plug-in has that function")
 }
 
+// The methods that would be left without their code if the lender went and the borrower stayed.
+pub fn Model.borrowed_methods(self, borrower: PluginId, lender: PluginId) -> List<Text> {
+  types = @types.values().filter(entry => entry.plugin == borrower)
+  methods = types.flat_map(entry => entry.declared.methods)
+  methods.filter(method => method.from == lender).map(method => method.name)
+}
+
 fn Model.is_weak(self, object: Object, position: Int) -> Bool {
   declared = @types[object.type_id].declared
   name = declared.fields.get(position) else return declared.has_weak_extra_fields
