@@ -23,12 +23,19 @@ internal spec fn Graph.keeps_ids_of(self, before: Graph) -> Bool {
     }
 }
 
-// Each plug-in is still loaded, with the same functions and at least the same imports.
+// Each plug-in is still loaded, with the same functions.
 internal spec fn Graph.keeps_plugins_of(self, before: Graph) -> Bool {
   every key: SlotKey {
     if before.plugins.get(key) is some(was) {
+      @plugins.get(key) is some(plugin) and plugin.functions == was.functions
+    }
+  }
+}
+
+internal spec fn Graph.keeps_imports_of(self, before: Graph) -> Bool {
+  every key: SlotKey {
+    if before.plugins.get(key) is some(was) {
       @plugins.get(key) is some(plugin)
-        and plugin.functions == was.functions
         and every imported in was.imports { plugin.imports.has(imported) }
     }
   }

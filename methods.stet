@@ -31,6 +31,15 @@ spec fn Graph.type_entry_of(self, object: ObjectId) -> Type? {
   }
 }
 
+// The borrower's manifest has a method that's `from` the lender.
+spec fn Graph.borrows_from(self, borrower: PluginId, lender: PluginId) -> Bool {
+  any key: SlotKey {
+    @types.get(key) is some(entry)
+      and entry.plugin == borrower
+      and any method in entry.methods { method.from == lender }
+  }
+}
+
 // Each type's table has the methods of its manifest, and no table has anything else.
 spec fn Graph.matches(self, dispatch: Dispatch) -> Bool {
   (every key: SlotKey {
@@ -51,14 +60,14 @@ spec fn Graph.matches(self, dispatch: Dispatch) -> Bool {
     })
 }
 
-// The target is the function that the method names, in its owner or in a plug-in that that imports.
+// The target is the function that the method names, in its owner or in another that that imports.
 spec fn Graph.is_target(self, owner: PluginId, method: Method, target: Target) -> Bool {
   target.plugin == (method.from else owner).key
     and @plugins.get(target.plugin) is some(plugin)
     and target.position < plugin.functions.size
     and plugin.functions[target.position].name == method.function
     and if method.from is some(lender) {
-      @plugins.get(owner.key) is some(borrower) and borrower.imports.has(lender)
+      lender != owner and @plugins.get(owner.key) is some(borrower) and borrower.imports.has(lender)
     }
 }
 

@@ -236,6 +236,7 @@ fn Runtime.check_method(self, method: Method, imports: Set<PluginId>, own_functi
 fn Graph.method_table(self, owner: PluginId, methods: [Method]) -> Map<Text, Target> {
   proved require @is_sound()
     and @plugins.get(owner.key) is some(plugin)
+    and not plugin.imports.has(owner)
     and are_checked(methods, plugin.imports)
   claim every method in methods {
     result.get(method.name) is some(target) and @is_target(owner, method, target)
@@ -315,6 +316,25 @@ pub fn Runtime.add_import(edit self, importer: PluginId, imported: PluginId) fai
 // It's refused if a method of the importer runs a function of the imported plug-in, since the
 // import is what keeps that function loaded.
 pub fn Runtime.remove_import(edit self, importer: PluginId, imported: PluginId) fails Problem {
+  claim if @is_foreign(importer.key) or @is_foreign(imported.key) { fails }
+  claim succeeds
+    == ((old self).is_loaded(importer)
+      and (old self).is_loaded(imported)
+      and not (old @graph).borrows_from(importer, imported))
+
+  // It ends this import and no other, and nothing else changes.
+  claim identical(@graph, Graph { ..old @graph, plugins: @graph.plugins })
+    and identical(@dispatch, old @dispatch)
+  claim @graph.plugins.has_only_changed(old @graph.plugins, importer.key)
+  claim if succeeds {
+    (old @graph.plugins).get(importer.key) is some(was)
+      and @graph.plugins.get(importer.key) is some(plugin)
+      and identical(plugin, Plugin { ..was, imports: plugin.imports })
+      and every id: PluginId {
+        plugin.imports.has(id) == (was.imports.has(id) and id != imported)
+      }
+  }
+
   _ = @plugin(imported)
   if not @plugin(importer).imports.has(imported) { return }
   if @borrowed_method(importer, imported) is some(name) { fail :import_in_use(name) }
@@ -324,6 +344,9 @@ pub fn Runtime.remove_import(edit self, importer: PluginId, imported: PluginId) 
 // Returns the name of the borrower's first method that runs a function of the lender. A plug-in may
 // import itself, but it doesn't borrow its own functions.
 fn Runtime.borrowed_method(self, borrower: PluginId, lender: PluginId) -> Str? {
+  proved require @is_loaded(borrower)
+  claim (result is not none) == @graph.borrows_from(borrower, lender)
+
   if borrower == lender { return none }
   for _, id in @graph.plugins.at(borrower.key.number).types {
     if @dispatch.method_into(id.key.number, lender.key) is some(name) { return name }

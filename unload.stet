@@ -90,15 +90,17 @@ pub type Runtime { tag: u32, graph: Graph, dispatch: Dispatch }
   claim every pub method {
     @graph.keeps_ids_of(old @graph) and @dispatch.keeps_sites_of(old @dispatch)
   }
-  // Only a collection frees a plug-in or an object, and only the host lets go of a call or a pin.
+  // Only a collection frees a plug-in or an object, and only the host lets go of a call, a pin
+  // or an import.
   claim every pub method except [collect] {
     @graph.keeps_plugins_of(old @graph) and @graph.keeps_objects_of(old @graph)
   }
   claim every pub method except [end_call] { @graph.keeps_calls_of(old @graph) }
   claim every pub method except [unpin] { @graph.keeps_pins_of(old @graph) }
+  claim every pub method except [remove_import, collect] { @graph.keeps_imports_of(old @graph) }
   // Nothing gains or loses a holder behind the host's back. The calls that are let off here say
   // for themselves what they change.
-  claim every pub method except [load, retire, add_import, set_global, collect] {
+  claim every pub method except [load, retire, add_import, remove_import, set_global, collect] {
     identical(@graph.plugins, old @graph.plugins)
   }
   claim every pub method except [allocate, set_value, set_field, collect] {

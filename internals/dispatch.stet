@@ -51,6 +51,12 @@ pub fn Dispatch.define(edit self, type_number: u32, take methods: Map<Text, Targ
 
 // Returns the name of the type's first method whose target is in this plug-in.
 pub fn Dispatch.method_into(self, type_number: u32, plugin: SlotKey) -> Str? {
+  claim if result is some(name) {
+    @target(type_number, name)?.plugin == plugin
+  } else {
+    every name: Text { @target(type_number, name)?.plugin != plugin }
+  }
+
   for name, target in try @tables.get(type_number) {
     if target.plugin == plugin { return name }
   }

@@ -53,13 +53,14 @@ spec fn are_checked(methods: [Method], imports: Set<PluginId>) -> Bool {
 }
 
 spec fn Graph.can_add(self, id: PluginId, types: [TypeSpec]) -> Bool {
-  @plugins.get(id.key) is some(plugin) and every type_spec in types {
+  @plugins.get(id.key) is some(plugin) and not plugin.imports.has(id) and every type_spec in types {
     not plugin.types.has(type_spec.name) and are_checked(type_spec.methods, plugin.imports)
   }
 }
 
 spec fn Graph.has_only_added_to(self, before: Graph) -> Bool {
   @keeps_plugins_of(before)
+    and @keeps_imports_of(before)
     and @plugins.revives_none_of(before.plugins)
     and @types.revives_none_of(before.types)
     and every key: SlotKey {

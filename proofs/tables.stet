@@ -5,6 +5,7 @@ part of unload
 proof fn tables_still_match(before: Graph, after: Graph, dispatch: Dispatch) {
   require before.matches(dispatch),
     after.keeps_plugins_of(before),
+    after.keeps_imports_of(before),
     identical(after.types, before.types)
   claim after.matches(dispatch)
 }
@@ -20,6 +21,7 @@ proof fn new_table_matches(
 ) {
   require before.matches(was),
     after.keeps_plugins_of(before),
+    after.keeps_imports_of(before),
     after.has_added_type(before, key, entry)
   require every method in entry.methods {
     table.get(method.name) is some(target) and after.is_target(entry.plugin, method, target)
