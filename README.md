@@ -40,6 +40,32 @@ unloaded layout v1
 
 demo/main.stet goes on to globals, running calls and call sites. Build and run it with `stet build demo/main.stet -o tmp/demo && tmp/demo`.
 
+## Removing an import
+
+An import holds one version until it's removed or the importer is unloaded. Once ads has no more use for layout v1, the host can let that go without reloading ads:
+
+```stet
+fn main() {
+  var runtime = Runtime.new()
+  v1 = runtime.load(layout("v1"))
+  ads = runtime.load(Manifest { name: "ads", version: "v1", imports: [v1] })
+  _ = runtime.load(layout("v2"))
+  if runtime.collect().explain(v1) is some(reason) { Console.print(reason) }
+
+  runtime.remove_import(ads, v1)
+  for version in runtime.collect().unloaded { Console.print("unloaded {version}") }
+}
+```
+```text
+layout v1 is still loaded, because
+  the runtime keeps the current ads v1, which imports
+  layout v1
+unloaded layout v1
+```
+
+- One removal ends an import, however many times it was declared or added, and `add_import` can add it again. Removing one that isn't there does nothing. Either plug-in may be retired, but both have to be loaded.
+- **An import that a method borrows from can't be removed.** If a type of ads has a `Method` that's `from` layout v1, the import is what keeps that code loaded, so the call fails with `:import_in_use` and the method's name. Reload ads to let go of that one.
+
 ## Weak fields and tables
 
 A host's own bookkeeping shouldn't keep old versions loaded. A table maps key objects to value objects, and an entry holds its value only while its key is reachable and its table stays. So this page cache keeps the page that a layout made of each article, and goes with that layout:
@@ -81,7 +107,7 @@ A report counts the `emptied_fields` of the objects that stay, and the `removed_
 
 | To | Call on a `Runtime` |
 |-|-|
-| Load and retire | `load`, `retire`, `add_import`, `current_version`, `is_loaded`, `version` |
+| Load and retire | `load`, `retire`, `add_import`, `remove_import`, `current_version`, `is_loaded`, `version` |
 | Find what a plug-in declares | `type_named`, `function_named`, `function`, `plugin_of` |
 | Make and read objects | `allocate`, `is_allocated`, `type_of`, `field_count`, `value`, `set_value` |
 | Hold objects | `field`, `set_field`, `global`, `set_global`, `pin`, `unpin` |
@@ -90,7 +116,7 @@ A report counts the `emptied_fields` of the objects that stay, and the `removed_
 | Find a method, with a cache | `add_call_site`, `resolve`, `remove_call_site`, `cache_misses` |
 | Free memory | `collect`, `usage` |
 
-`collect` returns a `Report` with the versions that were `unloaded` and those that are `lingering`. For each that lingers, `holding_path` returns a shortest path as data, and `explain` puts it in words. There, steps in a row through the same field or table, from objects of the same type, share a line. If the steps still take more than 41 lines, it shows the first 20 and the last 20, with a line such as `(99,963 steps left out)` between them. `holding_path` always has every step.
+`collect` returns a `Report` with the versions that were `unloaded` and those that are `lingering`. For each that lingers, `holding_path` returns a shortest path as data, and `explain` puts it in words. There, steps in a row through the same field or table, from objects of the same type, share a line. If the steps still take more than 41 lines, it shows the first 20 and the last 20, with a line such as `(99,963 steps left out)` between them. `holding_path` always has every step. A step's `link` can go in a message, where it prints as `pinned`, `field(0)`, `instance_of` and so on, and an entry's as just `entry`.
 
 - The roots are pins, running calls and the plug-ins that aren't retired. A cached call target holds nothing.
 - **An id holds nothing either.** Pin an object, or store it in something that's held, before the next `collect`. Nothing is freed at any other time.
@@ -121,7 +147,7 @@ test/large_heaps.stet checks and times large heaps: `stet build test/large_heaps
 | Allocate an object | 25 ns |
 | Resolve a cached call | 7 ns |
 
-An object takes 24 bytes, and 4 for each field. A collection borrows 16 more for each live object, and a second copy of its fields. A weak field takes no more room than another, but a collection borrows 4 more bytes for each that isn't empty. An entry takes about 25 bytes, and a collection borrows about 100 more. A report stores each step once, however many paths share it. `holding_path` takes time for each step that it returns, and `explain` only for the lines that it shows.
+An object takes 24 bytes, and 4 for each field. A collection borrows 16 more for each live object, and a second copy of its fields. A weak field takes no more room than another, but a collection borrows 4 more bytes for each that isn't empty. An entry takes about 25 bytes, and a collection borrows about 100 more. A report stores each step once, however many paths share it. `holding_path` takes time for each step that it returns, and `explain` only for the lines that it shows. `remove_import` looks at each of the importer's types and methods, but not at its other imports. It takes about 200 ns for a plug-in with a million imports and one method, and 8 ms for one with a million methods.
 
 A collection doesn't get cheaper again after a burst, since it looks at the slot of every pin, call, call site and table that was ever used. After a million each of pins, calls and call sites at once, it takes up to 30 ms, even on an empty heap, and a million tables add 25 ms.
 
@@ -138,11 +164,12 @@ These hold after any sequence of calls on a runtime. A thing is *reachable* if a
 - **Short explanations.** `explain` answers for just the versions that have a path. It picks at most 41 lines of steps: all of them if there are no more than that, and otherwise 20 for each end. Their steps and those that it counts as left out add up to the holding path. That they're the right lines, and putting them in words, are only tested.
 - **One scan.** A collection makes its pass once, and fetches each reachable object's fields from the heap once. Nothing else in it calls `fields_of`, which is how a field is read from the heap. Weak fields are emptied in the copy that the pass made. That counts calls, and isn't a limit on time.
 - **The right code.** `resolve` returns the function that the receiver's own manifest names for the site's method, in a plug-in that's loaded, whatever is cached and however type numbers were reused. It fails only if the site or the receiver is gone or has another tag, or the type lacks that method (methods.stet).
-- **Ids.** The id of a plug-in, type, object, pin, call, call site or table that was freed is refused by every call on the runtime from then on. Only `collect` frees a plug-in or an object. A pin holds its object until its own `unpin`, a call holds its code and its receiver until its own `end_call`, and an import lasts as long as its importer (changes.stet).
+- **Ids.** The id of a plug-in, type, object, pin, call, call site or table that was freed is refused by every call on the runtime from then on. Only `collect` frees a plug-in or an object. A pin holds its object until its own `unpin`, a call holds its code and its receiver until its own `end_call`, and an import lasts until its own `remove_import` or until its importer is unloaded (changes.stet).
 - **Another runtime's ids.** A runtime keeps the tag that it was given. Every call that can fail refuses an id with another tag, in any argument or inside a manifest, and changes nothing. A call that takes just one id fails with `:foreign_id`. For `load` and the calls that take more, the choice of problem is only tested. For such an id, `is_loaded` and `is_allocated` are false, and a report has no path.
 - **Retiring.** `load` retires just the other versions of the same name, and `retire` just the one that it's given. No other call retires a version, and none makes one current again.
-- **What's stored.** Fields, globals and locals start empty. Apart from the weak fields that a collection empties, they and an object's value change only through their setters, and read back what was set. A plug-in imports just what its manifest and `add_import` said.
-- **Failures.** A call on a `Runtime` that fails changes nothing. Apart from `load`, `allocate`, `add_call_site` and `function_named`, a call is proved to fail only for an id that's stale or has another tag, a position or a name that isn't there, or running out of numbers.
+- **What's stored.** Fields, globals and locals start empty. Apart from the weak fields that a collection empties, they and an object's value change only through their setters, and read back what was set. A plug-in imports just what its manifest and `add_import` said, less what `remove_import` has ended.
+- **Removing an import.** `remove_import` ends the import that it's given, changes no other, and frees nothing. It's refused just if either id is stale or has another tag, or the importer's manifest has a method `from` the imported version.
+- **Failures.** A call on a `Runtime` that fails changes nothing. Apart from `load`, `allocate`, `add_call_site` and `function_named`, a call is proved to fail only for an id that's stale or has another tag, a position or a name that isn't there, an import that a method borrows from, or running out of numbers.
 
 The proofs are about calls that return, so they don't rule out a panic or a loop that never ends. They rely on the claims of Stet's `bitset` package. Their lemmas are in proofs/.
 
@@ -153,7 +180,7 @@ Tests run generated actions on the runtime and on a plain model (tests/model.tes
 - that `set_field` changes nothing in the heap but its own object's fields
 - that `load`, `allocate`, `add_call_site` and `function_named` accept what's valid, that `load` refuses each kind of bad manifest, and which `Problem` a call fails with, apart from the above
 - how many fields a new object has, and the answers of `current_version`, `version`, `type_named`, `type_of`, `plugin_of` and `field_count`
-- which lines `explain` shows, its words and those of each step, the names in a report, and the counts in a report and in `usage`
+- which lines `explain` shows, its words and those of each step and link, the names in a report, and the counts in a report and in `usage`
 - that a call site lasts until it's removed or the plug-in that it's in is unloaded, that a cache saves lookups, and which entry a full one drops
 - that the same calls list a table's entries in the same order
 - that a million entries or weak fields are collected within seconds, whether the entries are chained through keys or through plug-ins, and that a large table stays quick
