@@ -153,23 +153,23 @@ A collection doesn't get cheaper again after a burst, since it looks at the slot
 
 ## What's proved
 
-These hold after any sequence of calls on a runtime. A thing is *reachable* if a chain of references leads to it from a pin, a running call or a plug-in that isn't retired. A weak field isn't such a reference, and an entry is one only if its key and any plug-in that its table is in are both reachable. holding.stet defines that, apart from the collector's code.
+These hold after any sequence of calls on a runtime. A thing is *reachable* if a chain of references leads to it from a pin, a running call or a plug-in that isn't retired. A weak field doesn't count. An entry counts only while its key is reachable, and its table's plug-in too if it has one. holding.stet defines this without using the collector's code.
 
 - **What stays and what goes.** A collection keeps exactly the plug-ins and the objects that are reachable. So a plug-in stays while one of its objects is reachable, one of its calls is running, or a plug-in that stays imports it, and retired plug-ins that hold only each other go together. `unloaded` and `lingering` have just the versions that went and the retired ones that stayed.
 - **Whole plug-ins.** One that stays keeps all of its types, code and globals, and one that goes leaves none of its types. An object that stays keeps its type, its value and its strong fields.
 - **Weak fields.** A type's weak fields are just those that its manifest marks. A collection empties each field that referred to an object that it frees, and changes no other.
 - **Tables.** A collection keeps a table unless it unloads the table's plug-in. It removes just the entries whose keys it frees, and the others keep their values. Otherwise a table changes only as `put_entry`, `remove_entry` and `remove_table` are asked to, and `entry`, `entry_count` and `entries` give what it has.
 - **Nothing dangles.** No pin, call, field, global, import, type, table or entry refers to anything that was freed, and an object's type is always loaded (soundness.stet). No cached target is left pointing into an unloaded plug-in.
-- **Holding paths.** `holding_path` has a path for each lingering version, and for no other. It starts at a root, each step is a reference that was there when `collect` was called, and no chain is shorter. No step is a weak field, and an entry's holder is no nearer to the roots than its key or its table's plug-in.
-- **Short explanations.** `explain` answers for just the versions that have a path. It picks at most 41 lines of steps: all of them if there are no more than that, and otherwise 20 for each end. Their steps and those that it counts as left out add up to the holding path. That they're the right lines, and putting them in words, are only tested.
-- **One scan.** A collection makes its pass once, and fetches each reachable object's fields from the heap once. Nothing else in it calls `fields_of`, which is how a field is read from the heap. Weak fields are emptied in the copy that the pass made. That counts calls, and isn't a limit on time.
+- **Holding paths.** `holding_path` has a path for each lingering version, and for no other. It starts at a root, each step is a reference that was there when `collect` was called, and no chain is shorter. No step is a weak field. An entry's holder is its key or its table's plug-in, whichever is farther from the roots.
+- **Short explanations.** `explain` answers for just the versions that have a path. It picks as many lines as the path has, or 20 for each end if that's more than 41. The steps in those lines and the steps left out add up to the holding path. That they're the right lines, and the text that's made of them, are only tested.
+- **One scan.** A collection makes one pass, which copies each reachable object's fields out of the heap once. Nothing else in it uses the heap's call for reading fields. This doesn't limit how often it reads that copy or the tables, or how long it takes.
 - **The right code.** `resolve` returns the function that the receiver's own manifest names for the site's method, in a plug-in that's loaded, whatever is cached and however type numbers were reused. It fails only if the site or the receiver is gone or has another tag, or the type lacks that method (methods.stet).
 - **Ids.** The id of a plug-in, type, object, pin, call, call site or table that was freed is refused by every call on the runtime from then on. Only `collect` frees a plug-in or an object. A pin holds its object until its own `unpin`, a call holds its code and its receiver until its own `end_call`, and an import lasts until its own `remove_import` or until its importer is unloaded (changes.stet).
-- **Another runtime's ids.** A runtime keeps the tag that it was given. Every call that can fail refuses an id with another tag, in any argument or inside a manifest, and changes nothing. A call that takes just one id fails with `:foreign_id`. For `load` and the calls that take more, the choice of problem is only tested. For such an id, `is_loaded` and `is_allocated` are false, and a report has no path.
+- **Ids with another tag.** A runtime keeps the tag that it was given. Every call that can fail refuses an id with another tag, in any argument or inside a manifest, and changes nothing. For such an id, `is_loaded` and `is_allocated` are false, and a report has no path. A call that takes just one id fails with `:foreign_id`. For `load` and the calls that take more, the choice of problem is only tested. None of this protects runtimes that share a tag, as they do by default.
 - **Retiring.** `load` retires just the other versions of the same name, and `retire` just the one that it's given. No other call retires a version, and none makes one current again.
-- **What's stored.** Fields, globals and locals start empty. Apart from the weak fields that a collection empties, they and an object's value change only through their setters, and read back what was set. A plug-in imports just what its manifest and `add_import` said, less what `remove_import` has ended.
-- **Removing an import.** `remove_import` ends the import that it's given, changes no other, and frees nothing. It's refused just if either id is stale or has another tag, or the importer's manifest has a method `from` the imported version.
-- **Failures.** A call on a `Runtime` that fails changes nothing. Apart from `load`, `allocate`, `add_call_site` and `function_named`, a call is proved to fail only for an id that's stale or has another tag, a position or a name that isn't there, an import that a method borrows from, or running out of numbers.
+- **What's stored.** Fields, globals and locals start empty. They and an object's value read back what was set, and change only through their setters, or when a collection empties a weak field. One part of that is only tested: that `set_field` leaves values and other objects' fields alone. A plug-in imports just what its manifest and `add_import` said, less what `remove_import` has ended.
+- **Removing an import.** `remove_import` ends the import that it's given, changes no other, and frees nothing. It's refused if either id is stale or has another tag, or if the importer's manifest has a method `from` the imported version, and in no other case.
+- **Failures.** A call on a `Runtime` that fails changes nothing. Most calls can fail only for an id that's stale or has another tag, a position or a name that isn't there, an import that a method borrows from, or because the runtime says it's `full`. How much fits before it's full isn't proved. For `load`, `allocate`, `add_call_site` and `function_named`, it's only tested that they accept what's valid.
 
 The proofs are about calls that return, so they don't rule out a panic or a loop that never ends. They rely on the claims of Stet's `bitset` package. Their lemmas are in proofs/.
 
@@ -177,10 +177,10 @@ The proofs are about calls that return, so they don't rule out a panic or a loop
 
 Tests run generated actions on the runtime and on a plain model (tests/model.tests), with plug-ins of random shapes and tangles of tables. Others have hundreds of types, globals, locals, fields or imports in one place. They check most of the above again, and are all that checks:
 
-- that `set_field` changes nothing in the heap but its own object's fields
-- that `load`, `allocate`, `add_call_site` and `function_named` accept what's valid, that `load` refuses each kind of bad manifest, and which `Problem` a call fails with, apart from the above
+- the parts that the rules above call only tested
+- that `load` refuses each kind of bad manifest, and which `Problem` a call fails with, apart from the `:foreign_id` above
 - how many fields a new object has, and the answers of `current_version`, `version`, `type_named`, `type_of`, `plugin_of` and `field_count`
-- which lines `explain` shows, its words and those of each step and link, the names in a report, and the counts in a report and in `usage`
+- the words of each step and link, the names in a report, and the counts in a report and in `usage`
 - that a call site lasts until it's removed or the plug-in that it's in is unloaded, that a cache saves lookups, and which entry a full one drops
 - that the same calls list a table's entries in the same order
 - that a million entries or weak fields are collected within seconds, whether the entries are chained through keys or through plug-ins, and that a large table stays quick
