@@ -21,3 +21,25 @@ The first two are gaps that README.md names.
 2. **Runtimes that share a tag act on each other's ids without warning, and sharing is the default.** With two from `Runtime.new()`, giving the first the second's pin removed the first's "front page" pin, and the next collection unloaded layout v1. Giving the second a function of the first panicked. A copy of a runtime shares its tag too, and can't be given another: after `var b = copy a`, `b.value` of an object that `a` then allocated answered with the value of another object.
 3. **A host can't put a link in JSON, as it could before tables.** `data Row { link: Link }` with `Row is json.Json` gave `{"link":{"field":0}}` at de45091. Now it doesn't compile, because an entry's link has a `TableId`. The ticket asked only for printing back, and `"{link}"` can be stored instead.
 4. **Names and labels go into an explanation as they are.** A pin whose label has line breaks adds lines that look like steps, such as `(5 steps left out)`. That matters only if labels come from outside text, such as a headline.
+
+## 2027-01-07, at 4526cee
+
+**No bug found.** This review looked where the one above didn't. It left README.md's "What's proved" unchecked, as its issue asked.
+
+### What was tried
+All of it went through hosts that used `stet add`, and aren't committed.
+- **The real limit on fields.** With all 2^32 - 1 in use, one more was refused with `full`, the last ones read back, and a collection made room again. A live object of over 2^31 fields was collected and explained, with a weak field beyond it, and so was a list of 100 million objects.
+- **A long life.** Two million reloads, each with a collection, tables, call sites, a removed import and a refused manifest. The counts were right each time, it didn't slow down, and it took the same 13 MiB as 20,000 did.
+- **Bad manifests.** Of 242,968 random ones, the 121,867 with a fault were refused for a fault that they had, and the rest loaded.
+- **Paths as data.** The ids and positions of two million steps agreed with the runtime's getters and the host's own pins and calls. Cutting a step by its ids never made a path shorter, a second collection in a row freed nothing, and old reports stayed as they were after numbers were reused. Each of 8,960 `import_in_use` problems named the manifest's first borrower.
+- **Other builds.** Those random runs gave the same answers from the optimized, `--dev`, JavaScript and WebAssembly builds, with names such as `__proto__`, tags near 2^32 and values past 2^53.
+- **Busy tables.** Two million entries moved in their listed order, passed through sliding windows, and lost a third of their keys to each of four collections. No object inherited an entry with its slot. Four times the entries took three to seven times as long.
+- **A large plug-in,** with 200,000 each of types and imports, and 100 MB of code that was called through 200,000 sites.
+- **Hosts.** 64 tasks shared one runtime through 64,000 reloads. Ids, links and steps work as keys of a set. `stet release` passes for the package and for README.md's first example.
+
+Not tried, for lack of memory: 2^31 objects, or 2^29 of anything but fields.
+
+### For the owner to decide
+The four points above are still open. Neither of these gives a wrong answer.
+1. **`stet publish` passes, but prints six `malformed-claim` errors,** about 19 claims and requirements in collector.stet, plugins.stet and report.stet that use the proofs folder. It says that programs which trust the package "will have to prove the claims that they rely on". They can: a host that added the folder proved three claims of its own, such as that a pinned object outlives a collection, and the first took 14 s. It also says that there's no LICENSE.
+2. **A long holding path can double a host's peak memory.** A pinned list of ten million objects ends in a Page of layout v1. Building and collecting it peaks at 472 MiB while that version is current, and at 972 MiB if it's retired. That's about 50 bytes a step. README.md says that a report stores each step once, but its figures for memory leave the steps out.
