@@ -1,7 +1,7 @@
 # Notes
 
 ## Open questions about the spec
-- Should the host be able to remove an import that one of the importer's methods borrows a function from? The ticket makes no exception, but the lender could then be unloaded while the method and its cached targets point into it, against rule 4. So that removal is refused. To allow it, either the method would have to stop resolving, or it would have to hold the lender by itself.
+None.
 
 ## Rules that must always hold
 1. A plug-in is never unloaded while one of its objects is reachable, one of its calls is running, or a plug-in that stays imports it.
@@ -26,7 +26,7 @@
 - Loading a plug-in retires the current version of the same name. A version is only a label, so two loads may share one.
 - Retiring a version twice does nothing, and a retired version never becomes current again.
 - An import is of one version, and doesn't move to its successor. It lasts until it's removed or the importer is unloaded.
-- A method may run a function of another plug-in only if the manifest imports that plug-in. Removing that import is refused with `import_in_use`, even if the importer is retired or the type has no objects. If several methods borrow from it, the problem names the manifest's first.
+- A method may run a function of another plug-in only if the manifest imports that plug-in. Removing that import is refused with `import_in_use`, even if the importer is retired or the type has no objects, and the cure is to reload the importer. If several methods borrow from it, the problem names the manifest's first.
 - A manifest is refused if it repeats a name among its types, its functions, its globals, or one type's fields or methods.
 - A manifest marks a field as weak by its name, and is refused with `unknown_name` if that type has no such field. Marking a field twice is the same as marking it once.
 - Until a collection frees it, an object that nothing holds can still be read from a weak field or a table, and held again.
