@@ -139,6 +139,12 @@ pub fn Report.holding_path(self, plugin: PluginId) -> List<Step>? {
 pub fn Report.explain(self, plugin: PluginId) -> Text? {
   claim (result is not none) == @paths.endings.has(plugin)
 
+  // Whatever things are named, it has just the path's lines, a heading and the version.
+  claim if result is some(words) { line_breaks(words) + 1 <= 43 }
+  claim if result is some(words) and @paths.endings.get(plugin) is some(ending) {
+    line_breaks(words) + 1 == min(@paths.steps[ending.last_step].progress.lines, 41) + 2
+  }
+
   ending = try @paths.endings.get(plugin)
   outline = @paths.outline(ending)
   var words = "{ending.title} is still loaded, because\n"
@@ -150,6 +156,8 @@ pub fn Report.explain(self, plugin: PluginId) -> Text? {
   @paths.add_lines(edit words, outline.tail)
   words + "  {ending.title}"
 }
+
+spec fn line_breaks(text: [u8]) -> Int { text.count(byte => byte == '\n') }
 
 fn Paths.add_lines(self, edit words: Text, runs: [Run]) {
   for run in runs {

@@ -187,3 +187,17 @@ pub fn in_words(version: Version, path: [Step]) -> Text {
 
   "{version} is still loaded, because\n  {lines.join("\n  ")}\n  {version}"
 }
+
+// How a name, a version or a label should look in words.
+pub fn shown(name: Str) -> Text {
+  name.char_list()
+    .map(char => {
+      code = Int(char)
+      if code == 10 { return `\n` }
+      if code == 13 { return `\r` }
+      if code == 9 { return `\t` }
+      is_numbered = code <= 0x1f or 0x7f <= code <= 0x9f or code == 0x2028 or code == 0x2029
+      if is_numbered { `\u{` + code.to_radix(16, 1) + "}" } else { "{char}" }
+    })
+    .join("")
+}
