@@ -16,6 +16,7 @@ None.
 10. An entry keeps its value for as long as its key is reachable and its table stays, and keeps nothing after that.
 11. Removing an import changes no other import, including one in the opposite direction.
 12. Removing an import frees nothing by itself. Only a collection does.
+13. Whatever things are named, an explanation has at most 43 lines, and no name adds a line to it.
 
 ## Other rules
 - A version that isn't retired stays loaded, even if nothing uses it.

@@ -118,6 +118,7 @@ A report counts the `emptied_fields` of the objects that stay, and the `removed_
 
 `collect` returns a `Report` with the versions that were `unloaded` and those that are `lingering`. For each that lingers, `holding_path` returns a shortest path as data, and `explain` puts it in words. There, steps in a row through the same field or table, from objects of the same type, share a line. If the steps still take more than 41 lines, it shows the first 20 and the last 20, with a line such as `(99,963 steps left out)` between them. `holding_path` always has every step. A step's `link` can go in a message, where it prints as `pinned`, `field(0)`, `instance_of` and so on, and an entry's as just `entry`.
 
+- **In words, a name, a version or a label takes one line.** That goes for an explanation, a step's `text`, a printed `Version` and a `Problem`'s message. A line feed is shown as `\n`, a carriage return as `\r` and a tab as `\t`. Any other character from U+0000 to U+001F or from U+007F to U+009F, and U+2028 and U+2029, is shown by its number, as in `\u{1b}`. All else is shown as it is, even quotes and backslashes, so two names may look alike. As data, a name is always just what the host gave.
 - The roots are pins, running calls and the plug-ins that aren't retired. A cached call target holds nothing.
 - **An id holds nothing either.** Pin an object, or store it in something that's held, before the next `collect`. Nothing is freed at any other time.
 - A call with the id of something that was freed fails with a `Problem`.
@@ -161,7 +162,7 @@ These hold after any sequence of calls on a runtime. A thing is *reachable* if a
 - **Tables.** A collection keeps a table unless it unloads the table's plug-in. It removes just the entries whose keys it frees, and the others keep their values. Otherwise a table changes only as `put_entry`, `remove_entry` and `remove_table` are asked to, and `entry`, `entry_count` and `entries` give what it has.
 - **Nothing dangles.** No pin, call, field, global, import, type, table or entry refers to anything that was freed, and an object's type is always loaded (soundness.stet). No cached target is left pointing into an unloaded plug-in.
 - **Holding paths.** `holding_path` has a path for each lingering version, and for no other. It starts at a root, each step is a reference that was there when `collect` was called, and no chain is shorter. No step is a weak field. An entry's holder is its key or its table's plug-in, whichever is farther from the roots.
-- **Short explanations.** `explain` answers for just the versions that have a path. It picks as many lines as the path has, or 20 for each end if that's more than 41. The steps in those lines and the steps left out add up to the holding path. That they're the right lines, and the text that's made of them, are only tested.
+- **Short explanations.** `explain` answers for just the versions that have a path. It picks as many lines as the path has, or 20 for each end if that's more than 41. The steps in those lines and the steps left out add up to the holding path. Whatever things are named, the text has just those lines, a heading, the version and a line for any steps left out, so it has at most 43. That counts line feeds. That they're the right lines, what they say, and that no other control character gets into them are only tested.
 - **One scan.** A collection makes one pass, which copies each reachable object's fields out of the heap once. Nothing else in it uses the heap's call for reading fields. This doesn't limit how often it reads that copy or the tables, or how long it takes.
 - **The right code.** `resolve` returns the function that the receiver's own manifest names for the site's method, in a plug-in that's loaded, whatever is cached and however type numbers were reused. It fails only if the site or the receiver is gone or has another tag, or the type lacks that method (methods.stet).
 - **Ids.** The id of a plug-in, type, object, pin, call, call site or table that was freed is refused by every call on the runtime from then on. Only `collect` frees a plug-in or an object. A pin holds its object until its own `unpin`, a call holds its code and its receiver until its own `end_call`, and an import lasts until its own `remove_import` or until its importer is unloaded (changes.stet).
@@ -180,7 +181,7 @@ Tests run generated actions on the runtime and on a plain model (tests/model.tes
 - the parts that the rules above call only tested
 - that `load` refuses each kind of bad manifest, and which `Problem` a call fails with, apart from the `:foreign_id` above
 - how many fields a new object has, and the answers of `current_version`, `version`, `type_named`, `type_of`, `plugin_of` and `field_count`
-- the words of each step and link, the names in a report, and the counts in a report and in `usage`
+- the words of each step and link, how a name is shown in them and in a version or a problem, the names in a report, and the counts in a report and in `usage`
 - that a call site lasts until it's removed or the plug-in that it's in is unloaded, that a cache saves lookups, and which entry a full one drops
 - that the same calls list a table's entries in the same order
 - that a million entries or weak fields are collected within seconds, whether the entries are chained through keys or through plug-ins, and that a large table stays quick

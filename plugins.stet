@@ -33,7 +33,7 @@ pub data Function { name: Text, code: List<u8> = [], local_count: u32 = 0 }
 pub data Version { id: PluginId, name: Text, version: Text }
 
 Version is Shown {
-  fn text(self) -> Text { "{@name} {@version}" }
+  fn text(self) -> Text { one_line("{@name} {@version}") }
 }
 
 type Plugin {

@@ -82,6 +82,9 @@ type Paths {
     ending.last_step < @arrivals.size
       and is_nearest_arrival(@graph, @arrivals[ending.last_step], id)
   }
+  // No name adds a line to an explanation.
+  claim every _, text in @texts { line_breaks(text) == 0 }
+  claim every _, ending in @endings { line_breaks(ending.title) == 0 }
 
 // `text` is a position in `texts`, whose key there has the step's link. `previous` is the step
 // that's one nearer to the root.
@@ -157,9 +160,9 @@ pub fn Report.explain(self, plugin: PluginId) -> Text? {
   words + "  {ending.title}"
 }
 
-spec fn line_breaks(text: [u8]) -> Int { text.count(byte => byte == '\n') }
-
 fn Paths.add_lines(self, edit words: Text, runs: [Run]) {
+  claim line_breaks(words) == line_breaks(old words) + runs.size
+
   for run in runs {
     words.add("  {@texts.value_at(@steps[run.start].text)}")
     if run.size > 1 {
@@ -336,7 +339,7 @@ fn Graph.add_step(self, edit paths: Paths, holder: Node, held: Visit, previous: 
   }
 
   text = paths.texts.position((subject, link)) else {
-    paths.texts.position_or_insert((subject, link), @describe(holder, link))
+    paths.texts.position_or_insert((subject, link), one_line(@describe(holder, link)))
   }
 
   number = u32(paths.steps.size)

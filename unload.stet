@@ -10,6 +10,7 @@ part proofs/outlines, proofs/entries
 
 import bitset { BitSet }
 import ./internals/dispatch { Dispatch, Target }
+import ./internals/lines { line_breaks, one_line }
 import ./internals/object_store { Header, ObjectStore, fields_in, no_object }
 import ./internals/slots { SlotKey, Slots }
 
@@ -53,7 +54,7 @@ pub type Problem =
 
 Problem is Shown {
   fn text(self) -> Text {
-    match self {
+    one_line(match self {
       :stale_plugin => "the plug-in has been unloaded"
       :stale_type => "the type's plug-in has been unloaded"
       :stale_object => "the object has been freed"
@@ -68,7 +69,7 @@ Problem is Shown {
       :not_imported(name) => "the function {name} is in a plug-in that the manifest doesn't import"
       :import_in_use(name) => "the method {name} runs a function of the imported plug-in"
       :full => "the runtime has run out of 32-bit numbers"
-    }
+    })
   }
 }
 
