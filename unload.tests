@@ -1,5 +1,8 @@
 // These tests look at what callers can't see. The rest are in tests/.
 
+import bytes { Bytes }
+import json { Json }
+
 fn one_type(version: Str) -> Manifest {
   Manifest { name: "layout", version, types: [TypeSpec { name: "Page", fields: ["next"] }] }
 }
@@ -25,4 +28,14 @@ test "a list that holds many versions is visited once, and stored once in their 
   report = runtime.collect()
   expect report.lingering.size == 49 and report.paths.steps.size == 1 + 490 + 2 * 49
   expect report.holding_path(report.lingering[0].id)?.size == 1 + 490 + 2
+}
+
+// A test in tests/ couldn't draw a link, since it can't make a TableId.
+data Row is Json, Bytes { link: Link }
+
+test "any link can be written in a host's record, and reads back unless it has an id" (link: Link) {
+  row = Row { link }
+  expected: Row? = if link is :entry(_) { none } else { row }
+  expect json.try_decode<Row>(json.encode(row)) == expected
+  expect bytes.try_decode<Row>(bytes.encode(row)) == expected
 }
