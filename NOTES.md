@@ -17,6 +17,7 @@ None.
 11. Removing an import changes no other import, including one in the opposite direction.
 12. Removing an import frees nothing by itself. Only a collection does.
 13. Whatever things are named, an explanation has at most 43 lines, and no name adds a line to it.
+14. No id can be made by reading JSON.
 
 ## Other rules
 - A version that isn't retired stays loaded, even if nothing uses it.
@@ -35,6 +36,7 @@ None.
 - A table may be added inside a retired version, and a key or a value may be of any plug-in's type.
 - Getting or removing the entry of a freed key is refused, and doesn't count as a key with no entry.
 - A call site that's inside a plug-in is freed with it. A full cache drops its oldest entry.
+- Other formats, such as `bytes`, treat a link as JSON does, so an entry's is written without its table and can't be read back.
 - Calls may end in any order.
 - Of several shortest paths, the report gives one. The same calls on a new runtime give the same one.
 - Numbers are 32 bits, so a runtime has room for 2^31 objects, 2^32 - 1 fields in all, and 2^29 each of plug-ins, types, pins, calls, call sites and tables. Past that a call fails with `full`.

@@ -118,6 +118,7 @@ A report counts the `emptied_fields` of the objects that stay, and the `removed_
 
 `collect` returns a `Report` with the versions that were `unloaded` and those that are `lingering`. For each that lingers, `holding_path` returns a shortest path as data, and `explain` puts it in words. There, steps in a row through the same field or table, from objects of the same type, share a line. If the steps still take more than 41 lines, it shows the first 20 and the last 20, with a line such as `(99,963 steps left out)` between them. `holding_path` always has every step. A step's `link` can go in a message, where it prints as `pinned`, `field(0)`, `instance_of` and so on, and an entry's as just `entry`.
 
+- **A link can go in JSON,** alone or in a record of yours, as `"pinned"`, `{"field":0}` and so on, and reads back. **An entry's link is written as `"entry"`, and can't be read back,** since that names no table. Reading it fails like any other bad input. No id can be put in JSON or made from it, so nor can a whole `Step`.
 - **In words, a name, a version or a label takes one line.** That goes for an explanation, a step's `text`, a printed `Version` and a `Problem`'s message. A line feed is shown as `\n`, a carriage return as `\r` and a tab as `\t`. Any other character from U+0000 to U+001F or from U+007F to U+009F, and U+2028 and U+2029, is shown by its number, as in `\u{1b}`. All else is shown as it is, even quotes and backslashes, so two names may look alike. As data, a name is always just what the host gave.
 - The roots are pins, running calls and the plug-ins that aren't retired. A cached call target holds nothing.
 - **An id holds nothing either.** Pin an object, or store it in something that's held, before the next `collect`. Nothing is freed at any other time.
@@ -183,6 +184,7 @@ Tests run generated actions on the runtime and on a plain model (tests/model.tes
 - how many fields a new object has, and the answers of `current_version`, `version`, `type_named`, `type_of`, `plugin_of` and `field_count`
 - the words of each step and link, how a name is shown in them and in a version or a problem, the names in a report, and the counts in a report and in `usage`
 - that a call site lasts until it's removed or the plug-in that it's in is unloaded, that a cache saves lookups, and which entry a full one drops
+- how links are written as JSON and read back, and that a host which reads an id from JSON doesn't compile
 - that the same calls list a table's entries in the same order
 - that a million entries or weak fields are collected within seconds, whether the entries are chained through keys or through plug-ins, and that a large table stays quick
 - that paths share their steps, that a long path takes no longer to explain than a short one, and that large heaps are collected without a panic

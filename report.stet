@@ -60,6 +60,56 @@ Link is Shown {
   }
 }
 
+// A link as JSON and other formats have it. An entry's leaves out its table, so that no id can be
+// made by reading one. It's public so that a host's record can have a link in any format.
+pub type WrittenLink =
+  | pinned
+  | running
+  | receiver
+  | local(Int)
+  | field(Int)
+  | instance_of
+  | defined_by
+  | global(Int)
+  | imports
+  | entry
+
+pub WrittenLink is Json
+
+pub Link is StandIn {
+  rejection = "can't be an entry's link, since that names no table"
+
+  fn stand_in(self) -> WrittenLink {
+    match self {
+      :pinned => :pinned
+      :running => :running
+      :receiver => :receiver
+      :local(position) => :local(position)
+      :field(position) => :field(position)
+      :instance_of => :instance_of
+      :defined_by => :defined_by
+      :global(position) => :global(position)
+      :imports => :imports
+      :entry(_) => :entry
+    }
+  }
+
+  fn from_stand_in(take written: WrittenLink) -> Link? {
+    match written {
+      :pinned => :pinned
+      :running => :running
+      :receiver => :receiver
+      :local(position) => :local(position)
+      :field(position) => :field(position)
+      :instance_of => :instance_of
+      :defined_by => :defined_by
+      :global(position) => :global(position)
+      :imports => :imports
+      :entry => none
+    }
+  }
+}
+
 // Paths share their common steps. A typical leak is one long list that holds many versions, and
 // separate paths would take the list's length times their number.
 type Paths {

@@ -9,6 +9,7 @@ part proofs/search, proofs/tracing, proofs/sweeping, proofs/loading, proofs/path
 part proofs/outlines, proofs/entries
 
 import bitset { BitSet }
+import json { Json }
 import ./internals/dispatch { Dispatch, Target }
 import ./internals/lines { line_breaks, one_line }
 import ./internals/object_store { Header, ObjectStore, fields_in, no_object }

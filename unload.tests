@@ -1,7 +1,6 @@
 // These tests look at what callers can't see. The rest are in tests/.
 
 import bytes { Bytes }
-import json { Json }
 
 fn one_type(version: Str) -> Manifest {
   Manifest { name: "layout", version, types: [TypeSpec { name: "Page", fields: ["next"] }] }
