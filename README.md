@@ -173,7 +173,9 @@ These hold after any sequence of calls on a runtime. A thing is *reachable* if a
 - **Removing an import.** `remove_import` ends the import that it's given, changes no other, and frees nothing. It's refused if either id is stale or has another tag, or if the importer's manifest has a method `from` the imported version, and in no other case.
 - **Failures.** A call on a `Runtime` that fails changes nothing. Most calls can fail only for an id that's stale or has another tag, a position or a name that isn't there, an import that a method borrows from, or because the runtime says it's `full`. How much fits before it's full isn't proved. For `load`, `allocate`, `add_call_site` and `function_named`, it's only tested that they accept what's valid.
 
-The proofs are about calls that return, so they don't rule out a panic or a loop that never ends. They rely on the claims of Stet's `bitset` package. Their lemmas are in proofs/.
+The proofs are about calls that return, so they don't rule out a panic or a loop that never ends. They rely on the claims of Stet's `bitset` package. Their lemmas are in lemmas/.
+
+`stet publish` proves the claims for any importer, so a program that marks a published release as `trusted` assumes them. For any other, `stet prove` proves again those that it relies on. slow/publishing.sh checks publishing. It takes a minute or two, so `stet test --scripts` doesn't run it.
 
 ## What's only tested
 

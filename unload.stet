@@ -5,8 +5,10 @@ pub module
 
 part plugins, objects, calls, call_sites, tables, collector, report
 part soundness, holding, methods, changes, tags
-part proofs/search, proofs/tracing, proofs/sweeping, proofs/loading, proofs/paths, proofs/tables
-part proofs/outlines, proofs/entries
+
+// These can't go in proofs/. Importers aren't given that folder, and claims on types use them.
+part lemmas/search, lemmas/tracing, lemmas/sweeping, lemmas/loading, lemmas/paths, lemmas/tables
+part lemmas/outlines, lemmas/entries
 
 import bitset { BitSet }
 import json { Json }

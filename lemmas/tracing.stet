@@ -31,7 +31,9 @@ spec fn is_from(references: [u32], visit: Visit) -> Bool {
 
 // The visits from `start` on are of all that the node holds by itself and the queue lacked, and of
 // no more.
-spec fn Graph.has_followed(self, from: Node, queue: [Visit], start: Size) -> Bool {
+spec fn Graph.has_followed(self, from: Node, queue: [Visit], start: Int) -> Bool {
+  require start >= 0
+
   (every link: Link {
     every to: Node {
       if @holds(from, link, to) { has_node(queue, to) }
@@ -43,7 +45,9 @@ spec fn Graph.has_followed(self, from: Node, queue: [Visit], start: Size) -> Boo
     }
 }
 
-spec fn has_no_entry(queue: [Visit], start: Size) -> Bool {
+spec fn has_no_entry(queue: [Visit], start: Int) -> Bool {
+  require start >= 0
+
   every place in start..queue.size { not queue[place].is_entry }
 }
 

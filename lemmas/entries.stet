@@ -122,7 +122,9 @@ spec fn has_added_values(
 
 // The visits from `start` on are of all that the queue lacked and the visit at `at` holds by an
 // entry, with a partner that comes no later, and of no more.
-spec fn Graph.has_followed_entries(self, queue: [Visit], at: u32, start: Size) -> Bool {
+spec fn Graph.has_followed_entries(self, queue: [Visit], at: u32, start: Int) -> Bool {
+  require start >= 0
+
   at < queue.size
     and (every other in 0..=Int(at) {
       every id: TableId {
