@@ -149,7 +149,18 @@ test/large_heaps.stet checks and times large heaps: `stet build test/large_heaps
 | Allocate an object | 25 ns |
 | Resolve a cached call | 7 ns |
 
-An object takes 24 bytes, and 4 for each field. A collection borrows 16 more for each live object, and a second copy of its fields. A weak field takes no more room than another, but a collection borrows 4 more bytes for each that isn't empty. An entry takes about 25 bytes, and a collection borrows about 100 more. A report stores each step once, however many paths share it. `holding_path` takes time for each step that it returns, and `explain` only for the lines that it shows. `remove_import` looks at each of the importer's types and methods, but not at its other imports. It takes about 200 ns for a plug-in with a million imports and one method, and 8 ms for one with a million methods.
+An object takes 24 bytes, and 4 for each field. A collection borrows 16 more for each live object, and a second copy of its fields. A weak field takes no more room than another, but a collection borrows 4 more bytes for each that isn't empty. An entry takes about 25 bytes, and a collection borrows about 100 more. `holding_path` takes time for each step that it returns, and `explain` only for the lines that it shows. `remove_import` looks at each of the importer's types and methods, but not at its other imports. It takes about 200 ns for a plug-in with a million imports and one method, and 8 ms for one with a million methods.
+
+**Leave room for holding paths: about 52 bytes a step, on top of the figures above.** Every collection builds the path of each version that lingers, even if you never ask for it. A pinned list of ten million objects that ends in a Page peaks at 470 MiB while that layout is current, and at 968 MiB once it's retired. These were measured in an optimized build:
+
+| For | Bytes | Kept until |
+|-|-|-|
+| Each step in a report, counted once however many paths share it | 48 | you drop the `Report` |
+| Each step of the longest path, while it's built | 4 | `collect` returns |
+| Each lingering version in a chain of imports, with its step, its words and short names | about 270 in all | you drop the `Report` |
+| Each step that `holding_path` returns, with 60 bytes of words | about 120 more | you drop that list |
+
+The runtime keeps none of this, and `explain` needs no memory for the steps that it doesn't show. Steps through the same field of the same type share their words, and any other step adds its own. Each report has its own steps, so drop one before the next `collect`. With the last report still held, that list peaks at 1,428 MiB.
 
 A collection doesn't get cheaper again after a burst, since it looks at the slot of every pin, call, call site and table that was ever used. After a million each of pins, calls and call sites at once, it takes up to 30 ms, even on an empty heap, and a million tables add 25 ms.
 
