@@ -125,6 +125,7 @@ A report counts the `emptied_fields` of the objects that stay, and the `removed_
 - A call with the id of something that was freed fails with a `Problem`.
 - **Give each runtime its own tag,** from 0 to 4,294,967,295, as in `Runtime.new(tag: 1)`. Every id has the tag of the runtime that it came from, and ids with different tags are never equal. A call with an id of another tag, even inside a manifest, fails with `:foreign_id` and changes nothing. For such an id, `is_loaded` and `is_allocated` answer false, and `holding_path` and `explain` answer none.
 - **Runtimes that share a tag can't be told apart,** and `Runtime.new()` always gives tag 0. Each takes the other's id for whatever has its numbers there. So `unpin` can remove the wrong pin, and the other's function can cause a panic.
+- **A copy of a runtime keeps its original's tag, so an id made after the copying must go only to the runtime that made it.** The other may take it for something of its own, and answer with the wrong object's value, or change it. An id from before the copying works in both. Stet also copies a runtime without the word `copy`, if you store it and go on using it.
 - The runtime stores a function's code as bytes. Running them is up to the host.
 
 ## How it works
@@ -178,7 +179,7 @@ These hold after any sequence of calls on a runtime. A thing is *reachable* if a
 - **One scan.** A collection makes one pass, which copies each reachable object's fields out of the heap once. Nothing else in it uses the heap's call for reading fields. This doesn't limit how often it reads that copy or the tables, or how long it takes.
 - **The right code.** `resolve` returns the function that the receiver's own manifest names for the site's method, in a plug-in that's loaded, whatever is cached and however type numbers were reused. It fails only if the site or the receiver is gone or has another tag, or the type lacks that method (methods.stet).
 - **Ids.** The id of a plug-in, type, object, pin, call, call site or table that was freed is refused by every call on the runtime from then on. Only `collect` frees a plug-in or an object. A pin holds its object until its own `unpin`, a call holds its code and its receiver until its own `end_call`, and an import lasts until its own `remove_import` or until its importer is unloaded (changes.stet).
-- **Ids with another tag.** A runtime keeps the tag that it was given. Every call that can fail refuses an id with another tag, in any argument or inside a manifest, and changes nothing. For such an id, `is_loaded` and `is_allocated` are false, and a report has no path. A call that takes just one id fails with `:foreign_id`. For `load` and the calls that take more, the choice of problem is only tested. None of this protects runtimes that share a tag, as they do by default.
+- **Ids with another tag.** A runtime keeps the tag that it was given. Every call that can fail refuses an id with another tag, in any argument or inside a manifest, and changes nothing. For such an id, `is_loaded` and `is_allocated` are false, and a report has no path. A call that takes just one id fails with `:foreign_id`. For `load` and the calls that take more, the choice of problem is only tested. None of this protects runtimes that share a tag, as they do by default, and as a copy and its original always do.
 - **Retiring.** `load` retires just the other versions of the same name, and `retire` just the one that it's given. No other call retires a version, and none makes one current again.
 - **What's stored.** Fields, globals and locals start empty. They and an object's value read back what was set, and change only through their setters, or when a collection empties a weak field. One part of that is only tested: that `set_field` leaves values and other objects' fields alone. A plug-in imports just what its manifest and `add_import` said, less what `remove_import` has ended.
 - **Removing an import.** `remove_import` ends the import that it's given, changes no other, and frees nothing. It's refused if either id is stale or has another tag, or if the importer's manifest has a method `from` the imported version, and in no other case.

@@ -131,7 +131,8 @@ type Graph {
   tables: Slots<Table>,
 }
 
-// Give each of a host's runtimes its own tag. Those that share one can't tell their ids apart.
+// Give each of a host's runtimes its own tag. Those that share one can't tell their ids apart. A
+// copy keeps its original's tag, so an id made after the copying is only for the one that made it.
 pub fn Runtime.new(tag: u32 = 0) -> Runtime {
   claim result.tag == tag
 

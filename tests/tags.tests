@@ -79,3 +79,14 @@ test "no tag is tag 0, and runtimes that share a tag can't be told apart" {
   id = untagged.load(layout("v1"))
   expect tagged.load(layout("v1")) == id and tagged.is_loaded(id)
 }
+
+test "a copy keeps its original's tag, and the ids from before the copying work in both" {
+  var live = live_server()
+  var trial = copy live.runtime
+  trial.set_value(live.page, 2)
+  expect live.runtime.value(live.page) == 1 and trial.value(live.page) == 2
+
+  // This is the limit that README.md warns of.
+  page_type = trial.type_of(live.page)
+  expect live.runtime.allocate(page_type, 1) == trial.allocate(page_type, 2)
+}
