@@ -161,7 +161,7 @@ An object takes 24 bytes, and 4 for each field. A collection borrows 16 more for
 | Each lingering version in a chain of imports, with its step, its words and short names | about 270 in all | you drop the `Report` |
 | Each step that `holding_path` returns, with 60 bytes of words | about 120 more | you drop that list |
 
-The runtime keeps none of this, and `explain` needs no memory for the steps that it doesn't show. Steps through the same field of the same type share their words, and any other step adds its own. Each report has its own steps, so drop one before the next `collect`. With the last report still held, that list peaks at 1,428 MiB.
+The runtime keeps none of this, and `explain` needs no memory for the steps that it doesn't show. Steps through the same field or table, from objects of the same type, share their words, and any other step adds its own. Each report has its own steps, so drop one before the next `collect`. With the last report still held, that list peaks at 1,428 MiB.
 
 A collection doesn't get cheaper again after a burst, since it looks at the slot of every pin, call, call site and table that was ever used. After a million each of pins, calls and call sites at once, it takes up to 30 ms, even on an empty heap, and a million tables add 25 ms.
 
