@@ -5,7 +5,7 @@ import unload {
   Entry, Function, FunctionId, Holder, Manifest, Method, ObjectId, PluginId, Report, Runtime,
   TableId, TypeId, TypeSpec,
 }
-import ./helpers { layout }
+import ./helpers { layout, numbered }
 import ./model as plain { Model }
 
 // The numbers choose among the things that exist at that point. A load's are its name and the seed
@@ -205,8 +205,6 @@ fn Pair.remove_import(edit self, importer: PluginId, imported: PluginId) {
 fn random_count(edit rng: random.Rng) -> Int {
   if rng.below(8) == 0 { rng.below(12) } else { rng.below(4) }
 }
-
-fn numbered(noun: Str, count: Int) -> List<Text> { List.filled_by(count, n => "{noun} {n}") }
 
 // Each version has a shape of its own. The same names come up in each, but at other positions.
 fn Pair.random_manifest(edit self, name: Str, seed: Int) -> Manifest {

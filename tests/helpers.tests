@@ -1,3 +1,5 @@
+// The layout plug-in that most tests load, and other small helpers.
+
 import unload { Function, Manifest, Method, ObjectId, PluginId, Runtime, TypeSpec, Version }
 
 // Page's fields and layout's global, by position.
@@ -26,3 +28,5 @@ pub fn new_page(edit runtime: Runtime, plugin: PluginId) -> ObjectId {
 }
 
 pub fn names(versions: [Version]) -> List<Text> { versions.map(version => "{version}").sorted() }
+
+pub fn numbered(noun: Str, count: Int) -> List<Text> { List.filled_by(count, n => "{noun} {n}") }

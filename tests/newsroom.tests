@@ -1,30 +1,20 @@
-// A server with a layout and an ads plug-in, for the tests of weak fields and tables.
+// The setup that tests share: a runtime with server v1 and layout v1 loaded.
 
-import unload { Manifest, ObjectId, PinId, PluginId, Runtime, TypeSpec }
+import unload { Manifest, Method, ObjectId, PinId, PluginId, Runtime, TypeSpec }
+import ./helpers
 
-// Slot's fields, Page's field and layout's global, by position.
-pub const next = 0
+// Slot's fields, by position. Only `rest` is strong.
+pub const rest = 0
 pub const last = 1
 pub const first_extra = 2
-pub const article = 0
-pub const listener = 0
 
-pub data Newsroom { runtime: Runtime, server: PluginId, layout: PluginId, ads: PluginId }
-
-fn layout_manifest(version: Str) -> Manifest {
-  Manifest {
-    name: "layout",
-    version,
-    types: [TypeSpec { name: "Page", fields: ["article"] }],
-    globals: ["listener"],
-  }
-}
+pub data Newsroom { runtime: Runtime, server: PluginId, layout: PluginId }
 
 pub fn Newsroom.new(tag: u32 = 0) -> Newsroom {
   var runtime = Runtime.new(tag)
   slot = TypeSpec {
     name: "Slot",
-    fields: ["next", "last"],
+    fields: ["rest", "last"],
     weak_fields: ["last"],
     has_weak_extra_fields: true,
   }
@@ -35,13 +25,27 @@ pub fn Newsroom.new(tag: u32 = 0) -> Newsroom {
     types: [TypeSpec { name: "Article" }, slot],
   })
 
-  layout = runtime.load(layout_manifest("v1"))
-  ads = runtime.load(Manifest { name: "ads", version: "v1", types: [TypeSpec { name: "Banner" }] })
-  Newsroom { runtime, server, layout, ads }
+  layout = runtime.load(helpers.layout("v1"))
+  Newsroom { runtime, server, layout }
 }
 
-// `layout` goes on naming v1.
-pub fn Newsroom.reload(edit self) { _ = @runtime.load(layout_manifest("v2")) }
+// Loads layout v2. `layout` goes on naming v1.
+pub fn Newsroom.reload(edit self) { _ = @runtime.load(helpers.layout("v2")) }
+
+pub fn Newsroom.current_layout(self) -> PluginId {
+  @runtime.current_version("layout") else panic("a layout is current")
+}
+
+// Ads has one type, Banner, with these methods.
+pub fn Newsroom.load_ads(
+  edit self,
+  version: Str,
+  imports: [PluginId] = [],
+  methods: [Method] = [],
+) -> PluginId {
+  types: List<TypeSpec> = [TypeSpec { name: "Banner", methods }]
+  @runtime.load(Manifest { name: "ads", version, imports, types })
+}
 
 pub fn Newsroom.new_article(edit self) -> ObjectId {
   @runtime.allocate(@runtime.type_named(@server, "Article"))
@@ -56,10 +60,13 @@ pub fn Newsroom.new_slot(edit self, extra_fields: Size = 0) -> ObjectId {
   @runtime.allocate(@runtime.type_named(@server, "Slot"), extra_fields: extra_fields)
 }
 
-pub fn Newsroom.new_page(edit self) -> ObjectId {
-  @runtime.allocate(@runtime.type_named(@layout, "Page"))
+pub fn Newsroom.new_page(edit self) -> ObjectId { helpers.new_page(edit @runtime, @layout) }
+
+pub fn Newsroom.new_pinned_page(edit self, label: Str) -> (ObjectId, PinId) {
+  page = @new_page()
+  (page, @runtime.pin(label, page))
 }
 
-pub fn Newsroom.new_banner(edit self) -> ObjectId {
-  @runtime.allocate(@runtime.type_named(@ads, "Banner"))
+pub fn Newsroom.new_banner(edit self, ads: PluginId, extra_fields: Size = 0) -> ObjectId {
+  @runtime.allocate(@runtime.type_named(ads, "Banner"), extra_fields: extra_fields)
 }

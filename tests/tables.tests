@@ -1,6 +1,6 @@
 import unload { Entry, Holder, Link, ObjectId, PinId, Problem, TableId }
-import ./helpers { names }
-import ./newsroom { Newsroom, article }
+import ./helpers { body, names }
+import ./newsroom { Newsroom }
 
 test "a table doesn't hold its plug-in, and is freed with it" {
   var room = Newsroom.new()
@@ -24,7 +24,7 @@ expect "{Problem.stale_table}" == "the table has been freed"
 fn cache_the_lead(edit room: Newsroom, pages: TableId) -> (ObjectId, PinId, ObjectId) {
   (lead, pin) = room.new_lead()
   page = room.new_page()
-  room.runtime.set_field(page, article, lead)
+  room.runtime.set_field(page, body, lead)
   room.runtime.put_entry(pages, lead, page)
   (lead, pin, page)
 }
@@ -73,16 +73,16 @@ test "a value that leads to its own key doesn't keep it" {
 
 test "a table's plug-in is the holder if it's farther from the roots than the key" {
   var room = Newsroom.new()
+  ads = room.load_ads("v1")
   banners = room.runtime.add_table("banners", inside: room.layout)
   (lead, _) = room.new_lead()
-  banner = room.new_banner()
+  banner = room.new_banner(ads)
   room.runtime.put_entry(banners, lead, banner)
-  page = room.new_page()
-  proof_pin = room.runtime.pin("proof", page)
-  room.runtime.retire(room.ads)
+  (_, proof_pin) = room.new_pinned_page("proof")
+  room.runtime.retire(ads)
   room.reload()
   first = room.runtime.collect()
-  expect first.explain(room.ads) == """
+  expect first.explain(ads) == """
     ads v1 is still loaded, because
       the pin "proof" holds
       an object of type Page, which keeps
@@ -93,7 +93,7 @@ test "a table's plug-in is the holder if it's farther from the roots than the ke
       ads v1
     """
 
-  step = (first.holding_path(room.ads) else panic("ads v1 lingers"))[3]
+  step = (first.holding_path(ads) else panic("ads v1 lingers"))[3]
   expect step.holder == Holder.plugin(room.layout) and step.link == Link.entry(banners)
 
   room.runtime.unpin(proof_pin)
@@ -103,14 +103,15 @@ test "a table's plug-in is the holder if it's farther from the roots than the ke
 
 test "two tables that lead to each other's keys keep nothing of a plug-in that nothing holds" {
   var room = Newsroom.new()
-  (page, banner) = (room.new_page(), room.new_banner())
+  ads = room.load_ads("v1")
+  (page, banner) = (room.new_page(), room.new_banner(ads))
   pages = room.runtime.add_table("pages", inside: room.layout)
-  banners = room.runtime.add_table("banners", inside: room.ads)
+  banners = room.runtime.add_table("banners", inside: ads)
   room.runtime.put_entry(pages, banner, page)
   room.runtime.put_entry(banners, page, banner)
   _ = room.runtime.pin("page", page)
   room.runtime.retire(room.layout)
-  room.runtime.retire(room.ads)
+  room.runtime.retire(ads)
 
   report = room.runtime.collect()
   expect names(report.unloaded) == ["ads v1"] and names(report.lingering) == ["layout v1"]

@@ -1,6 +1,6 @@
 import unload { Holder, Manifest, Runtime, TypeSpec }
-import ./helpers { names }
-import ./newsroom { Newsroom, first_extra, last, listener, next }
+import ./helpers { last_page, names }
+import ./newsroom { Newsroom, first_extra, last, rest }
 
 test "weak fields hold nothing, and stay empty once their object is freed" {
   var room = Newsroom.new()
@@ -8,7 +8,7 @@ test "weak fields hold nothing, and stay empty once their object is freed" {
   slot = room.new_slot(extra_fields: 2)
   page = room.new_page()
   _ = room.runtime.pin("listeners", slot)
-  room.runtime.set_global(room.layout, listener, page)
+  room.runtime.set_global(room.layout, last_page, page)
   room.runtime.set_field(slot, last, page)
   room.runtime.set_field(slot, first_extra, page)
   room.runtime.set_field(slot, first_extra + 1, lead)
@@ -33,15 +33,15 @@ test "a holding path goes round a weak field, though that would be shorter" {
   page = room.new_page()
   _ = room.runtime.pin("slots", first)
   room.runtime.set_field(first, last, page)
-  room.runtime.set_field(first, next, second)
-  room.runtime.set_field(second, next, page)
+  room.runtime.set_field(first, rest, second)
+  room.runtime.set_field(second, rest, page)
   room.reload()
 
   report = room.runtime.collect()
   expect report.emptied_fields == 0 and room.runtime.field(first, last) == page
   path = report.holding_path(room.layout) else panic("layout v1 lingers")
   expect path.map(step => step.link)
-    == [:pinned, :field(next), :field(next), :instance_of, :defined_by]
+    == [:pinned, :field(rest), :field(rest), :instance_of, :defined_by]
   expect path[1].holder == Holder.object(first) and path[2].holder == Holder.object(second)
 }
 

@@ -1,12 +1,10 @@
 // Plug-ins, calls and objects with many parts, so that a loop that stops early shows.
 
 import unload { Function, Link, Manifest, Method, Runtime, TypeSpec }
-import ./helpers { layout, new_page }
+import ./helpers { layout, new_page, numbered }
 
 // More than a byte can count, and more than a word of a bit set holds.
 const width = 300
-
-fn numbered(noun: Str) -> List<Text> { List.filled_by(width, n => "{noun} {n}") }
 
 // Each type's `render` runs the function with its own number.
 fn wide() -> Manifest {
@@ -17,8 +15,9 @@ fn wide() -> Manifest {
       name: "type {n}",
       methods: [Method { name: "render", function: "function {n}" }],
     }),
-    functions: numbered("function").map(name => Function { name, code: [1], local_count: width }),
-    globals: numbered("global"),
+    functions: numbered("function", width)
+      .map(name => Function { name, code: [1], local_count: width }),
+    globals: numbered("global", width),
   }
 }
 
@@ -84,7 +83,7 @@ test "all of a plug-in's many types stay together, and go together with their ca
   var runtime = Runtime.new()
   empty = runtime.usage()
   plugin = runtime.load(wide())
-  types = numbered("type").map(name => runtime.type_named(plugin, name))
+  types = numbered("type", width).map(name => runtime.type_named(plugin, name))
   sites = types.map(_ => runtime.add_call_site("render"))
   for n, type_id in types {
     function = runtime.resolve(sites[n], runtime.allocate(type_id))
