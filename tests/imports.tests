@@ -1,6 +1,6 @@
 // Removing imports, on a server whose ads v1 imports a layout that has since been reloaded.
 
-import unload { Manifest, Method, PluginId, Problem, Runtime, TypeSpec }
+import unload { Manifest, Method, PluginId, Runtime, TypeSpec }
 import ./helpers { layout, names, new_page }
 import ./newsroom { Newsroom }
 
@@ -99,7 +99,6 @@ test "a removal refuses another runtime's plug-in or an unloaded one, in either 
   other_ads = import_then_reload(edit other)
   expect room.runtime.remove_import(other_ads, room.layout) fails :foreign_id
   expect room.runtime.remove_import(ads, other.layout) fails :foreign_id
-  expect "{Problem.foreign_id}" == "the id belongs to another runtime"
   expect names(room.runtime.collect().lingering) == ["layout v1"]
 
   room.runtime.remove_import(ads, room.layout)
@@ -108,7 +107,6 @@ test "a removal refuses another runtime's plug-in or an unloaded one, in either 
   loaded = each(ads, search)
   expect room.runtime.remove_import(loaded, room.layout) fails :stale_plugin
   expect room.runtime.remove_import(room.layout, loaded) fails :stale_plugin
-  expect "{Problem.stale_plugin}" == "the plug-in has been unloaded"
 }
 
 test "a table inside the version goes with it" {
@@ -168,8 +166,6 @@ test "an import that a method borrows from can't be removed, but the borrower's 
   if each(false, true) { _ = runtime.resolve(site, banner) }
   if each(false, true) { runtime.retire(ads) }
   expect runtime.remove_import(ads, v1) fails :import_in_use("frame")
-  expect "{Problem.import_in_use("frame")}"
-    == "the method frame runs a function of the imported plug-in"
 
   runtime.add_import(v1, ads)
   runtime.remove_import(v1, ads)

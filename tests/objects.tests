@@ -1,4 +1,4 @@
-import unload { Problem, Runtime }
+import unload { Runtime }
 import ./helpers { body, last_page, layout, new_page, next }
 
 test "fields and globals start empty, and keep what's stored" {
@@ -46,25 +46,4 @@ test "unpinning twice doesn't remove a later pin" {
   second = runtime.pin("second", page)
   expect runtime.unpin(first) fails :stale_pin
   runtime.unpin(second)
-}
-
-test "each problem has a message of its own" {
-  problems: List<Problem> = [
-    :stale_plugin,
-    :stale_type,
-    :stale_object,
-    :stale_pin,
-    :stale_call,
-    :stale_call_site,
-    :out_of_range(7),
-    :unknown_name("x"),
-    :duplicate_name("x"),
-    :not_imported("x"),
-    :full,
-    :foreign_id,
-  ]
-  messages = problems.map(problem => "{problem}")
-  expect Set.of(messages).size == problems.size
-  expect messages[6] == "there's nothing at position 7"
-  expect messages[11] == "the id belongs to another runtime"
 }

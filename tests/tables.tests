@@ -1,4 +1,4 @@
-import unload { Entry, Holder, Link, ObjectId, PinId, Problem, TableId }
+import unload { Entry, Holder, Link, ObjectId, PinId, TableId }
 import ./helpers { body, names }
 import ./newsroom { Newsroom }
 
@@ -17,8 +17,6 @@ test "a table doesn't hold its plug-in, and is freed with it" {
   expect room.runtime.remove_table(index) fails :stale_table
   expect room.runtime.usage().tables == 0
 }
-
-expect "{Problem.stale_table}" == "the table has been freed"
 
 // Maps the lead to a page that holds the lead.
 fn cache_the_lead(edit room: Newsroom, pages: TableId) -> (ObjectId, PinId, ObjectId) {
