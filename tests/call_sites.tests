@@ -1,5 +1,6 @@
 import unload { Manifest, Method, Runtime, TypeSpec }
 import ./helpers { layout, names, new_page }
+import ./newsroom { Newsroom }
 
 test "a site runs each version's own code, and looks it up only once" {
   var runtime = Runtime.new()
@@ -42,6 +43,26 @@ test "a cached target holds nothing, and only those into unloaded plug-ins are c
   expect runtime.usage().cached_targets == 1
   expect runtime.resolve(site, page) == target and runtime.cache_misses() == 2
   expect runtime.resolve(site, old_page) fails :stale_object
+}
+
+test "a lingering version's targets stay cached, and a site that goes with it isn't counted" {
+  var room = Newsroom.new()
+  in_v1 = room.runtime.add_call_site("render", inside: room.layout)
+  in_host = room.runtime.add_call_site("render")
+  (page, pin) = room.new_pinned_page("front page")
+  for site in [in_v1, in_host] { _ = room.runtime.resolve(site, page) }
+  room.reload()
+
+  expect room.runtime.collect().cleared_targets == 0
+  render = room.runtime.function_named(room.layout, "render")
+  for site in [in_v1, in_host] { expect room.runtime.resolve(site, page) == render }
+  expect room.runtime.cache_misses() == 2
+
+  room.runtime.unpin(pin)
+  report = room.runtime.collect()
+  expect names(report.unloaded) == ["layout v1"] and report.cleared_targets == 1
+  usage = room.runtime.usage()
+  expect usage.call_sites == 1 and usage.cached_targets == 0
 }
 
 test "a reused type number doesn't match a call cached for its former owner" {

@@ -174,6 +174,23 @@ test "an import that a method borrows from can't be removed, but the borrower's 
   expect runtime.function(runtime.resolve(site, banner)).code == "v1".bytes
 }
 
+fn load_borrowing_ads(edit room: Newsroom, version: Str) -> PluginId {
+  lender = room.current_layout()
+  room.load_ads(version, [lender], [Method { name: "frame", function: "render", from: lender }])
+}
+
+test "reloading a borrower lets it go together with its lender" {
+  var room = Newsroom.new()
+  ads = load_borrowing_ads(edit room, "v1")
+  room.reload()
+  expect room.runtime.remove_import(ads, room.layout) fails :import_in_use("frame")
+
+  _ = load_borrowing_ads(edit room, "v2")
+  report = room.runtime.collect()
+  expect report.unloaded.map(version => version.id) == [room.layout, ads]
+  expect report.lingering.is_empty()
+}
+
 test "a plug-in's import of itself can be removed, and its methods go on working" {
   var runtime = Runtime.new()
   v1 = runtime.load(layout("v1"))

@@ -1,5 +1,6 @@
 import unload { Function, Manifest, Method, Runtime, TypeSpec, Usage }
 import ./helpers { layout }
+import ./newsroom { Newsroom }
 
 test "a plug-in's types and code are found by name" {
   var runtime = Runtime.new()
@@ -26,6 +27,18 @@ test "a reload makes the new version current, with types of its own" {
   v2 = runtime.load(layout("v2"))
   expect runtime.current_version("layout") == v2 and runtime.is_loaded(v1)
   expect runtime.type_named(v1, "Page") != runtime.type_named(v2, "Page")
+}
+
+test "two loads with the same version are still two plug-ins" {
+  var room = Newsroom.new()
+  (_, pin) = room.new_pinned_page("front page")
+  second = room.runtime.load(layout("v1"))
+  expect second != room.layout and room.current_layout() == second
+  expect room.runtime.collect().lingering.map(version => version.id) == [room.layout]
+
+  room.runtime.unpin(pin)
+  expect room.runtime.collect().unloaded.map(version => version.id) == [room.layout]
+  expect room.current_layout() == second
 }
 
 test "retiring an old version again leaves its successor current" {

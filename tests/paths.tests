@@ -1,6 +1,7 @@
 import system { FakeLog }
-import unload { Holder, Link, Manifest, ObjectId, PluginId, Runtime }
+import unload { Holder, Link, Manifest, ObjectId, PluginId, Runtime, Step }
 import ./helpers { body, last_page, layout, new_page, next }
+import ./newsroom { Newsroom }
 
 // Returns the first of `count` linked pages, whose last has `tail` as its next.
 fn chain(edit runtime: Runtime, plugin: PluginId, count: Int, tail: ObjectId) -> ObjectId {
@@ -63,6 +64,21 @@ test "the shorter of two paths is chosen, whichever was made first" {
       the type Page, which belongs to
       layout v1
     """
+}
+
+// Returns layout v1's path and explanation, when two pins each hold a page of their own.
+fn tied_path() -> (List<Step>?, Text?) {
+  var room = Newsroom.new()
+  for label in ["front page", "back page"] { _ = room.new_pinned_page(label) }
+  room.reload()
+  report = room.runtime.collect()
+  (report.holding_path(room.layout), report.explain(room.layout))
+}
+
+test "of two equal paths, the same calls on a new runtime give the same one" {
+  (path, explanation) = tied_path()
+  expect path?.size == 3 and explanation is not none
+  expect tied_path() == (path, explanation)
 }
 
 test "versions along one list each count just the steps that lead to them" {

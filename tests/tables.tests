@@ -69,6 +69,24 @@ test "a value that leads to its own key doesn't keep it" {
   expect room.runtime.entry_count(pages) == 0 and room.runtime.entries(pages).is_empty()
 }
 
+test "an entry that maps a page to itself adds no step, and doesn't keep the page" {
+  var room = Newsroom.new()
+  pages = room.runtime.add_table("pages")
+  (page, pin) = room.new_pinned_page("front page")
+  room.runtime.put_entry(pages, page, page)
+  room.reload()
+
+  held = room.runtime.collect()
+  expect held.removed_entries == 0 and room.runtime.entry(pages, page) == page
+  path = held.holding_path(room.layout) else panic("layout v1 lingers")
+  expect path.map(step => step.link) == [:pinned, :instance_of, :defined_by]
+
+  room.runtime.unpin(pin)
+  freed = room.runtime.collect()
+  expect names(freed.unloaded) == ["layout v1"]
+  expect freed.freed_objects == 1 and freed.removed_entries == 1
+}
+
 test "a table's plug-in is the holder if it's farther from the roots than the key" {
   var room = Newsroom.new()
   ads = room.load_ads("v1")

@@ -26,6 +26,27 @@ test "weak fields hold nothing, and stay empty once their object is freed" {
   expect room.runtime.field(slot, last) is none and room.runtime.field(slot, first_extra) is none
 }
 
+test "an object that's read from a weak field before a collection can be held again" {
+  var room = Newsroom.new()
+  (slot, page) = (room.new_slot(), room.new_page())
+  _ = room.runtime.pin("listeners", slot)
+  room.runtime.set_field(slot, last, page)
+  room.reload()
+  found = room.runtime.field(slot, last) else panic("only a collection empties it")
+  pin = room.runtime.pin("proof", found)
+
+  held = room.runtime.collect()
+  expect held.freed_objects == 0 and held.emptied_fields == 0
+  expect held.unloaded.is_empty() and names(held.lingering) == ["layout v1"]
+  path = held.holding_path(room.layout) else panic("layout v1 lingers")
+  expect path.size == 3 and path[0].holder == :pin(pin)
+
+  room.runtime.unpin(pin)
+  freed = room.runtime.collect()
+  expect names(freed.unloaded) == ["layout v1"]
+  expect freed.freed_objects == 1 and freed.emptied_fields == 1
+}
+
 test "a holding path goes round a weak field, though that would be shorter" {
   var room = Newsroom.new()
   first = room.new_slot()
