@@ -63,142 +63,180 @@ fn pick_position(places: [ObjectId?], choice: u8) -> Int? {
   if places.is_empty() { none } else { Int(choice) % places.size }
 }
 
-fn Pair.apply(edit self, action: Action) {
+// Does nothing if there's nothing for one of the numbers to choose.
+fn apply(edit pair: Pair, action: Action) {
   match action {
-    :load(name, shape) => @load(@random_manifest("plug-in {name % 3}", shape))
-    :retire(choice) => {
-      plugin = pick(@model.plugins, choice) else return
-      @runtime.retire(plugin)
-      @model.plugins[plugin].is_retired = true
-    }
-    :add_import(from, to) => {
-      importer = pick(@model.plugins, from) else return
-      imported = pick(@model.plugins, to) else return
-      @runtime.add_import(importer, imported)
-      @model.plugins[importer].imports.push(imported)
-    }
-    :remove_import(from, to) => {
-      importer = pick(@model.plugins, from) else return
-
-      // Two plug-ins that are picked at random seldom have an import between them.
-      imports = @model.plugins[importer].imports
-      imported = imports.get(to % 3) else pick(@model.plugins, to / 3) else return
-      @remove_import(importer, imported)
-    }
-    :allocate(choice, value) => {
-      type_id = pick(@model.types, choice) else return
-      object = @runtime.allocate(type_id, value, extra_fields: value % 3)
-      expect not @model.objects.has(object)
-      @model.objects[object] = plain.Object {
-        type_id,
-        value,
-        fields: List.filled(@model.types[type_id].declared.fields.size + value % 3, none),
-      }
-    }
-    :set_field(from, place, to) => {
-      object = pick(@model.objects, from) else return
-      position = pick_position(@model.objects[object].fields, place) else return
-      target = pick_or_none(@model.objects, to)
-      @runtime.set_field(object, position, target)
-      @model.objects[object].fields[position] = target
-    }
-    :set_global(from, place, to) => {
-      plugin = pick(@model.plugins, from) else return
-      position = pick_position(@model.plugins[plugin].globals, place) else return
-      target = pick_or_none(@model.objects, to)
-      @runtime.set_global(plugin, position, target)
-      @model.plugins[plugin].globals[position] = target
-    }
-    :pin(choice) => {
-      object = pick(@model.objects, choice) else return
-      @model.pins[@runtime.pin("pin", object)] = object
-    }
-    :unpin(choice) => {
-      pin = pick(@model.pins, choice) else return
-      @runtime.unpin(pin)
-      @model.pins.swap_remove(pin)
-    }
-    :begin_call(choice, which, on) => {
-      plugin = pick(@model.plugins, choice) else return
-      function = pick(@model.plugins[plugin].functions, which) else return
-      receiver = pick_or_none(@model.objects, on)
-      local_count = @model.plugins[plugin].functions[function].local_count
-      call = @runtime.begin_call(function, receiver)
-      @model.calls[call] = plain.Call { plugin, receiver, locals: List.filled(local_count, none) }
-    }
-    :set_local(from, place, to) => {
-      call = pick(@model.calls, from) else return
-      position = pick_position(@model.calls[call].locals, place) else return
-      target = pick_or_none(@model.objects, to)
-      @runtime.set_local(call, position, target)
-      @model.calls[call].locals[position] = target
-    }
-    :end_call(choice) => {
-      call = pick(@model.calls, choice) else return
-      @runtime.end_call(call)
-      @model.calls.swap_remove(call)
-    }
-    :add_site(name, owner) => {
-      method = method_names[Int(name) % method_names.size]
-      inside = if owner % 2 == 0 { none } else { pick(@model.plugins, owner / 2) }
-      @model.sites[@runtime.add_call_site(method, inside)] = plain.Site { method, inside }
-    }
-    :remove_site(choice) => {
-      site = pick(@model.sites, choice) else return
-      @runtime.remove_call_site(site)
-      @model.sites.swap_remove(site)
-    }
-    :resolve(at, on) => {
-      site = pick(@model.sites, at) else return
-      object = pick(@model.objects, on) else return
-      methods = @model.types[@model.objects[object].type_id].methods
-      if methods.get(@model.sites[site].method) is some(function) {
-        expect @runtime.resolve(site, object) == function
-      } else {
-        expect @runtime.resolve(site, object) fails :unknown_name(_)
-      }
-    }
-    :add_table(owner) => {
-      inside = if owner % 4 == 0 { none } else { pick(@model.plugins, owner / 4) }
-      id = @runtime.add_table("table", inside)
-      expect not @model.tables.has(id)
-      @model.tables[id] = plain.Table { inside }
-    }
-    :remove_table(choice) => {
-      id = pick(@model.tables, choice) else return
-      @runtime.remove_table(id)
-      @model.tables.swap_remove(id)
-      @freed_tables.push(id)
-    }
-    :put_entry(choice, from, to) => {
-      id = pick(@model.tables, choice) else return
-      key = pick(@model.objects, from) else return
-      value = pick(@model.objects, to) else return
-      @runtime.put_entry(id, key, value)
-      @model.tables[id].entries[key] = value
-    }
-    :remove_entry(choice, from) => {
-      id = pick(@model.tables, choice) else return
-      key = pick(@model.objects, from) else return
-      expect @runtime.entry(id, key) == @model.tables[id].entries.get(key)
-      @runtime.remove_entry(id, key)
-      @model.tables[id].entries.swap_remove(key)
-    }
-    :collect => @collect()
+    :load(name, shape) => load(edit pair, name, shape)
+    :retire(choice) => retire(edit pair, choice)
+    :add_import(from, to) => add_import(edit pair, from, to)
+    :remove_import(from, to) => remove_import(edit pair, from, to)
+    :allocate(choice, value) => allocate(edit pair, choice, value)
+    :set_field(from, place, to) => set_field(edit pair, from, place, to)
+    :set_global(from, place, to) => set_global(edit pair, from, place, to)
+    :pin(choice) => pin(edit pair, choice)
+    :unpin(choice) => unpin(edit pair, choice)
+    :begin_call(choice, which, on) => begin_call(edit pair, choice, which, on)
+    :set_local(from, place, to) => set_local(edit pair, from, place, to)
+    :end_call(choice) => end_call(edit pair, choice)
+    :add_site(name, owner) => add_site(edit pair, name, owner)
+    :remove_site(choice) => remove_site(edit pair, choice)
+    :resolve(at, on) => resolve(edit pair, at, on)
+    :add_table(owner) => add_table(edit pair, owner)
+    :remove_table(choice) => remove_table(edit pair, choice)
+    :put_entry(choice, from, to) => put_entry(edit pair, choice, from, to)
+    :remove_entry(choice, from) => remove_entry(edit pair, choice, from)
+    :collect => pair.collect()
   }
 }
 
-fn Pair.remove_import(edit self, importer: PluginId, imported: PluginId) {
-  if @model.borrowed_methods(importer, imported).first() is some(method) {
-    expect @runtime.remove_import(importer, imported) fails :import_in_use(name) and name == method
-    @imports_in_use += 1
+fn load(edit pair: Pair, name: u8, shape: u16) {
+  pair.loads += 1
+  pair.load(random_manifest(pair.model, "plug-in {name % 3}", "v{pair.loads}", shape))
+}
+
+fn retire(edit pair: Pair, choice: u8) {
+  plugin = pick(pair.model.plugins, choice) else return
+  pair.runtime.retire(plugin)
+  pair.model.plugins[plugin].is_retired = true
+}
+
+fn add_import(edit pair: Pair, from: u8, to: u8) {
+  importer = pick(pair.model.plugins, from) else return
+  imported = pick(pair.model.plugins, to) else return
+  pair.runtime.add_import(importer, imported)
+  pair.model.plugins[importer].imports.push(imported)
+}
+
+fn remove_import(edit pair: Pair, from: u8, to: u8) {
+  importer = pick(pair.model.plugins, from) else return
+
+  // Two plug-ins that are picked at random seldom have an import between them.
+  imports = pair.model.plugins[importer].imports
+  imported = imports.get(to % 3) else pick(pair.model.plugins, to / 3) else return
+  if pair.model.borrowed_methods(importer, imported).first() is some(method) {
+    expect pair.runtime.remove_import(importer, imported) fails :import_in_use(name)
+      and name == method
+    pair.imports_in_use += 1
     return
   }
 
-  @runtime.remove_import(importer, imported)
-  edit imports = @model.plugins[importer].imports
-  if imports.has(imported) { @removed_imports += 1 }
-  imports.retain(id => id != imported)
+  pair.runtime.remove_import(importer, imported)
+  if imports.has(imported) { pair.removed_imports += 1 }
+  pair.model.plugins[importer].imports.retain(id => id != imported)
+}
+
+fn allocate(edit pair: Pair, choice: u8, value: u8) {
+  type_id = pick(pair.model.types, choice) else return
+  object = pair.runtime.allocate(type_id, value, extra_fields: value % 3)
+  expect not pair.model.objects.has(object)
+  pair.model.objects[object] = plain.Object {
+    type_id,
+    value,
+    fields: List.filled(pair.model.types[type_id].declared.fields.size + value % 3, none),
+  }
+}
+
+fn set_field(edit pair: Pair, from: u8, place: u8, to: u8) {
+  object = pick(pair.model.objects, from) else return
+  position = pick_position(pair.model.objects[object].fields, place) else return
+  target = pick_or_none(pair.model.objects, to)
+  pair.runtime.set_field(object, position, target)
+  pair.model.objects[object].fields[position] = target
+}
+
+fn set_global(edit pair: Pair, from: u8, place: u8, to: u8) {
+  plugin = pick(pair.model.plugins, from) else return
+  position = pick_position(pair.model.plugins[plugin].globals, place) else return
+  target = pick_or_none(pair.model.objects, to)
+  pair.runtime.set_global(plugin, position, target)
+  pair.model.plugins[plugin].globals[position] = target
+}
+
+fn pin(edit pair: Pair, choice: u8) {
+  object = pick(pair.model.objects, choice) else return
+  pair.model.pins[pair.runtime.pin("pin", object)] = object
+}
+
+fn unpin(edit pair: Pair, choice: u8) {
+  pin = pick(pair.model.pins, choice) else return
+  pair.runtime.unpin(pin)
+  pair.model.pins.swap_remove(pin)
+}
+
+fn begin_call(edit pair: Pair, choice: u8, which: u8, on: u8) {
+  plugin = pick(pair.model.plugins, choice) else return
+  function = pick(pair.model.plugins[plugin].functions, which) else return
+  receiver = pick_or_none(pair.model.objects, on)
+  local_count = pair.model.plugins[plugin].functions[function].local_count
+  call = pair.runtime.begin_call(function, receiver)
+  pair.model.calls[call] = plain.Call { plugin, receiver, locals: List.filled(local_count, none) }
+}
+
+fn set_local(edit pair: Pair, from: u8, place: u8, to: u8) {
+  call = pick(pair.model.calls, from) else return
+  position = pick_position(pair.model.calls[call].locals, place) else return
+  target = pick_or_none(pair.model.objects, to)
+  pair.runtime.set_local(call, position, target)
+  pair.model.calls[call].locals[position] = target
+}
+
+fn end_call(edit pair: Pair, choice: u8) {
+  call = pick(pair.model.calls, choice) else return
+  pair.runtime.end_call(call)
+  pair.model.calls.swap_remove(call)
+}
+
+fn add_site(edit pair: Pair, name: u8, owner: u8) {
+  method = method_names[Int(name) % method_names.size]
+  inside = if owner % 2 == 0 { none } else { pick(pair.model.plugins, owner / 2) }
+  pair.model.sites[pair.runtime.add_call_site(method, inside)] = plain.Site { method, inside }
+}
+
+fn remove_site(edit pair: Pair, choice: u8) {
+  site = pick(pair.model.sites, choice) else return
+  pair.runtime.remove_call_site(site)
+  pair.model.sites.swap_remove(site)
+}
+
+fn resolve(edit pair: Pair, at: u8, on: u8) {
+  site = pick(pair.model.sites, at) else return
+  object = pick(pair.model.objects, on) else return
+  methods = pair.model.types[pair.model.objects[object].type_id].methods
+  if methods.get(pair.model.sites[site].method) is some(function) {
+    expect pair.runtime.resolve(site, object) == function
+  } else {
+    expect pair.runtime.resolve(site, object) fails :unknown_name(_)
+  }
+}
+
+fn add_table(edit pair: Pair, owner: u8) {
+  inside = if owner % 4 == 0 { none } else { pick(pair.model.plugins, owner / 4) }
+  id = pair.runtime.add_table("table", inside)
+  expect not pair.model.tables.has(id)
+  pair.model.tables[id] = plain.Table { inside }
+}
+
+fn remove_table(edit pair: Pair, choice: u8) {
+  id = pick(pair.model.tables, choice) else return
+  pair.runtime.remove_table(id)
+  pair.model.tables.swap_remove(id)
+  pair.freed_tables.push(id)
+}
+
+fn put_entry(edit pair: Pair, choice: u8, from: u8, to: u8) {
+  id = pick(pair.model.tables, choice) else return
+  key = pick(pair.model.objects, from) else return
+  value = pick(pair.model.objects, to) else return
+  pair.runtime.put_entry(id, key, value)
+  pair.model.tables[id].entries[key] = value
+}
+
+fn remove_entry(edit pair: Pair, choice: u8, from: u8) {
+  id = pick(pair.model.tables, choice) else return
+  key = pick(pair.model.objects, from) else return
+  expect pair.runtime.entry(id, key) == pair.model.tables[id].entries.get(key)
+  pair.runtime.remove_entry(id, key)
+  pair.model.tables[id].entries.swap_remove(key)
 }
 
 // Mostly a few, sometimes none, and now and then many.
@@ -207,15 +245,14 @@ fn random_count(edit rng: random.Rng) -> Int {
 }
 
 // Each version has a shape of its own. The same names come up in each, but at other positions.
-fn Pair.random_manifest(edit self, name: Str, seed: Int) -> Manifest {
-  @loads += 1
-  var rng = random.new(seed), manifest = Manifest { name, version: "v{@loads}" }
-  while rng.below(3) == 0 and pick(@model.plugins, u8(rng.below(256))) is some(imported) {
+fn random_manifest(model: Model, name: Str, version: Str, seed: Int) -> Manifest {
+  var rng = random.new(seed), manifest = Manifest { name, version }
+  while rng.below(3) == 0 and pick(model.plugins, u8(rng.below(256))) is some(imported) {
     manifest.imports.push(imported)
   }
 
   for function in numbered("function", random_count(edit rng)) {
-    code = copy "{function} of v{@loads}".bytes
+    code = copy "{function} of {version}".bytes
     local_count = u32(random_count(edit rng))
     manifest.functions.push(Function { name: function, code, local_count })
   }
@@ -223,7 +260,7 @@ fn Pair.random_manifest(edit self, name: Str, seed: Int) -> Manifest {
   rng.shuffle(edit manifest.functions)
   for type_name in numbered("type", random_count(edit rng)) {
     fields = numbered("field", random_count(edit rng))
-    methods = method_names.filter_map(method => @random_method(edit rng, method, manifest))
+    methods = method_names.filter_map(method => random_method(model, edit rng, method, manifest))
     var weak_fields = fields.filter(_ => rng.below(4) == 0)
     rng.shuffle(edit weak_fields)
     has_weak_extra_fields = rng.below(4) == 0
@@ -241,11 +278,11 @@ fn Pair.random_manifest(edit self, name: Str, seed: Int) -> Manifest {
 }
 
 // A type lacks some methods, and borrows some from its imports.
-fn Pair.random_method(self, edit rng: random.Rng, name: Str, manifest: Manifest) -> Method? {
+fn random_method(model: Model, edit rng: random.Rng, name: Str, manifest: Manifest) -> Method? {
   if rng.below(4) == 0 { return none }
   from = manifest.imports.get(rng.below(manifest.imports.size + 1))
   functions = if from is some(lender) {
-    @model.plugins[lender].functions.values()
+    model.plugins[lender].functions.values()
   } else {
     manifest.functions
   }
@@ -381,13 +418,13 @@ fn Pair.check_contents(self) {
 }
 
 // However tangled the heap was, nothing may be left once the roots have gone.
-fn Pair.shut_down(edit self) {
-  @collect()
-  while not @model.pins.is_empty() { @apply(:unpin(0)) }
-  while not @model.calls.is_empty() { @apply(:end_call(0)) }
-  for id, _ in @model.plugins { @runtime.retire(id) }
-  _ = @runtime.collect()
-  usage = @runtime.usage()
+fn shut_down(edit pair: Pair) {
+  pair.collect()
+  while not pair.model.pins.is_empty() { apply(edit pair, :unpin(0)) }
+  while not pair.model.calls.is_empty() { apply(edit pair, :end_call(0)) }
+  for id, _ in pair.model.plugins { pair.runtime.retire(id) }
+  _ = pair.runtime.collect()
+  usage = pair.runtime.usage()
   expect usage.plugins == 0 and usage.types == 0 and usage.objects == 0
   expect usage.code_bytes == 0 and usage.globals == 0 and usage.cached_targets == 0
   expect usage.entries == 0
@@ -395,44 +432,47 @@ fn Pair.shut_down(edit self) {
 
 test "any list of actions agrees with the plain model" (actions: List<Action>, tag: u32) {
   var pair = Pair { runtime: Runtime.new(tag) }
-  for action in actions { pair.apply(action) }
-  pair.shut_down()
+  for action in actions { apply(edit pair, action) }
+  shut_down(edit pair)
 }
 
 fn random_byte(edit rng: random.Rng) -> u8 { u8(rng.below(256)) }
 
 // Generated lists are short. This mix keeps few roots and many links, so that paths get long and
-// numbers are reused many times.
+// numbers are reused many times. Each action has a weight, and they needn't add up to anything.
 fn random_action(edit rng: random.Rng) -> Action {
   (a, b, c) = (random_byte(edit rng), random_byte(edit rng), random_byte(edit rng))
-  match rng.below(230) {
-    0..=9 => :load(a, u16(rng.below(1 << 16)))
-    10 => :retire(a)
-    11 => :add_import(a, b)
-    12..=56 => :allocate(a, b)
-    57..=131 => :set_field(a, b, c)
-    132..=137 => :set_global(a, b, c)
-    138..=140 => :pin(a)
-    141..=144 => :unpin(a)
-    145..=147 => :begin_call(a, b, c)
-    148..=150 => :set_local(a, b, c)
-    151..=154 => :end_call(a)
-    155..=157 => :add_site(a, b)
-    158 => :remove_site(a)
-    159..=195 => :resolve(a, b)
-    196..=198 => :add_table(a)
-    199 => :remove_table(a)
-    200..=216 => :put_entry(a, b, c)
-    217..=219 => :remove_entry(a, b)
-    220..=225 => :remove_import(a, b)
-    else => :collect
-  }
+  mix: List<(Action, F64)> = [
+    (:load(a, u16(b) * 256 + c), 10),
+    (:retire(a), 1),
+    (:add_import(a, b), 1),
+    (:allocate(a, b), 45),
+    (:set_field(a, b, c), 75),
+    (:set_global(a, b, c), 6),
+    (:pin(a), 3),
+    (:unpin(a), 4),
+    (:begin_call(a, b, c), 3),
+    (:set_local(a, b, c), 3),
+    (:end_call(a), 4),
+    (:add_site(a, b), 3),
+    (:remove_site(a), 1),
+    (:resolve(a, b), 37),
+    (:add_table(a), 3),
+    (:remove_table(a), 1),
+    (:put_entry(a, b, c), 17),
+    (:remove_entry(a, b), 3),
+    (:remove_import(a, b), 6),
+    (:collect, 4),
+  ]
+
+  chosen = rng.weighted(mix.map(((_, weight)) => weight)) else panic("the weights are positive")
+  mix[chosen].0
 }
 
 fn long_run(seed: Int, length: Int) -> Pair {
   var pair = Pair {}, rng = random.new(seed)
-  for _ in 0..length { pair.apply(random_action(edit rng)) }
-  pair.shut_down()
+  for _ in 0..length { apply(edit pair, random_action(edit rng)) }
+  shut_down(edit pair)
   pair
 }
 
@@ -450,17 +490,17 @@ test "random runs do reach long paths and unload many versions" {
 fn tangle_of_tables(seed: Int) -> Pair {
   var pair = Pair {}, rng = random.new(seed)
   for n in 0..12 { pair.load(layout("v{n}")) }
-  for _ in 0..12 { pair.apply(:add_table(random_byte(edit rng))) }
-  for _ in 0..30 { pair.apply(:allocate(random_byte(edit rng), 0)) }
+  for _ in 0..12 { apply(edit pair, :add_table(random_byte(edit rng))) }
+  for _ in 0..30 { apply(edit pair, :allocate(random_byte(edit rng), 0)) }
   for _ in 0..rng.below(200) {
     (a, b, c) = (random_byte(edit rng), random_byte(edit rng), random_byte(edit rng))
-    pair.apply(if rng.below(8) == 0 { :set_field(a, b, c) } else { :put_entry(a, b, c) })
+    apply(edit pair, if rng.below(8) == 0 { :set_field(a, b, c) } else { :put_entry(a, b, c) })
   }
 
-  for _ in 0..3 { pair.apply(:pin(random_byte(edit rng))) }
+  for _ in 0..3 { apply(edit pair, :pin(random_byte(edit rng))) }
   for _ in 0..3 {
     pair.collect()
-    pair.apply(:unpin(0))
+    apply(edit pair, :unpin(0))
   }
 
   pair
@@ -468,7 +508,7 @@ fn tangle_of_tables(seed: Int) -> Pair {
 
 test "any tangle of tables agrees with the plain model" (seed: Int) {
   var pair = tangle_of_tables(seed)
-  pair.shut_down()
+  shut_down(edit pair)
 }
 
 test "tangles do have paths through entries, from keys and from plug-ins" {
@@ -482,8 +522,8 @@ test "the same calls list entries in the same order" (seed: Int) {
   var first = Pair {}, second = Pair {}, rng = random.new(seed)
   for _ in 0..400 {
     action = random_action(edit rng)
-    first.apply(action)
-    second.apply(action)
+    apply(edit first, action)
+    apply(edit second, action)
   }
 
   for id, _ in first.model.tables {
@@ -495,13 +535,13 @@ test "the same calls list entries in the same order" (seed: Int) {
 // argument.
 fn busy_pair(tag: u32, seed: Int) -> Pair {
   var pair = Pair { runtime: Runtime.new(tag) }, rng = random.new(seed)
-  for _ in 0..200 { pair.apply(random_action(edit rng)) }
+  for _ in 0..200 { apply(edit pair, random_action(edit rng)) }
   pair.load(layout("newest"))
-  pair.apply(:allocate(u8(pair.model.types.size - 1), 0))
-  pair.apply(:pin(0))
-  pair.apply(:begin_call(u8(pair.model.plugins.size - 1), 0, 0))
-  pair.apply(:add_site(0, 0))
-  pair.apply(:add_table(0))
+  apply(edit pair, :allocate(u8(pair.model.types.size - 1), 0))
+  apply(edit pair, :pin(0))
+  apply(edit pair, :begin_call(u8(pair.model.plugins.size - 1), 0, 0))
+  apply(edit pair, :add_site(0, 0))
+  apply(edit pair, :add_table(0))
   pair
 }
 
@@ -609,5 +649,5 @@ test "no call acts on an id with another tag" (tag: u32, bit: Bit, seed: Int) {
     expect report.holding_path(id) is none and report.explain(id) is none
   }
 
-  pair.shut_down()
+  shut_down(edit pair)
 }
