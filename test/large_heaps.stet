@@ -38,12 +38,26 @@ fn print_time(label: Str, start: MonotonicTime, count: Int) {
   )
 }
 
-fn timed_collect(edit runtime: Runtime, label: Str) -> Report {
-  count = runtime.usage().objects
+// A collection that went round again for each entry would take hours. This allows five seconds for
+// a million.
+fn timed_collect(edit runtime: Runtime, label: Str, count: Int) -> Report {
   start = Clock.monotonic()
   report = runtime.collect()
   print_time(label, start, count)
+  verify(Clock.monotonic() - start <= 5us * max(count, 1_000_000), "it's quick to {label}")
   report
+}
+
+// Each version imports the one before, so one path leads through them all. Returns the oldest and
+// the newest.
+fn load_import_chain(edit runtime: Runtime, count: Int) -> (PluginId, PluginId) {
+  oldest = runtime.load(Manifest { name: "layout", version: "v0" })
+  var newest = oldest
+  for n in 1..count {
+    newest = runtime.load(Manifest { name: "layout", version: "v{n}", imports: [newest] })
+  }
+
+  (oldest, newest)
 }
 
 // The worst case for the processor's caches, since each reference leads somewhere far away.
@@ -63,12 +77,12 @@ fn tangle(count: Int) {
 
   pin = runtime.pin("tangle", pages[0])
   for label in ["collect a random graph", "collect it again"] {
-    report = timed_collect(edit runtime, label)
+    report = timed_collect(edit runtime, label, count)
     verify(report.freed_objects == 0 and report.lingering.size == versions - 1, "all is held")
   }
 
   runtime.unpin(pin)
-  report = timed_collect(edit runtime, "collect it once it's garbage")
+  report = timed_collect(edit runtime, "collect it once it's garbage", count)
   verify(report.freed_objects == count and report.unloaded.size == versions - 1, "all is freed")
 }
 
@@ -86,7 +100,7 @@ fn history(count: Int) {
   }
 
   _ = runtime.pin("history", head else panic("there are pages"))
-  report = timed_collect(edit runtime, "collect one list that holds every version")
+  report = timed_collect(edit runtime, "collect one list that holds every version", count)
   verify(report.lingering.size == versions - 1, "every old version lingers")
   oldest = report.lingering[0].id
   verify(
@@ -184,16 +198,12 @@ type Route = run | alternating | mixed | imports
 // Returns a report whose first lingering version has a path of this many steps.
 fn one_path(route: Route, steps: Int) -> Report {
   var runtime = Runtime.new(), rng = random.new(steps)
-  oldest = runtime.load(layout(0))
   if route is :imports {
-    var newest = oldest
-    for n in 1..=steps {
-      newest = runtime.load(Manifest { name: "layout", version: "v{n}", imports: [newest] })
-    }
-
+    _ = load_import_chain(edit runtime, steps + 1)
     return runtime.collect()
   }
 
+  oldest = runtime.load(layout(0))
   cell_types =
     List.filled_by(8, n => runtime.type_named(runtime.load(layout(0, "list {n}")), "Page"))
   var head = runtime.allocate(runtime.type_named(oldest, "Page"))
@@ -252,18 +262,10 @@ fn explain_all(report: Report) -> Int {
   })
 }
 
-// Each version imports the one before, so one path leads through them all.
 fn import_chain(count: Int) {
   var runtime = Runtime.new()
-  oldest = runtime.load(Manifest { name: "layout", version: "v0" })
-  var newest = oldest
-  for n in 1..count {
-    newest = runtime.load(Manifest { name: "layout", version: "v{n}", imports: [newest] })
-  }
-
-  start = Clock.monotonic()
-  report = runtime.collect()
-  print_time("collect a chain of {count.with_commas()} imports", start, count)
+  (oldest, newest) = load_import_chain(edit runtime, count)
+  report = timed_collect(edit runtime, "collect a chain of {count.with_commas()} imports", count)
   verify(report.holding_path(oldest)?.size == count - 1, "the path is the chain")
   runtime.retire(newest)
   verify(runtime.collect().unloaded.size == count, "the chain goes at once")
@@ -333,16 +335,6 @@ fn server_type(edit runtime: Runtime, name: Str) -> TypeId {
   runtime.type_named(runtime.load(Manifest { name: "server", version: "v1", types }), name)
 }
 
-// A collection that went round again for each entry would take hours. This allows five seconds for
-// a million.
-fn quick_collect(edit runtime: Runtime, label: Str, count: Int) -> Report {
-  start = Clock.monotonic()
-  report = runtime.collect()
-  print_time(label, start, count)
-  verify(Clock.monotonic() - start <= 5us * max(count, 1_000_000), "it's quick to {label}")
-  report
-}
-
 fn shuffled(count: Int) -> List<Int> {
   var order = List.filled_by(count, n => n), rng = random.new(count)
   rng.shuffle(edit order)
@@ -367,7 +359,7 @@ fn entry_chain(count: Int) {
   print_time("put entries in a shuffled order", start, count)
 
   _ = reload(edit runtime, 2)
-  held = quick_collect(edit runtime, "collect a chain of entries", count)
+  held = timed_collect(edit runtime, "collect a chain of entries", count)
   verify(held.freed_objects == 0 and held.holding_path(v1)?.size == count + 3, "the chain holds")
   lines = (held.explain(v1) else panic("it lingers")).lines()
   verify(
@@ -387,7 +379,7 @@ fn entry_chain(count: Int) {
   verify(Clock.monotonic() - again <= 5us * max(count, 1_000_000), "a large table is quick")
 
   runtime.unpin(pin)
-  freed = quick_collect(edit runtime, "collect the chain once it's garbage", count)
+  freed = timed_collect(edit runtime, "collect the chain once it's garbage", count)
   verify(
     freed.freed_objects == count + 1 and freed.removed_entries == count,
     "the chain goes at once",
@@ -409,10 +401,10 @@ fn table_chain(count: Int) {
     runtime.put_entry(runtime.add_table("pages", inside: plugins[n + 1]), lead, page)
   }
 
-  held = quick_collect(edit runtime, "collect a chain of {count.with_commas()} tables", count)
+  held = timed_collect(edit runtime, "collect a chain of {count.with_commas()} tables", count)
   verify(held.holding_path(plugins[0])?.size == 3 * count - 2, "the path goes through every table")
   runtime.unpin(pin)
-  freed = quick_collect(edit runtime, "collect it once their key has gone", count)
+  freed = timed_collect(edit runtime, "collect it once their key has gone", count)
   verify(freed.unloaded.size == count - 1 and freed.removed_entries == 1, "the tables go at once")
 }
 
@@ -426,7 +418,7 @@ fn listeners(count: Int) {
     runtime.set_field(list, n, if n % 2 == 0 { list } else { runtime.allocate(page_type) })
   }
 
-  report = quick_collect(edit runtime, "collect a list of weak fields", count)
+  report = timed_collect(edit runtime, "collect a list of weak fields", count)
   verify(
     report.freed_objects == count / 2 and report.emptied_fields == count / 2,
     "half are emptied",
