@@ -47,7 +47,7 @@ pub fn Runtime.resolve(edit self, site: CallSiteId, receiver: ObjectId) -> Funct
     }
   }
 
-  proof tables_answer_for(@graph, @dispatch, receiver)
+  proof dispatch_answers_for(@graph, @dispatch, receiver)
   target = @dispatch.resolve(site.key, @header(receiver).type_number) else {
     method = @dispatch.method_at(site.key) else fail @problem_with(site.key, :stale_call_site)
     fail :unknown_name(method)

@@ -148,7 +148,7 @@ pub fn Runtime.collect(edit self) -> Report {
   proof tables_are_swept(before, @graph, finished)
   proof sweep_is_sound(before, @graph, queue)
   proof strong_fields_are_kept(before, @graph, queue)
-  proof tables_match_after_sweep(before, @graph, old @dispatch, @dispatch, queue)
+  proof methods_match_after_sweep(before, @graph, old @dispatch, @dispatch, queue)
   proof no_target_is_stale(self)
   Report {
     unloaded,

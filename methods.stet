@@ -40,7 +40,7 @@ spec fn Graph.borrows_from(self, borrower: PluginId, lender: PluginId) -> Bool {
   }
 }
 
-// Each type's table has the methods of its manifest, and no table has anything else.
+// Dispatch has the methods of each type's manifest, and no others.
 spec fn Graph.matches(self, dispatch: Dispatch) -> Bool {
   (every key: SlotKey {
     if @types.get(key) is some(entry) {

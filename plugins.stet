@@ -49,7 +49,7 @@ type Plugin {
 }
   claim are_positions_of(@function_positions, @functions)
 
-// Calls use the table that Dispatch has. `methods` is what the manifest said, for proofs.
+// Calls use the targets that Dispatch has. `methods` is what the manifest said, for proofs.
 type Type {
   name: Text,
   plugin: PluginId,
@@ -107,7 +107,7 @@ pub fn Runtime.load(edit self, take manifest: Manifest) -> PluginId fails Proble
     global_names: globals,
   })
 
-  proof tables_still_match(old @graph, @graph, @dispatch)
+  proof methods_still_match(old @graph, @graph, @dispatch)
   @graph.add_types(id, types, edit @dispatch)
   id
 }
@@ -190,10 +190,10 @@ fn Graph.add_types(edit self, id: PluginId, take types: List<TypeSpec>, edit dis
 
     spec added = entry
     key = @add_type(entry)
-    table = @method_table(id, type_spec.methods)
-    spec defined = table
-    dispatch.define(key.number, table)
-    proof new_table_matches(before, self, dispatch_before, dispatch, key, added, defined)
+    targets = @method_targets(id, type_spec.methods)
+    spec defined = targets
+    dispatch.define(key.number, targets)
+    proof new_methods_match(before, self, dispatch_before, dispatch, key, added, defined)
   }
 }
 
@@ -233,7 +233,7 @@ fn Runtime.check_method(self, method: Method, imports: Set<PluginId>, own_functi
 }
 
 // The methods have to have passed `check_method`.
-fn Graph.method_table(self, owner: PluginId, methods: [Method]) -> Map<Text, Target> {
+fn Graph.method_targets(self, owner: PluginId, methods: [Method]) -> Map<Text, Target> {
   proved require @is_sound()
     and @plugins.get(owner.key) is some(plugin)
     and not plugin.imports.has(owner)
@@ -246,18 +246,18 @@ fn Graph.method_table(self, owner: PluginId, methods: [Method]) -> Map<Text, Tar
     any method in methods { method.name == name }
   }
 
-  var table = Map<Text, Target>()
+  var targets = Map<Text, Target>()
   for done, method in methods {
     invariant every at in 0..done {
-      table.get(methods[at].name) is some(target) and @is_target(owner, methods[at], target)
+      targets.get(methods[at].name) is some(target) and @is_target(owner, methods[at], target)
     }
 
     plugin = (method.from else owner).key
     position = @plugins.at(plugin.number).function_positions[method.function]
-    table[method.name] = Target { plugin, position }
+    targets[method.name] = Target { plugin, position }
   }
 
-  table
+  targets
 }
 
 fn positions_by_name(names: [Text]) -> Map<Text, u32> fails Problem {

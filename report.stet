@@ -297,7 +297,7 @@ fn Graph.paths_to(
   places: Map<u32, u32>,
   before: ProofOnly<Graph>,
 ) -> Paths {
-  proved require @has_tables_of(before) and before.is_finished_search(queue)
+  proved require @has_only_moved_fields_of(before) and before.is_finished_search(queue)
   proved require every number, place in places { queue.get(place)?.node == :plugin(number) }
   claim identical(result.graph, before)
   claim every id: PluginId { result.endings.has(id) == lists(lingering, id.key) }
@@ -326,7 +326,7 @@ fn Graph.move_path(
   end: u32,
   visits: ProofOnly<List<Visit>>,
 ) -> u32? {
-  proved require @has_tables_of(paths.graph) and paths.graph.is_finished_search(visits)
+  proved require @has_only_moved_fields_of(paths.graph) and paths.graph.is_finished_search(visits)
   proved require paths.has_moved(visits, queue) and unmoved.is_empty() and end < queue.size
   claim paths.has_moved(visits, queue) and unmoved.is_empty()
   claim paths.arrives_at(result, visits, end)
@@ -370,7 +370,7 @@ fn Visit.moved_to(self) -> u32? {
 
 fn Graph.add_step(self, edit paths: Paths, holder: Node, held: Visit, previous: u32?) -> u32 {
   spec distance = distance_after(old paths.arrivals, previous)
-  proved require @has_tables_of(paths.graph) and paths.graph.has_numbered(holder)
+  proved require @has_only_moved_fields_of(paths.graph) and paths.graph.has_numbered(holder)
   proved require paths.graph.is_step(
     distance - 1,
     holder,
@@ -439,7 +439,7 @@ fn link_between(holder: Node, held: Visit) -> Link {
 fn Graph.holder(self, node: Node) -> Holder {
   claim result.node() == node
   claim every before: Graph {
-    if @has_tables_of(before) and before.has_numbered(node) { before.has(result) }
+    if @has_only_moved_fields_of(before) and before.has_numbered(node) { before.has(result) }
   }
 
   match node {

@@ -7,7 +7,12 @@ part plugins, objects, calls, call_sites, tables, collector, report
 part soundness, holding, methods, changes, tags
 
 // These can't go in proofs/. Importers aren't given that folder, and claims on types use them.
-part lemmas/search, lemmas/tracing, lemmas/sweeping, lemmas/loading, lemmas/paths, lemmas/tables
+part lemmas/search
+part lemmas/tracing
+part lemmas/sweeping
+part lemmas/loading
+part lemmas/paths
+part lemmas/dispatching
 part lemmas/outlines, lemmas/entries
 
 import bitset { BitSet }
@@ -81,7 +86,7 @@ pub type Runtime { tag: u32, graph: Graph, dispatch: Dispatch }
   claim @graph.lists_current_versions()
   // Nothing refers to anything that was freed, and no plug-in is loaded in part.
   claim @graph.is_sound()
-  // Each type number's method table is what its present owner's manifest says.
+  // Each type number's methods are what its present owner's manifest says.
   claim @graph.matches(@dispatch)
   // Each store of ids has the runtime's tag for good, so none finds anything for an id with
   // another.

@@ -1,5 +1,5 @@
-// The method tables, and the call sites that cache lookups in them. A cache compares bare type
-// numbers, which are reused, so a table and the entries that came from it are removed together.
+// Each type's methods, and the call sites that cache their targets. A cache compares bare type
+// numbers, which are reused, so a type's methods and its cached targets are removed together.
 
 import bitset { BitSet }
 import ./slots { SlotKey, Slots }
@@ -16,24 +16,25 @@ type Entry { type_number: u32, target: Target }
 type Site { method: Text, owner: u32?, cache: [Entry?; ways] }
 
 pub type Dispatch {
-  // By type number. The table of a number that's not in use is empty.
-  tables: List<Map<Text, Target>>,
+  // The target of each method, by type number and then by name. A number that's not in use has
+  // none.
+  targets: List<Map<Text, Target>>,
   sites: Slots<Site>,
   pub readonly misses: Int,
 }
   // Whatever a site has cached is what the number's present owner would give.
   claim every key: SlotKey {
-    if @sites.get(key) is some(site) { agrees(site, @tables) }
+    if @sites.get(key) is some(site) { agrees(site, @targets) }
   }
 
 pub fn Dispatch.new(tag: u32) -> Dispatch {
-  Dispatch { tables: [], sites: Slots.new(tag), misses: 0 }
+  Dispatch { targets: [], sites: Slots.new(tag), misses: 0 }
 }
 
 // Gives a type its methods. A number that had some has to go through `unload` first.
 pub fn Dispatch.define(edit self, type_number: u32, take methods: Map<Text, Target>) {
-  require type_number >= @tables.size or @tables[type_number].is_empty()
-  claim identical(@tables[type_number], old methods) and identical(@sites, old @sites)
+  require type_number >= @targets.size or @targets[type_number].is_empty()
+  claim identical(@targets[type_number], old methods) and identical(@sites, old @sites)
   claim every number: u32 {
     every name: Text {
       @target(number, name)
@@ -41,12 +42,12 @@ pub fn Dispatch.define(edit self, type_number: u32, take methods: Map<Text, Targ
     }
   }
 
-  claim every number, table_before in old @tables {
-    number == type_number or identical(@tables[number], table_before)
+  claim every number, was in old @targets {
+    number == type_number or identical(@targets[number], was)
   }
 
-  @tables.grow_to(Int(type_number) + 1, Map())
-  @tables[type_number] = methods
+  @targets.grow_to(Int(type_number) + 1, Map())
+  @targets[type_number] = methods
 }
 
 // Returns the name of the type's first method whose target is in this plug-in.
@@ -57,7 +58,7 @@ pub fn Dispatch.method_into(self, type_number: u32, plugin: SlotKey) -> Str? {
     every name: Text { @target(type_number, name)?.plugin != plugin }
   }
 
-  for name, target in try @tables.get(type_number) {
+  for name, target in try @targets.get(type_number) {
     if target.plugin == plugin { return name }
   }
 
@@ -79,19 +80,19 @@ pub fn Dispatch.method_at(self, key: SlotKey) -> Str? { (try @sites.get(key)).me
 pub fn Dispatch.resolve(edit self, key: SlotKey, type_number: u32) -> Target? {
   claim result
     == if (old @sites).get(key) is some(site) {
-      look_up(old @tables, type_number, site.method)
+      look_up(old @targets, type_number, site.method)
     } else {
       none
     }
 
-  claim identical(@tables, old @tables) and @keeps_sites_of(old self)
+  claim identical(@targets, old @targets) and @keeps_sites_of(old self)
 
   edit site = try @sites.get(key)
   for way in site.cache {
     if way is some(entry) and entry.type_number == type_number { return entry.target }
   }
 
-  target = try (try @tables.get(type_number)).get(site.method)
+  target = try (try @targets.get(type_number)).get(site.method)
   @misses += 1
   site.remember(Entry { type_number, target })
   target
@@ -119,16 +120,16 @@ pub fn Dispatch.unload(edit self, plugins: BitSet, types: BitSet) -> Int {
   }
 
   claim @keeps_sites_of(old self)
-  claim @tables.size == old @tables.size
-  claim every number, methods in @tables {
-    if types.has(number) { methods.is_empty() } else { identical(methods, (old @tables)[number]) }
+  claim @targets.size == old @targets.size
+  claim every number, methods in @targets {
+    if types.has(number) { methods.is_empty() } else { identical(methods, (old @targets)[number]) }
   }
 
   var cleared = 0
   for number in 0..@sites.number_limit() {
     invariant every other: SlotKey {
       if @sites.get(other) is some(site) {
-        agrees(site, @tables) and (other.number >= number or has_none_of(site, types))
+        agrees(site, @targets) and (other.number >= number or has_none_of(site, types))
       }
     }
 
@@ -141,8 +142,8 @@ pub fn Dispatch.unload(edit self, plugins: BitSet, types: BitSet) -> Int {
     }
   }
 
-  for number in 0..@tables.size {
-    if types.has(number) { @tables[number] = Map() }
+  for number in 0..@targets.size {
+    if types.has(number) { @targets[number] = Map() }
   }
 
   cleared
@@ -172,7 +173,7 @@ pub fn Dispatch.cached_count(self) -> Int {
 }
 
 pub spec fn Dispatch.target(self, type_number: u32, method: Str) -> Target? {
-  look_up(@tables, type_number, method)
+  look_up(@targets, type_number, method)
 }
 
 pub spec fn Dispatch.has_tag(self, tag: u32) -> Bool { @sites.tag == tag }
@@ -191,14 +192,14 @@ pub spec fn Dispatch.keeps_sites_of(self, before: Dispatch) -> Bool {
 }
 
 // What a call would find if there were no caches.
-spec fn look_up(tables: [Map<Text, Target>], type_number: u32, method: Str) -> Target? {
-  if type_number < tables.size { tables[type_number].get(method) } else { none }
+spec fn look_up(targets: [Map<Text, Target>], type_number: u32, method: Str) -> Target? {
+  if type_number < targets.size { targets[type_number].get(method) } else { none }
 }
 
-spec fn agrees(site: Site, tables: [Map<Text, Target>]) -> Bool {
+spec fn agrees(site: Site, targets: [Map<Text, Target>]) -> Bool {
   every way in site.cache {
     if way is some(entry) {
-      look_up(tables, entry.type_number, site.method) == entry.target
+      look_up(targets, entry.type_number, site.method) == entry.target
     }
   }
 }

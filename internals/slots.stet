@@ -1,9 +1,9 @@
-// A table that reuses the numbers of removed entries, so that the numbers stay small and dense.
-// Entries are found by a key that also has a generation, so a stale key finds nothing, and the
-// table's tag, so neither does the key of a table with another.
+// A store that reuses the numbers of removed items, so that the numbers stay small and dense.
+// Items are found by a key that also has a generation, so a stale key finds nothing, and the
+// store's tag, so neither does the key of a store with another.
 
-// The collector numbers the objects and the entries of four tables with one u32. Objects get half
-// of that range, and the tables share the other half.
+// The collector counts objects, pins, calls, types and plug-ins with one u32. Objects get half of
+// that range, and the stores of the other four share the rest.
 const max_slots = 1 << 29
 
 // A slot that reaches this generation isn't used again, since starting over would revive old keys.

@@ -60,7 +60,7 @@ spec fn Trace.accounts_for_fields(self, count: Int) -> Bool {
   }
 }
 
-spec fn Graph.has_tables_of(self, before: Graph) -> Bool {
+spec fn Graph.has_only_moved_fields_of(self, before: Graph) -> Bool {
   identical(self, Graph { ..before, objects: @objects }) and @objects.has_objects_of(before.objects)
 }
 
@@ -68,7 +68,7 @@ spec fn Graph.has_tables_of(self, before: Graph) -> Bool {
 spec fn Graph.is_evacuated(self, before: Graph, trace: Trace, done: Int) -> Bool {
   require 0 <= done <= trace.queue.size
 
-  @has_tables_of(before) and every number: u32 {
+  @has_only_moved_fields_of(before) and every number: u32 {
     if any place in 0..done { trace.queue[place].node == :object(number) } {
       @objects.has_moved(before.objects, number, trace.kept_fields)
     } else {
@@ -85,7 +85,7 @@ spec fn Graph.has_evacuated(
   kept_before: [u32],
   kept: [u32],
 ) -> Bool {
-  @has_tables_of(before) and kept_before.is_prefix_of(kept) and every number: u32 {
+  @has_only_moved_fields_of(before) and kept_before.is_prefix_of(kept) and every number: u32 {
     if node == :object(number) {
       @objects.has_moved(before.objects, number, kept)
     } else {

@@ -1,8 +1,8 @@
-// Why the method tables go on matching the manifests as plug-ins come and go.
+// Why the methods that Dispatch has go on matching the manifests as plug-ins come and go.
 
 part of unload
 
-proof fn tables_still_match(before: Graph, after: Graph, dispatch: Dispatch) {
+proof fn methods_still_match(before: Graph, after: Graph, dispatch: Dispatch) {
   require before.matches(dispatch),
     after.keeps_plugins_of(before),
     after.keeps_imports_of(before),
@@ -10,31 +10,31 @@ proof fn tables_still_match(before: Graph, after: Graph, dispatch: Dispatch) {
   claim after.matches(dispatch)
 }
 
-proof fn new_table_matches(
+proof fn new_methods_match(
   before: Graph,
   after: Graph,
   was: Dispatch,
   dispatch: Dispatch,
   key: SlotKey,
   entry: Type,
-  table: Map<Text, Target>,
+  targets: Map<Text, Target>,
 ) {
   require before.matches(was),
     after.keeps_plugins_of(before),
     after.keeps_imports_of(before),
     after.has_added_type(before, key, entry)
   require every method in entry.methods {
-    table.get(method.name) is some(target) and after.is_target(entry.plugin, method, target)
+    targets.get(method.name) is some(target) and after.is_target(entry.plugin, method, target)
   }
 
-  require every name, _ in table {
+  require every name, _ in targets {
     any method in entry.methods { method.name == name }
   }
 
   require every number: u32 {
     every name: Text {
       dispatch.target(number, name)
-        == if number == key.number { table.get(name) } else { was.target(number, name) }
+        == if number == key.number { targets.get(name) } else { was.target(number, name) }
     }
   }
 
@@ -50,7 +50,7 @@ proof fn new_table_matches(
   }
 }
 
-// The tables of the types that were removed are empty, and the others are as they were.
+// The types that were removed have no methods, and the others have those that they had.
 spec fn has_cleared(
   was: Dispatch,
   dispatch: Dispatch,
@@ -69,7 +69,7 @@ spec fn has_cleared(
   }
 }
 
-proof fn tables_match_after_sweep(
+proof fn methods_match_after_sweep(
   before: Graph,
   after: Graph,
   was: Dispatch,
@@ -118,7 +118,7 @@ proof fn no_target_is_stale(runtime: Runtime) {
   }
 }
 
-proof fn tables_answer_for(graph: Graph, dispatch: Dispatch, object: ObjectId) {
+proof fn dispatch_answers_for(graph: Graph, dispatch: Dispatch, object: ObjectId) {
   require graph.matches(dispatch)
   claim if graph.objects.header(object.key) is some(header)
       and graph.types.numbered(header.type_number) is some(entry) {
