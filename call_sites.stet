@@ -27,19 +27,20 @@ pub fn Runtime.remove_call_site(edit self, site: CallSiteId) fails Problem {
 pub fn Runtime.resolve(edit self, site: CallSiteId, receiver: ObjectId) -> FunctionId
     fails Problem {
   spec name = (old @dispatch).method_at(site.key)
-  spec receiver_type = (old @graph).type_entry_of(receiver)
+  spec receiver_type = (old @graph).type_of_object(receiver)
 
   claim if @is_foreign(site.key) or @is_foreign(receiver.key) { fails }
 
   // It succeeds exactly if both ids are good, and the receiver's manifest gave it that method.
   claim succeeds
-    == (receiver_type is some(entry) and any method in entry.methods { method.name == name })
+    == (receiver_type is some(object_type)
+      and any method in object_type.methods { method.name == name })
 
   // The result is the function that the manifest names, and its plug-in is loaded.
-  claim if succeeds and receiver_type is some(entry) {
-    every method in entry.methods {
+  claim if succeeds and receiver_type is some(object_type) {
+    every method in object_type.methods {
       if method.name == name {
-        result.plugin == (method.from else entry.plugin)
+        result.plugin == (method.from else object_type.plugin)
           and @graph.plugins.get(result.plugin.key) is some(plugin)
           and result.position < plugin.functions.size
           and plugin.functions[result.position].name == method.function

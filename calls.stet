@@ -45,8 +45,8 @@ pub fn Runtime.end_call(edit self, call: CallId) fails Problem {
 pub fn Runtime.local(self, call: CallId, position: Int) -> ObjectId? fails Problem {
   claim if @is_foreign(call.key) { fails :foreign_id }
   claim succeeds == @has_local(call, position)
-  claim if succeeds and @graph.calls.get(call.key) is some(entry) {
-    @is_id_of(result, entry.locals[position])
+  claim if succeeds and @graph.calls.get(call.key) is some(running) {
+    @is_id_of(result, running.locals[position])
   }
 
   @object_in(@call(call).locals, position)
@@ -58,8 +58,8 @@ pub fn Runtime.set_local(edit self, call: CallId, position: Int, target: ObjectI
   claim @graph.calls.has_only_changed(old @graph.calls, call.key)
   claim if succeeds {
     (old @graph.calls).get(call.key) is some(was)
-      and @graph.calls.get(call.key) is some(entry)
-      and has_stored(entry.locals, was.locals, position, target)
+      and @graph.calls.get(call.key) is some(running)
+      and has_stored(running.locals, was.locals, position, target)
   }
 
   reference = @reference_to(target)

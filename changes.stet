@@ -12,8 +12,8 @@ internal spec fn Graph.keeps_ids_of(self, before: Graph) -> Bool {
     and @calls.revives_none_of(before.calls)
     and @tables.revives_none_of(before.tables)
     and (every key: SlotKey {
-      if before.types.get(key) is some(was) and @types.get(key) is some(entry) {
-        identical(entry, was)
+      if before.types.get(key) is some(was) and @types.get(key) is some(object_type) {
+        identical(object_type, was)
       }
     })
     and every key: SlotKey {

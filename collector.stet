@@ -66,8 +66,8 @@ pub fn Runtime.collect(edit self) -> Report {
   }
 
   claim every key: SlotKey {
-    if before.types.get(key) is some(entry) and @is_loaded(entry.plugin) {
-      identical(@graph.types.get(key), some(entry))
+    if before.types.get(key) is some(object_type) and @is_loaded(object_type.plugin) {
+      identical(@graph.types.get(key), some(object_type))
     } else {
       @graph.types.get(key) is none
     }
@@ -533,7 +533,7 @@ spec fn Graph.is_retired(self, key: SlotKey) -> Bool {
   @plugins.get(key) is some(plugin) and plugin.is_retired
 }
 
-// A plug-in's entry owns its code and globals, and a type is only ever removed along with it.
+// A Plugin owns its code and globals, and a type is only ever removed along with it.
 // Returns how many cached targets were cleared.
 fn Graph.unload(edit self, versions: [Version], edit dispatch: Dispatch) -> Int {
   proved require @owns_its_types()

@@ -39,7 +39,8 @@ spec fn Graph.holds(self, from: Node, link: Link, to: Node) -> Bool {
     :pin(number) => @pins.numbered(number) is some(pin) and pin.holds(link, to)
     :call(number) => @calls.numbered(number) is some(call) and call.holds(link, to)
     :object(number) => @object_holds(number, link, to)
-    :object_type(number) => @types.numbered(number) is some(entry) and entry.holds(link, to)
+    :object_type(number) =>
+      @types.numbered(number) is some(object_type) and object_type.holds(link, to)
     :plugin(number) => @plugins.numbered(number) is some(plugin) and plugin.holds(link, to)
   }
 }
@@ -66,8 +67,8 @@ spec fn Graph.object_holds(self, number: u32, link: Link, to: Node) -> Bool {
 
 spec fn Graph.is_strong(self, object: u32, position: Int) -> Bool {
   @objects.type_number(object) is some(number)
-    and @types.numbered(number) is some(entry)
-    and not is_weak(entry.weakness, position)
+    and @types.numbered(number) is some(object_type)
+    and not is_weak(object_type.weakness, position)
 }
 
 spec fn is_weak(weakness: Weakness?, position: Int) -> Bool {

@@ -6,12 +6,12 @@ part of unload
 spec fn Graph.declares(self, id: PluginId, type_spec: TypeSpec) -> Bool {
   @plugins.get(id.key) is some(plugin)
     and plugin.types.get(type_spec.name) is some(type_id)
-    and @types.get(type_id.key) is some(entry)
-    and entry.plugin == id
-    and entry.field_names == type_spec.fields
-    and entry.methods == type_spec.methods
+    and @types.get(type_id.key) is some(object_type)
+    and object_type.plugin == id
+    and object_type.field_names == type_spec.fields
+    and object_type.methods == type_spec.methods
     and every position: Size {
-      is_weak(entry.weakness, position) == type_spec.marks_as_weak(position)
+      is_weak(object_type.weakness, position) == type_spec.marks_as_weak(position)
     }
 }
 
@@ -23,7 +23,7 @@ spec fn Graph.function_at(self, id: FunctionId) -> Function? {
   if @plugins.get(id.plugin.key) is some(plugin) { plugin.functions.get(id.position) } else { none }
 }
 
-spec fn Graph.type_entry_of(self, object: ObjectId) -> Type? {
+spec fn Graph.type_of_object(self, object: ObjectId) -> Type? {
   if @objects.header(object.key) is some(header) {
     @types.numbered(header.type_number)
   } else {
@@ -34,27 +34,27 @@ spec fn Graph.type_entry_of(self, object: ObjectId) -> Type? {
 // The borrower's manifest has a method that's `from` the lender.
 spec fn Graph.borrows_from(self, borrower: PluginId, lender: PluginId) -> Bool {
   any key: SlotKey {
-    @types.get(key) is some(entry)
-      and entry.plugin == borrower
-      and any method in entry.methods { method.from == lender }
+    @types.get(key) is some(object_type)
+      and object_type.plugin == borrower
+      and any method in object_type.methods { method.from == lender }
   }
 }
 
 // Dispatch has the methods of each type's manifest, and no others.
 spec fn Graph.matches(self, dispatch: Dispatch) -> Bool {
   (every key: SlotKey {
-    if @types.get(key) is some(entry) {
-      every method in entry.methods {
+    if @types.get(key) is some(object_type) {
+      every method in object_type.methods {
         dispatch.target(key.number, method.name) is some(target)
-          and @is_target(entry.plugin, method, target)
+          and @is_target(object_type.plugin, method, target)
       }
     }
   })
     and (every number: u32 {
       every name: Text {
         if dispatch.target(number, name) is not none {
-          @types.numbered(number) is some(entry)
-            and any method in entry.methods { method.name == name }
+          @types.numbered(number) is some(object_type)
+            and any method in object_type.methods { method.name == name }
         }
       }
     })

@@ -14,7 +14,8 @@ pub fn Runtime.allocate(
 ) -> ObjectId fails Problem {
   claim if @is_foreign(type_id.key) { fails :foreign_id }
   claim if succeeds {
-    @is_allocated(result) and identical(@graph.type_entry_of(result), @graph.types.get(type_id.key))
+    @is_allocated(result)
+      and identical(@graph.type_of_object(result), @graph.types.get(type_id.key))
   }
 
   claim if succeeds {
@@ -28,7 +29,7 @@ pub fn Runtime.allocate(
     }
   }
 
-  field_count = @type_entry(type_id).field_names.size + extra_fields
+  field_count = @object_type(type_id).field_names.size + extra_fields
   key = @graph.objects.allocate(type_id.key.number, field_count, value) else fail :full
   ObjectId { key }
 }
@@ -107,8 +108,8 @@ pub fn Runtime.set_field(edit self, object: ObjectId, position: Int, target: Obj
 pub fn Runtime.global(self, plugin: PluginId, position: Int) -> ObjectId? fails Problem {
   claim if @is_foreign(plugin.key) { fails :foreign_id }
   claim succeeds == @has_global(plugin, position)
-  claim if succeeds and @graph.plugins.get(plugin.key) is some(entry) {
-    @is_id_of(result, entry.globals[position])
+  claim if succeeds and @graph.plugins.get(plugin.key) is some(owner) {
+    @is_id_of(result, owner.globals[position])
   }
 
   @object_in(@plugin(plugin).globals, position)
@@ -121,9 +122,9 @@ pub fn Runtime.set_global(edit self, plugin: PluginId, position: Int, target: Ob
   claim @graph.plugins.has_only_changed(old @graph.plugins, plugin.key)
   claim if succeeds {
     (old @graph.plugins).get(plugin.key) is some(was)
-      and @graph.plugins.get(plugin.key) is some(entry)
-      and identical(entry, Plugin { ..was, globals: entry.globals })
-      and has_stored(entry.globals, was.globals, position, target)
+      and @graph.plugins.get(plugin.key) is some(owner)
+      and identical(owner, Plugin { ..was, globals: owner.globals })
+      and has_stored(owner.globals, was.globals, position, target)
   }
 
   reference = @reference_to(target)

@@ -180,7 +180,7 @@ fn Graph.add_types(edit self, id: PluginId, take types: List<TypeSpec>, edit dis
 
     spec before = self
     spec dispatch_before = dispatch
-    entry = Type {
+    object_type = Type {
       name: type_spec.name,
       plugin: id,
       field_names: type_spec.fields,
@@ -188,8 +188,8 @@ fn Graph.add_types(edit self, id: PluginId, take types: List<TypeSpec>, edit dis
       methods: proof_only(type_spec.methods),
     }
 
-    spec added = entry
-    key = @add_type(entry)
+    spec added = object_type
+    key = @add_type(object_type)
     targets = @method_targets(id, type_spec.methods)
     spec defined = targets
     dispatch.define(key.number, targets)
@@ -205,16 +205,17 @@ fn TypeSpec.weakness(self) -> Weakness? {
   Weakness { named: @fields.map(name => names.has(name)), extra: @has_weak_extra_fields }
 }
 
-fn Graph.add_type(edit self, take entry: Type) -> SlotKey {
+fn Graph.add_type(edit self, take object_type: Type) -> SlotKey {
   proved require @is_sound() and @lists_current_versions()
-  proved require @plugins.get(entry.plugin.key) is some(plugin) and not plugin.types.has(entry.name)
+  proved require @plugins.get(object_type.plugin.key) is some(plugin)
+    and not plugin.types.has(object_type.name)
   claim @is_sound() and @lists_current_versions()
-  claim @has_added_type(old self, result, entry) and @has_only_added_to(old self)
+  claim @has_added_type(old self, result, object_type) and @has_only_added_to(old self)
 
-  (name, owner) = (entry.name, entry.plugin)
-  key = @types.insert(entry)
+  (name, owner) = (object_type.name, object_type.plugin)
+  key = @types.insert(object_type)
   @plugins.at(owner.key.number).types[name] = TypeId { key }
-  proof adding_a_type_is_sound(old self, self, key, old entry)
+  proof adding_a_type_is_sound(old self, self, key, old object_type)
   key
 }
 
@@ -373,7 +374,7 @@ pub fn Runtime.version(self, id: PluginId) -> Version fails Problem {
 
 pub fn Runtime.type_named(self, plugin: PluginId, name: Str) -> TypeId fails Problem {
   claim if @is_foreign(plugin.key) { fails :foreign_id }
-  claim succeeds == (@graph.plugins.get(plugin.key) is some(entry) and entry.types.has(name))
+  claim succeeds == (@graph.plugins.get(plugin.key) is some(owner) and owner.types.has(name))
 
   @plugin(plugin).types.get(name) else fail :unknown_name(name)
 }
@@ -400,7 +401,7 @@ pub fn Runtime.plugin_of(self, id: TypeId) -> PluginId fails Problem {
   claim if @is_foreign(id.key) { fails :foreign_id }
   claim succeeds == (@graph.types.get(id.key) is not none)
 
-  @type_entry(id).plugin
+  @object_type(id).plugin
 }
 
 // The number that objects and caches store for this type. A later type may be given the same one.
@@ -410,6 +411,6 @@ fn Runtime.plugin(self, id: PluginId) -> edit Plugin fails Problem {
   @graph.plugins.get(id.key) else fail @problem_with(id.key, :stale_plugin)
 }
 
-fn Runtime.type_entry(self, id: TypeId) -> read Type fails Problem {
+fn Runtime.object_type(self, id: TypeId) -> read Type fails Problem {
   @graph.types.get(id.key) else fail @problem_with(id.key, :stale_type)
 }

@@ -25,15 +25,15 @@ spec fn Graph.is_sound(self) -> Bool {
 // Each type and its plug-in name each other.
 spec fn Graph.owns_its_types(self) -> Bool {
   (every key: SlotKey {
-    if @types.get(key) is some(entry) {
-      @plugins.get(entry.plugin.key) is some(plugin)
-        and plugin.types.get(entry.name) == TypeId { key }
+    if @types.get(key) is some(object_type) {
+      @plugins.get(object_type.plugin.key) is some(plugin)
+        and plugin.types.get(object_type.name) == TypeId { key }
     }
   })
     and (every key: SlotKey {
       if @plugins.get(key) is some(plugin) {
         every _, id in plugin.types {
-          @types.get(id.key) is some(entry) and entry.plugin.key == key
+          @types.get(id.key) is some(object_type) and object_type.plugin.key == key
         }
       }
     })

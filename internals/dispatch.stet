@@ -10,10 +10,10 @@ const ways = 4
 // A function, by its position in its plug-in.
 pub data Target { plugin: SlotKey, position: u32 }
 
-type Entry { type_number: u32, target: Target }
+type CachedTarget { type_number: u32, target: Target }
 
-// A site in a plug-in's code has that plug-in's number as its owner. The newest entry is first.
-type Site { method: Text, owner: u32?, cache: [Entry?; ways] }
+// A site in a plug-in's code has that plug-in's number as its owner. The newest target is first.
+type Site { method: Text, owner: u32?, cache: [CachedTarget?; ways] }
 
 pub type Dispatch {
   // The target of each method, by type number and then by name. A number that's not in use has
@@ -89,27 +89,27 @@ pub fn Dispatch.resolve(edit self, key: SlotKey, type_number: u32) -> Target? {
 
   edit site = try @sites.get(key)
   for way in site.cache {
-    if way is some(entry) and entry.type_number == type_number { return entry.target }
+    if way is some(cached) and cached.type_number == type_number { return cached.target }
   }
 
   target = try (try @targets.get(type_number)).get(site.method)
   @misses += 1
-  site.remember(Entry { type_number, target })
+  site.remember(CachedTarget { type_number, target })
   target
 }
 
-// Moves the newer entries back into the first gap, or over the oldest entry if there's no gap.
-fn Site.remember(edit self, entry: Entry) {
+// Moves the newer targets back into the first gap, or over the oldest one if there's no gap.
+fn Site.remember(edit self, cached: CachedTarget) {
   gap = @cache.find_where(way => way is none) else ways - 1
   for at in reverse 0..gap { @cache[at + 1] = @cache[at] }
-  @cache[0] = entry
+  @cache[0] = cached
 }
 
 // Removes these plug-ins' sites and these types' methods, and returns how many cached targets that
 // cleared from the sites that are left.
 //
-// Entries are cleared by their type, and not by their target. A type can borrow a method from an
-// import that outlives it, and that entry would otherwise match the number's next owner. The
+// Targets are cleared by their type, and not by where they point. A type can borrow a method from
+// an import that outlives it, and that target would otherwise match the number's next owner. The
 // reverse can't happen, since a type's plug-in holds that import, which can't be removed.
 pub fn Dispatch.unload(edit self, plugins: BitSet, types: BitSet) -> Int {
   claim every number: u32 {
@@ -155,7 +155,7 @@ fn Site.forget(edit self, types: BitSet) -> Int {
 
   var cleared = 0
   for edit way in @cache {
-    if way is some(entry) and types.has(entry.type_number) {
+    if way is some(cached) and types.has(cached.type_number) {
       way = none
       cleared += 1
     }
@@ -198,15 +198,15 @@ spec fn look_up(targets: [Map<Text, Target>], type_number: u32, method: Str) -> 
 
 spec fn agrees(site: Site, targets: [Map<Text, Target>]) -> Bool {
   every way in site.cache {
-    if way is some(entry) {
-      look_up(targets, entry.type_number, site.method) == entry.target
+    if way is some(cached) {
+      look_up(targets, cached.type_number, site.method) == cached.target
     }
   }
 }
 
 spec fn has_none_of(site: Site, types: BitSet) -> Bool {
   every way in site.cache {
-    if way is some(entry) { not types.has(entry.type_number) }
+    if way is some(cached) { not types.has(cached.type_number) }
   }
 }
 
@@ -216,5 +216,6 @@ pub spec fn Dispatch.has_cached(self, key: SlotKey, type_number: u32, target: Ta
     @method_at(key) is some(method) and @target(type_number, method) == target
   }
 
-  @sites.get(key) is some(site) and any way in site.cache { way == Entry { type_number, target } }
+  @sites.get(key) is some(site)
+    and any way in site.cache { way == CachedTarget { type_number, target } }
 }

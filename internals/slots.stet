@@ -11,7 +11,7 @@ const worn_out = u32.max_value()
 
 pub data SlotKey { tag: u32, number: u32, generation: u32 }
 
-type Slot<T: Owned> { generation: u32, entry: T? }
+type Slot<T: Owned> { generation: u32, item: T? }
 
 pub type Slots<T: Owned> {
   pub readonly tag: u32,
@@ -19,8 +19,8 @@ pub type Slots<T: Owned> {
   vacant: List<u32>,
   pub readonly size: Size,
 }
-  // A new entry can't land on top of another.
-  claim every number in @vacant { number < @slots.size and @slots[number].entry is none }
+  // A new item can't land on top of another.
+  claim every number in @vacant { number < @slots.size and @slots[number].item is none }
   claim every later in 0..@vacant.size {
     every earlier in 0..later { @vacant[earlier] != @vacant[later] }
   }
@@ -31,37 +31,37 @@ pub fn Slots.new(tag: u32) -> Slots<T> {
   Slots { tag, slots: [], vacant: [], size: 0 }
 }
 
-// Every entry's number is below this.
+// Every item's number is below this.
 pub fn Slots.number_limit(self) -> Size { @slots.size }
 
 pub fn Slots.has_room(self, count: Size) -> Bool { count <= @vacant.size + max_slots - @slots.size }
 
-pub fn Slots.insert(edit self, take entry: T) -> SlotKey {
+pub fn Slots.insert(edit self, take item: T) -> SlotKey {
   require @has_room(1)
-  claim (old self).get(result) is none and identical(@get(result), some(old entry))
+  claim (old self).get(result) is none and identical(@get(result), some(old item))
   claim every key: SlotKey { key == result or identical(@get(key), (old self).get(key)) }
   claim every key: SlotKey {
     if (old self).is_stale(key) { @is_stale(key) }
   }
 
   number = @vacant.pop() else {
-    @slots.push(Slot { generation: 0, entry: none })
+    @slots.push(Slot { generation: 0, item: none })
     u32(@slots.size - 1)
   }
 
-  @slots[number].entry = entry
+  @slots[number].item = item
   @size += 1
   @key_at(number)
 }
 
 pub fn Slots.get(self, key: SlotKey) -> edit T? {
   edit slot = try @slots.get(key.number)
-  if key.tag == @tag and slot.generation == key.generation { try slot.entry } else { none }
+  if key.tag == @tag and slot.generation == key.generation { try slot.item } else { none }
 }
 
-// Returns the entry that has this number now. The caller has to know that there is one.
+// Returns the item that has this number now. The caller has to know that there is one.
 pub fn Slots.at(self, number: u32) -> edit T {
-  @slots[number].entry else panic("a stored number outlived its entry")
+  @slots[number].item else panic("a stored number outlived its item")
 }
 
 pub fn Slots.key_at(self, number: u32) -> SlotKey {
@@ -86,44 +86,44 @@ pub fn Slots.remove(edit self, key: SlotKey) -> T? {
 
   edit slot = try @slots.get(key.number)
   if key.tag != @tag or slot.generation != key.generation { return none }
-  entry = try slot.entry.take()
+  item = try slot.item.take()
   slot.generation += 1
   if slot.generation != worn_out { @vacant.push(key.number) }
   @size -= 1
-  entry
+  item
 }
 
-// Visits the entries in the order of their numbers.
+// Visits the items in the order of their numbers.
 pub fn Slots.each(self, visit: fn(SlotKey, T)) {
   for number, slot in @slots {
-    if slot.entry is some(entry) {
-      visit(SlotKey { tag: @tag, number: u32(number), generation: slot.generation }, entry)
+    if slot.item is some(item) {
+      visit(SlotKey { tag: @tag, number: u32(number), generation: slot.generation }, item)
     }
   }
 }
 
-// Whether the key's entry has been removed. No change makes a stale key fresh again.
+// Whether the key's item has been removed. No change makes a stale key fresh again.
 pub spec fn Slots.is_stale(self, key: SlotKey) -> Bool {
   claim if result { @get(key) is none }
 
   key.number < @slots.size and key.generation < @slots[key.number].generation
 }
 
-// The entry that has this number now, whatever its generation.
+// The item that has this number now, whatever its generation.
 pub spec fn Slots.numbered(self, number: u32) -> T? {
-  if number < @slots.size { @slots[number].entry } else { none }
+  if number < @slots.size { @slots[number].item } else { none }
 }
 
 pub spec fn Slots.has_number(self, number: u32) -> Bool { @numbered(number) is not none }
 
-// The key of the entry that has this number now.
+// The key of the item that has this number now.
 pub spec fn Slots.key_for(self, number: u32) -> SlotKey {
   claim result.number == number and identical(@get(result), @numbered(number))
 
   SlotKey { tag: @tag, number, generation: @slots.get(number)?.generation else 0 }
 }
 
-// A key that was stale still is, and so is that of any entry that has gone since.
+// A key that was stale still is, and so is that of any item that has gone since.
 pub spec fn Slots.revives_none_of(self, before: Slots<T>) -> Bool {
   every key: SlotKey {
     if before.is_stale(key) or (before.get(key) is not none and @get(key) is none) {

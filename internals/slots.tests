@@ -30,11 +30,11 @@ test "it acts like a map whose keys are never reused" (changes: List<Change>) {
   var slots = Slots<u8>.new(0), model = Map<SlotKey, u8>(), keys = List<SlotKey>()
   for change in changes {
     match change {
-      :insert(entry) => {
-        key = slots.insert(entry)
+      :insert(item) => {
+        key = slots.insert(item)
         expect not keys.has(key)
         keys.push(key)
-        model[key] = entry
+        model[key] = item
       }
       :remove(pick) => if not keys.is_empty() {
         key = keys[Int(pick) % keys.size]
@@ -44,7 +44,7 @@ test "it acts like a map whose keys are never reused" (changes: List<Change>) {
   }
 
   var visited = Map<SlotKey, u8>()
-  slots.each((key, entry) => { visited[key] = entry })
+  slots.each((key, item) => { visited[key] = item })
   expect visited == model and slots.size == model.size
   expect keys.all(key => slots.get(key) == model.get(key))
 }

@@ -16,19 +16,19 @@ proof fn new_methods_match(
   was: Dispatch,
   dispatch: Dispatch,
   key: SlotKey,
-  entry: Type,
+  object_type: Type,
   targets: Map<Text, Target>,
 ) {
   require before.matches(was),
     after.keeps_plugins_of(before),
     after.keeps_imports_of(before),
-    after.has_added_type(before, key, entry)
-  require every method in entry.methods {
-    targets.get(method.name) is some(target) and after.is_target(entry.plugin, method, target)
+    after.has_added_type(before, key, object_type)
+  require every method in object_type.methods {
+    targets.get(method.name) is some(target) and after.is_target(object_type.plugin, method, target)
   }
 
   require every name, _ in targets {
-    any method in entry.methods { method.name == name }
+    any method in object_type.methods { method.name == name }
   }
 
   require every number: u32 {
@@ -82,7 +82,9 @@ proof fn methods_match_after_sweep(
   claim after.matches(dispatch)
 
   prove every key: SlotKey {
-    if after.types.get(key) is some(entry) { identical(before.types.get(key), some(entry)) }
+    if after.types.get(key) is some(object_type) {
+      identical(before.types.get(key), some(object_type))
+    }
   }
 
   prove every number: u32 {
@@ -95,10 +97,10 @@ proof fn methods_match_after_sweep(
 
   // A borrowed function stays for as long as its borrower, which imports it.
   prove every key: SlotKey {
-    if after.types.get(key) is some(entry) {
-      every method in entry.methods {
+    if after.types.get(key) is some(object_type) {
+      every method in object_type.methods {
         dispatch.target(key.number, method.name) is some(target)
-          and after.is_target(entry.plugin, method, target)
+          and after.is_target(object_type.plugin, method, target)
       }
     }
   }
@@ -121,10 +123,10 @@ proof fn no_target_is_stale(runtime: Runtime) {
 proof fn dispatch_answers_for(graph: Graph, dispatch: Dispatch, object: ObjectId) {
   require graph.matches(dispatch)
   claim if graph.objects.header(object.key) is some(header)
-      and graph.types.numbered(header.type_number) is some(entry) {
-    every method in entry.methods {
+      and graph.types.numbered(header.type_number) is some(object_type) {
+    every method in object_type.methods {
       dispatch.target(header.type_number, method.name) is some(target)
-        and graph.is_target(entry.plugin, method, target)
+        and graph.is_target(object_type.plugin, method, target)
     }
   }
 

@@ -3,11 +3,11 @@
 part of unload
 
 // The type has been added under this key and listed in its plug-in, and nothing else has changed.
-spec fn Graph.has_added_type(self, before: Graph, key: SlotKey, entry: Type) -> Bool {
+spec fn Graph.has_added_type(self, before: Graph, key: SlotKey, object_type: Type) -> Bool {
   identical(self, Graph { ..before, plugins: @plugins, types: @types })
     and before.types.get(key) is none
     and not before.types.has_number(key.number)
-    and identical(@types.get(key), some(entry))
+    and identical(@types.get(key), some(object_type))
     and (every other: SlotKey {
       other == key or identical(@types.get(other), before.types.get(other))
     })
@@ -15,22 +15,23 @@ spec fn Graph.has_added_type(self, before: Graph, key: SlotKey, entry: Type) -> 
       if before.types.has_number(number) { @types.has_number(number) }
     })
     and (every other: SlotKey {
-      other == entry.plugin.key or identical(@plugins.get(other), before.plugins.get(other))
+      other == object_type.plugin.key or identical(@plugins.get(other), before.plugins.get(other))
     })
-    and before.plugins.get(entry.plugin.key) is some(was)
-    and @plugins.get(entry.plugin.key) is some(plugin)
+    and before.plugins.get(object_type.plugin.key) is some(was)
+    and @plugins.get(object_type.plugin.key) is some(plugin)
     and identical(plugin, Plugin { ..was, types: plugin.types })
     and every name: Text {
       plugin.types.get(name)
-        == if name == entry.name { some(TypeId { key }) } else { was.types.get(name) }
+        == if name == object_type.name { some(TypeId { key }) } else { was.types.get(name) }
     }
 }
 
-proof fn adding_a_type_is_sound(before: Graph, after: Graph, key: SlotKey, entry: Type) {
+proof fn adding_a_type_is_sound(before: Graph, after: Graph, key: SlotKey, object_type: Type) {
   require before.is_sound(),
     before.lists_current_versions(),
-    after.has_added_type(before, key, entry)
-  require before.plugins.get(entry.plugin.key) is some(plugin) and not plugin.types.has(entry.name)
+    after.has_added_type(before, key, object_type)
+  require before.plugins.get(object_type.plugin.key) is some(plugin)
+    and not plugin.types.has(object_type.name)
   claim after.is_sound() and after.lists_current_versions()
 
   prove after.owns_its_types()
@@ -64,7 +65,9 @@ spec fn Graph.has_only_added_to(self, before: Graph) -> Bool {
     and @plugins.revives_none_of(before.plugins)
     and @types.revives_none_of(before.types)
     and every key: SlotKey {
-      if before.types.get(key) is some(entry) { identical(@types.get(key), some(entry)) }
+      if before.types.get(key) is some(object_type) {
+        identical(@types.get(key), some(object_type))
+      }
     }
 }
 

@@ -13,8 +13,9 @@ spec fn Graph.has_unloaded_from(self, before: Graph, versions: [Version]) -> Boo
     identical(@plugins.get(key), if lists(versions, key) { none } else { before.plugins.get(key) })
   })
     and (every key: SlotKey {
-      if before.types.get(key) is some(entry) and not lists(versions, entry.plugin.key) {
-        identical(@types.get(key), some(entry))
+      if before.types.get(key) is some(object_type)
+          and not lists(versions, object_type.plugin.key) {
+        identical(@types.get(key), some(object_type))
       } else {
         @types.get(key) is none
       }
@@ -94,9 +95,9 @@ spec fn Graph.has_only_plugins_in(self, before: Graph, queue: [Visit]) -> Bool {
     )
   })
     and (every key: SlotKey {
-      if before.types.get(key) is some(entry)
-          and has_node(queue, :plugin(entry.plugin.key.number)) {
-        identical(@types.get(key), some(entry))
+      if before.types.get(key) is some(object_type)
+          and has_node(queue, :plugin(object_type.plugin.key.number)) {
+        identical(@types.get(key), some(object_type))
       } else {
         @types.get(key) is none
       }
@@ -311,14 +312,14 @@ proof fn object_can_still_be_read(before: Graph, after: Graph, queue: [Visit], n
   node: Node = :object(number)
   prove has_node(queue, node) and after.objects.has_swept_object(before.objects, number)
   if before.objects.type_number(number) is some(type_number)
-      and before.types.numbered(type_number) is some(entry) {
+      and before.types.numbered(type_number) is some(object_type) {
     search_is_closed(before, queue, node, :instance_of, :object_type(type_number))
     search_is_closed(
       before,
       queue,
       :object_type(type_number),
       :defined_by,
-      :plugin(entry.plugin.key.number),
+      :plugin(object_type.plugin.key.number),
     )
     prove after.types.get(before.types.key_for(type_number)) is not none
   }

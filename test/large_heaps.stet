@@ -117,22 +117,22 @@ fn history(count: Int) {
   )
 }
 
-// One list of the archive's own entries leads to a page of each version. So the paths are long, and
+// One list of the archive's own cells leads to a page of each version. So the paths are long, and
 // their explanations are short.
 fn archive(count: Int) {
   var runtime = Runtime.new(), head: ObjectId? = none
-  entry_type = runtime.type_named(runtime.load(layout(0, "archive")), "Page")
+  cell_type = runtime.type_named(runtime.load(layout(0, "archive")), "Page")
   for version in 0..versions {
     page = runtime.allocate(reload(edit runtime, version))
     for n in 0..count / versions {
-      entry = runtime.allocate(entry_type)
-      runtime.set_field(entry, 0, head)
-      if n == 0 { runtime.set_field(entry, 1, page) }
-      head = entry
+      cell = runtime.allocate(cell_type)
+      runtime.set_field(cell, 0, head)
+      if n == 0 { runtime.set_field(cell, 1, page) }
+      head = cell
     }
   }
 
-  _ = runtime.pin("archive", head else panic("there are entries"))
+  _ = runtime.pin("archive", head else panic("there are cells"))
   start = Clock.monotonic()
   report = runtime.collect()
   collected = Clock.monotonic()

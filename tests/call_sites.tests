@@ -16,7 +16,7 @@ test "a site runs each version's own code, and looks it up only once" {
   expect runtime.cache_misses() == 4
 }
 
-test "a full cache gives up its oldest entry" {
+test "a full cache gives up its oldest target" {
   var runtime = Runtime.new()
   site = runtime.add_call_site("render")
   versions = List.filled_by(5, n => runtime.load(layout("v{n}")))

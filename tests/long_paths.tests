@@ -5,7 +5,7 @@ import unload { Manifest, ObjectId, PluginId, Report, Runtime, TypeSpec }
 import ./helpers { last_page, layout, new_page }
 import ./model as plain
 
-type Cell = node | entry
+type Cell = node | job
 
 // Returns the report on a server whose queue is a list of these cells, and the retired version
 // whose page the last of them holds.
@@ -16,12 +16,12 @@ fn queue_of(cells: [Cell]) -> (Report, PluginId) {
     version: "v1",
     types: [
       TypeSpec { name: "Node", fields: ["next"] },
-      TypeSpec { name: "Entry", fields: ["rest"] },
+      TypeSpec { name: "Job", fields: ["rest"] },
     ],
     globals: ["queue"],
   })
 
-  types = ["Node", "Entry"].map(name => runtime.type_named(server, name))
+  types = ["Node", "Job"].map(name => runtime.type_named(server, name))
   v1 = runtime.load(layout("v1"))
   var head = new_page(edit runtime, v1)
   for cell in reverse cells {
@@ -46,7 +46,7 @@ const opening = """
   """
 
 const node = "  an object of type Node from server v1, whose field next holds\n"
-const entry = "  an object of type Entry from server v1, whose field rest holds\n"
+const job = "  an object of type Job from server v1, whose field rest holds\n"
 
 const closing =
   "  an object of type Page, which keeps\n  the type Page, which belongs to\n  layout v1"
@@ -54,13 +54,13 @@ const closing =
 test "a path of 41 lines is explained in full" {
   (report, v1) = queue_of(alternating(38))
   expect report.holding_path(v1)?.size == 41
-  expect report.explain(v1) == opening + (node + entry).repeat(19) + closing
+  expect report.explain(v1) == opening + (node + job).repeat(19) + closing
 }
 
 test "a path of 42 lines has its middle two left out" {
   (report, v1) = queue_of(alternating(39))
-  first = opening + (node + entry).repeat(9) + node
-  last = (entry + node).repeat(9) + closing
+  first = opening + (node + job).repeat(9) + node
+  last = (job + node).repeat(9) + closing
   expect report.explain(v1) == "{first}  (2 steps left out)\n{last}"
 }
 
@@ -69,16 +69,16 @@ test "a queue of 100,000 objects is explained by its two ends, and its path is w
   expect report.holding_path(v1)?.size == 100_003
   words = report.explain(v1) else panic("v1 lingers")
   expect words.lines().size == 43
-  first = opening + (node + entry).repeat(9) + node
-  last = (node + entry).repeat(9) + closing
+  first = opening + (node + job).repeat(9) + node
+  last = (node + job).repeat(9) + closing
   expect words == "{first}  (99,963 steps left out)\n{last}"
 }
 
 test "what's left out is counted in steps, and not in lines" {
   (report, v1) = queue_of(
     List.filled(1000, Cell.node)
-      + alternating(60, :entry)
-      + List.filled(500, Cell.entry)
+      + alternating(60, :job)
+      + List.filled(500, Cell.job)
       + alternating(60)
   )
 

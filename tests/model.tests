@@ -42,8 +42,8 @@ pub fn Model.function_named(self, plugin: PluginId, name: Str) -> FunctionId {
 
 // The methods that would be left without their code if the lender went and the borrower stayed.
 pub fn Model.borrowed_methods(self, borrower: PluginId, lender: PluginId) -> List<Text> {
-  types = @types.values().filter(entry => entry.plugin == borrower)
-  methods = types.flat_map(entry => entry.declared.methods)
+  types = @types.values().filter(object_type => object_type.plugin == borrower)
+  methods = types.flat_map(object_type => object_type.declared.methods)
   methods.filter(method => method.from == lender).map(method => method.name)
 }
 
@@ -59,8 +59,12 @@ pub fn Model.references(self) -> List<Reference> {
     all.push(Reference { from: :pin(id), link: :pinned, to: :object(object) })
   }
 
-  for id, entry in @types {
-    all.push(Reference { from: :object_type(id), link: :defined_by, to: :plugin(entry.plugin) })
+  for id, object_type in @types {
+    all.push(Reference {
+      from: :object_type(id),
+      link: :defined_by,
+      to: :plugin(object_type.plugin),
+    })
   }
 
   for id, call in @calls {
@@ -156,7 +160,7 @@ pub fn Model.collect(edit self) -> Cleared {
   }
 
   @plugins.retain((id, _) => reached.has(:plugin(id)))
-  @types.retain((_, entry) => reached.has(:plugin(entry.plugin)))
+  @types.retain((_, object_type) => reached.has(:plugin(object_type.plugin)))
   @sites.retain((_, site) => stays(site.inside, reached))
   @tables.retain((_, table) => stays(table.inside, reached))
   for _, edit table in @tables {

@@ -121,7 +121,7 @@ fn Pair.check_contents(self) {
     for position, target in plugin.globals { expect @runtime.global(id, position) == target }
   }
 
-  for id, entry in @model.types { expect @runtime.plugin_of(id) == entry.plugin }
+  for id, object_type in @model.types { expect @runtime.plugin_of(id) == object_type.plugin }
   for id, call in @model.calls {
     for position, target in call.locals { expect @runtime.local(id, position) == target }
   }

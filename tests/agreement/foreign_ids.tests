@@ -29,7 +29,7 @@ fn Pair.check_refusals(edit self, other: Model) {
   (call, site) = (newest(@model.calls), newest(@model.sites))
   own_table = newest(@model.tables)
   function = newest(@model.plugins[plugin].functions)
-  for id, entry in other.plugins {
+  for id, foreign in other.plugins {
     expect not @model.plugins.has(id) and not @runtime.is_loaded(id)
     expect @runtime.version(id) fails :foreign_id
     expect @runtime.retire(id) fails :foreign_id
@@ -48,7 +48,7 @@ fn Pair.check_refusals(edit self, other: Model) {
     types: List<TypeSpec> = [TypeSpec { name: "Page", methods }]
     expect @runtime.load(Manifest { ..layout("next"), imports: [plugin], types }) fails :foreign_id
 
-    for function_id, _ in entry.functions {
+    for function_id, _ in foreign.functions {
       expect function_id != function
       expect @runtime.function(function_id) fails :foreign_id
       expect @runtime.begin_call(function_id, object) fails :foreign_id
