@@ -3,7 +3,9 @@
 
 pub module
 
-part plugins, objects, calls, call_sites, tables, collector, report
+part plugins, objects, calls, call_sites, tables
+part collector, collector/pass, collector/waiting, collector/sweep
+part report
 part soundness, holding, methods, changes, tags
 
 // These can't go in proofs/. Importers aren't given that folder, and claims on types use them.
