@@ -8,64 +8,13 @@ part of unload
 pub fn Runtime.collect(edit self) -> Report {
   spec before = old @graph
 
-  // A plug-in stays exactly if it can be reached, and the report says which retired ones did.
-  claim every id: PluginId {
-    @is_loaded(id) == ((old self).is_loaded(id) and before.is_reachable(:plugin(id.key.number)))
-  }
-
-  claim every id: PluginId {
-    lists(result.unloaded, id.key) == ((old self).is_loaded(id) and not @is_loaded(id))
-      and lists(result.lingering, id.key) == @graph.is_retired(id.key)
-  }
-
-  // A plug-in that stays keeps all of its code, globals and types, and one that goes leaves no
-  // type.
-  claim every id: PluginId {
-    if @is_loaded(id) {
-      identical(@graph.plugins.get(id.key), before.plugins.get(id.key))
-    }
-  }
-
-  claim every key: SlotKey {
-    if before.types.get(key) is some(object_type) and @is_loaded(object_type.plugin) {
-      identical(@graph.types.get(key), some(object_type))
-    } else {
-      @graph.types.get(key) is none
-    }
-  }
-
-  // An object stays exactly if it can be reached, and keeps its type, its value and its fields,
-  // apart from emptying those that referred to what has gone.
-  claim every id: ObjectId {
-    @is_allocated(id)
-      == ((old self).is_allocated(id) and before.is_reachable(:object(id.key.number)))
-  }
-
-  claim every id: ObjectId {
-    if @is_allocated(id) {
-      @graph.objects.has_swept_object(before.objects, id.key.number)
-    }
-  }
-
-  // No strong field is emptied.
-  claim every id: ObjectId {
-    if @is_allocated(id) { @graph.keeps_strong_fields_of(before, id.key.number) }
-  }
-
-  // A table stays unless its plug-in goes, with just the entries whose keys stay.
-  claim every key: SlotKey {
-    if before.tables.get(key) is some(was) and @can_be_inside(was.inside) {
-      @graph.tables.get(key) is some(table)
-        and identical(table, Table { ..was, entries: table.entries })
-        and every number: u32 {
-          table.entries.get(number)
-            == if @graph.objects.is_live(number) { was.entries.get(number) } else { none }
-        }
-    } else {
-      @graph.tables.get(key) is none
-    }
-  }
-
+  // What can be reached stays, and all else goes. collector/promises.stet spells these out.
+  claim @keeps_just_reachable_plugins(old self)
+  claim @keeps_whole_plugins(old self)
+  claim @keeps_just_reachable_objects(old self)
+  claim @keeps_whole_objects(old self)
+  claim @keeps_just_live_entries(old self)
+  claim result.lists_retired_versions(old self, self)
   claim identical(@graph.pins, before.pins) and identical(@graph.calls, before.calls)
 
   // Each version that lingers has a holding path that's real, and as short as any.
@@ -88,29 +37,40 @@ pub fn Runtime.collect(edit self) -> Report {
   claim never uses ObjectStore.evacuate except [Graph.trace_from_roots]
   claim never uses ObjectStore.fields_of except [ObjectStore.evacuate]
 
+  // Find all that can be reached.
   var trace = @graph.roots()
   @graph.trace_from_roots(edit trace)
+  spec finished = trace
   spec queue = trace.queue
   proof search_finds_the_reachable(before, queue)
   proof reached_objects_are_live(before, queue)
 
-  (lingering, unloaded) = @graph.retired_versions(trace)
-  spec finished = trace
+  // Empty the weak fields that refer to anything else.
   emptied_fields = empty_weak_fields(edit trace.kept_fields, trace.weak_places, trace.objects)
   spec kept_fields = trace.kept_fields
+
+  // Read the holding paths from the queue.
+  (lingering, unloaded) = @graph.retired_versions(trace)
   paths = @graph.paths_to(lingering, take trace.queue, trace.plugins, proof_only(before))
+
+  // Free the objects that weren't reached.
   objects_before = @graph.objects.size
   spec moved = @graph
   @graph.objects.keep_only(trace.objects, take trace.kept_fields)
   proof objects_are_swept(before, moved, @graph, finished, kept_fields)
+
+  // Sweep the tables, and unload the plug-ins that weren't reached.
   removed_entries = sweep_tables(edit @graph.tables, trace.plugins, trace.objects)
   cleared_targets = @graph.unload(unloaded, edit @dispatch)
   proof plugins_are_swept(before, @graph, finished, unloaded)
   proof tables_are_swept(before, @graph, finished)
+
+  // Nothing that's left dangles, and each method still runs the right code.
   proof sweep_is_sound(before, @graph, queue)
   proof strong_fields_are_kept(before, @graph, queue)
   proof methods_match_after_sweep(before, @graph, old @dispatch, @dispatch, queue)
   proof no_target_is_stale(self)
+
   Report {
     unloaded,
     lingering,

@@ -4,7 +4,7 @@
 pub module
 
 part plugins, objects, calls, call_sites, tables
-part collector, collector/pass, collector/waiting, collector/sweep
+part collector, collector/pass, collector/waiting, collector/sweep, collector/promises
 part report
 part soundness, holding, methods, changes, tags
 
