@@ -3,8 +3,8 @@
 part of unload
 
 type Call { function: FunctionId, receiver: u32, locals: List<u32> }
-  // No local has the position that stands for the receiver.
-  claim @locals.size <= receiver_position
+  // The collector notes a local's position in a u32.
+  claim @locals.size <= u32.max_value()
 
 // Records that a function is running, until `end_call`. Calls may end in any order, as those of
 // different requests do.

@@ -354,7 +354,7 @@ fn Graph.move_path(
     proof visit_is_a_step(paths.graph, visits, place)
     step = @add_step(edit paths, queue[visit.holder].node, visit, last_step)
     prove paths.arrives_at(step, visits, place)
-    queue[place] = Visit { node: visit.node, holder: place, position: step + 1 }
+    queue[place] = Visit { node: visit.node, holder: place, via: :step(step) }
     last_step = step
     spec reached = place
   }
@@ -363,9 +363,9 @@ fn Graph.move_path(
 }
 
 // A visit that has become a step is made its own holder, so that later walks stop there as they do
-// at a root. Its position is then one more than the step's number, where a root's is 0.
+// at a root. Returns that step, or none for a root.
 fn Visit.moved_to(self) -> u32? {
-  if @position == 0 { none } else { @position - 1 }
+  if @via is :step(number) { number } else { none }
 }
 
 fn Graph.add_step(self, edit paths: Paths, holder: Node, held: Visit, previous: u32?) -> u32 {
@@ -416,23 +416,28 @@ fn Paths.progress_after(self, previous: u32?, text: u32) -> Progress {
 }
 
 fn Graph.link_to(self, holder: Node, held: Visit) -> Link {
-  if held.is_entry {
-    :entry(TableId { key: @tables.key_at(held.position) })
+  if held.via is :entry(table) {
+    :entry(TableId { key: @tables.key_at(table) })
   } else {
     link_between(holder, held)
   }
 }
 
 fn link_between(holder: Node, held: Visit) -> Link {
-  holds_object = held.node is :object(_)
   match holder {
     :pin(_) => :pinned
-    :call(_) if not holds_object => :running
-    :call(_) if held.position == receiver_position => :receiver
-    :call(_) => :local(held.position)
-    :object(_) => if holds_object { :field(held.position) } else { :instance_of }
+    :call(_) => link_from_call(held.via)
+    :object(_) => if held.via is :position(position) { :field(position) } else { :instance_of }
     :object_type(_) => :defined_by
-    :plugin(_) => if holds_object { :global(held.position) } else { :imports }
+    :plugin(_) => if held.via is :position(position) { :global(position) } else { :imports }
+  }
+}
+
+fn link_from_call(via: Via) -> Link {
+  match via {
+    :position(position) => :local(position)
+    :receiver => :receiver
+    else => :running
   }
 }
 

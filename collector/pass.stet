@@ -8,12 +8,15 @@ part of unload
 type Node = pin(u32) | call(u32) | object(u32) | object_type(u32) | plugin(u32)
 
 // `holder` is the place in the queue of what first led here, and a root is its own holder.
-// `position` says which of the holder's fields, globals or locals it was. For an entry it's the
-// table's number, and otherwise it's 0.
-type Visit { node: Node, holder: u32, position: u32, is_entry: Bool = false }
+type Visit { node: Node, holder: u32, via: Via = :direct }
 
-// Stands for a call's receiver among the positions of its locals.
-const receiver_position = u32.max_value()
+// Which of its holder's references led to a visit.
+type Via =
+  | direct         // the two nodes are enough to tell, or it's a root
+  | position(u32)  // the field, the global or the local at this position
+  | receiver       // a call's receiver
+  | entry(u32)     // an entry in the table with this number
+  | step(u32)      // the report's step with this number, which only `move_path` sets
 
 // The queue says which objects come next, so their memory is fetched this many visits early.
 const lookahead = 12
@@ -138,7 +141,7 @@ inline fn Graph.visit(edit self, edit trace: Trace, at: u32) {
     }
     :object_type(number) => trace.reach_plugin(@types.at(number).plugin, at)
     :plugin(number) => trace.reach_from_plugin(@plugins.at(number), at)
-    :pin(number) => trace.reach_object(@pins.at(number).object, at, 0)
+    :pin(number) => trace.reach_object(@pins.at(number).object, at, :direct)
     :call(number) => trace.reach_from_call(@calls.at(number), at)
   }
 }
@@ -148,7 +151,8 @@ inline fn Trace.reach_from_object(edit self, header: Header, holder: u32) {
   claim has_grown(old @queue, @queue, holder) and @kept_fields == old @kept_fields
   claim has_node(@queue, :object_type(header.type_number)) and has_all(@queue, fields)
   claim every place in old @queue.size..@queue.size {
-    @queue[place].node == :object_type(header.type_number) or is_from(fields, @queue[place])
+    @queue[place] == Visit { node: :object_type(header.type_number), holder }
+      or is_from(fields, @queue[place])
   }
 
   claim has_no_entry(@queue, old @queue.size)
@@ -159,7 +163,7 @@ inline fn Trace.reach_from_object(edit self, header: Header, holder: u32) {
   for position in 0..header.field_count {
     invariant has_all(@queue, fields[..position])
 
-    @reach_object(@kept_fields[header.first_field + position], holder, position)
+    @reach_object(@kept_fields[header.first_field + position], holder, :position(position))
   }
 }
 
@@ -170,8 +174,8 @@ fn Trace.reach_from_weak_object(edit self, header: Header, weakness: Weakness, h
   claim has_node(@queue, :object_type(header.type_number)) and has_no_entry(@queue, old @queue.size)
   claim has_all_strong(@queue, fields, weakness)
   claim every place in old @queue.size..@queue.size {
-    @queue[place].node == :object_type(header.type_number)
-      or (is_from(fields, @queue[place]) and not is_weak(weakness, @queue[place].position))
+    @queue[place] == Visit { node: :object_type(header.type_number), holder }
+      or is_from_strong(fields, weakness, @queue[place])
   }
 
   claim if (old self).accounts_for_fields(header.first_field) {
@@ -186,7 +190,7 @@ fn Trace.reach_from_weak_object(edit self, header: Header, weakness: Weakness, h
 
     place = header.first_field + position
     if not weakness.has(position) {
-      @reach_object(@kept_fields[place], holder, position)
+      @reach_object(@kept_fields[place], holder, :position(position))
     } else if @kept_fields[place] != no_object {
       @weak_places.push(place)
     }
@@ -198,7 +202,8 @@ fn Trace.reach_from_plugin(edit self, plugin: Plugin, holder: u32) {
   claim has_no_entry(@queue, old @queue.size)
   claim every imported in plugin.imports { has_node(@queue, :plugin(imported.key.number)) }
   claim every place in old @queue.size..@queue.size {
-    is_from(plugin.globals, @queue[place]) or plugin.holds(:imports, @queue[place].node)
+    is_from(plugin.globals, @queue[place])
+      or (@queue[place].via is :direct and plugin.holds(:imports, @queue[place].node))
   }
 
   @reach_objects(plugin.globals, holder)
@@ -214,11 +219,11 @@ fn Trace.reach_from_call(edit self, call: Call, holder: u32) {
   }
 
   claim every place in old @queue.size..@queue.size {
-    call.holds(link_between(:call(0), @queue[place]), @queue[place].node)
+    call.holds(link_from_call(@queue[place].via), @queue[place].node)
   }
 
   @reach_plugin(call.function.plugin, holder)
-  @reach_object(call.receiver, holder, receiver_position)
+  @reach_object(call.receiver, holder, :receiver)
   @reach_objects(call.locals, holder)
 }
 
@@ -232,12 +237,12 @@ fn Trace.end(self) -> u32 { u32(@queue.size) }
 fn Trace.add_root(edit self, node: Node) {
   proved require node is :pin(_) | :call(_)
 
-  @queue.push(Visit { node, holder: @end(), position: 0 })
+  @queue.push(Visit { node, holder: @end() })
 }
 
-fn Trace.reach_object(edit self, reference: u32, holder: u32, position: u32) {
+fn Trace.reach_object(edit self, reference: u32, holder: u32, via: Via) {
   if reference != no_object and @objects.add(reference) {
-    @queue.push(Visit { node: :object(reference), holder, position })
+    @queue.push(Visit { node: :object(reference), holder, via })
   }
 }
 
@@ -245,18 +250,18 @@ fn Trace.reach_objects(edit self, references: [u32], holder: u32) {
   claim has_grown(old @queue, @queue, holder) and has_all(@queue, references)
   claim every place in old @queue.size..@queue.size { is_from(references, @queue[place]) }
 
-  for position, reference in references { @reach_object(reference, holder, u32(position)) }
+  for position, reference in references {
+    @reach_object(reference, holder, :position(u32(position)))
+  }
 }
 
 fn Trace.reach_type(edit self, number: u32, holder: u32) {
-  if @types.add(number) {
-    @queue.push(Visit { node: :object_type(number), holder, position: 0 })
-  }
+  if @types.add(number) { @queue.push(Visit { node: :object_type(number), holder }) }
 }
 
 fn Trace.reach_plugin(edit self, id: PluginId, holder: u32) {
   number = id.key.number
   if @plugins.has(number) { return }
   @plugins[number] = @end()
-  @queue.push(Visit { node: :plugin(number), holder, position: 0 })
+  @queue.push(Visit { node: :plugin(number), holder })
 }

@@ -72,12 +72,7 @@ fn Trace.reach_values(edit self, edit waiting: Waiting, at: u32) {
     invariant has_added_values(entries[..done], waiting, @queue, old @queue.size)
 
     if not waiting.has(entry.partner) and @objects.add(entry.value) {
-      @queue.push(Visit {
-        node: :object(entry.value),
-        holder: at,
-        position: entry.table,
-        is_entry: true,
-      })
+      @queue.push(Visit { node: :object(entry.value), holder: at, via: :entry(entry.table) })
     }
   }
 }

@@ -112,10 +112,10 @@ spec fn has_added_values(
     waiting.has(entry.partner) or has_node(queue, :object(entry.value))
   })
     and every place in start..queue.size {
-      queue[place].is_entry and any entry in entries {
+      any entry in entries {
         not waiting.has(entry.partner)
           and queue[place].node == :object(entry.value)
-          and queue[place].position == entry.table
+          and queue[place].via == :entry(entry.table)
       }
     }
 }

@@ -41,7 +41,7 @@ spec fn Graph.is_explained(self, queue: [Visit], place: Int) -> Bool {
   require 0 <= place < queue.size
 
   visit = queue[place]
-  if visit.holder == place { return @is_root(visit.node) and visit.position == 0 }
+  if visit.holder == place { return @is_root(visit.node) and visit.via is :direct }
   visit.holder < place
     and not @is_root(visit.node)
     and @is_held_at(queue, visit.holder, visit)
@@ -65,7 +65,7 @@ spec fn Graph.is_held_at(self, queue: [Visit], place: Int, visit: Visit) -> Bool
 }
 
 spec fn Graph.link_of(self, from: Node, visit: Visit) -> Link {
-  if visit.is_entry { @entry_link(visit.position) } else { link_between(from, visit) }
+  if visit.via is :entry(table) { @entry_link(table) } else { link_between(from, visit) }
 }
 
 spec fn Graph.entry_link(self, table: u32) -> Link {

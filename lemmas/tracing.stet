@@ -26,7 +26,11 @@ spec fn has_all_strong(queue: [Visit], fields: [u32], weakness: Weakness) -> Boo
 }
 
 spec fn is_from(references: [u32], visit: Visit) -> Bool {
-  not visit.is_entry and refers_at(references, visit.position, visit.node)
+  visit.via is :position(position) and refers_at(references, position, visit.node)
+}
+
+spec fn is_from_strong(fields: [u32], weakness: Weakness, visit: Visit) -> Bool {
+  is_from(fields, visit) and visit.via is :position(position) and not is_weak(weakness, position)
 }
 
 // The visits from `start` on are of all that the node holds by itself and the queue lacked, and of
@@ -48,7 +52,7 @@ spec fn Graph.has_followed(self, from: Node, queue: [Visit], start: Int) -> Bool
 spec fn has_no_entry(queue: [Visit], start: Int) -> Bool {
   require start >= 0
 
-  every place in start..queue.size { not queue[place].is_entry }
+  every place in start..queue.size { queue[place].via is not :entry(_) }
 }
 
 // Each field is empty, or its object has been reached, or it's noted as weak.
@@ -153,7 +157,7 @@ proof fn root_is_current(graph: Graph, number: u32) {
 
 spec fn Graph.adds_roots(self, before: [Visit], queue: [Visit]) -> Bool {
   before.is_prefix_of(queue) and every place in before.size..queue.size {
-    queue[place].holder == place and queue[place].position == 0 and @is_root(queue[place].node)
+    queue[place].holder == place and queue[place].via is :direct and @is_root(queue[place].node)
   }
 }
 
