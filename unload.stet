@@ -5,7 +5,7 @@ pub module
 
 part plugins, objects, calls, call_sites, tables
 part collector, collector/pass, collector/waiting, collector/sweep, collector/promises
-part report
+part report, report/paths, report/outlines, report/words
 part soundness, holding, methods, changes, tags
 
 // These can't go in proofs/. Importers aren't given that folder, and claims on types use them.
