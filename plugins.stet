@@ -33,8 +33,10 @@ pub data Function { name: Text, code: List<u8> = [], local_count: u32 = 0 }
 pub data Version { id: PluginId, name: Text, version: Text }
 
 Version is Shown {
-  fn text(self) -> Text { one_line("{@name} {@version}") }
+  fn text(self) -> Text { one_line(version_title(@name, @version)) }
 }
+
+fn version_title(name: Str, version: Str) -> Text { "{name} {version}" }
 
 type Plugin {
   name: Text,
@@ -48,6 +50,8 @@ type Plugin {
   globals: List<u32>,
 }
   claim are_positions_of(@function_positions, @functions)
+
+fn Plugin.title(self) -> Text { version_title(@name, @version) }
 
 // Calls use the targets that Dispatch has. `methods` is what the manifest said, for proofs.
 type Type {

@@ -6,49 +6,46 @@ part of unload
 fn Graph.describe(self, holder: Node, link: Link) -> Text {
   match holder {
     :pin(number) => "the pin \"{@pins.at(number).label}\" holds"
-    :call(number) => {
-      function = @calls.at(number).function
-      name = @plugins.at(function.plugin.key.number).functions[function.position].name
-      match link {
-        :running => "a call of {name} is running in"
-        :local(position) =>
-          "local {position} of a call of {name} in {@title(function.plugin)} holds"
-        else => "a call of {name} in {@title(function.plugin)} is running on"
-      }
-    }
-    :object(number) => {
-      object_type = @types.at(@objects.type_at(number))
-      subject = "an object of type {object_type.name}"
-      if link is :entry(id) {
-        table = @tables.at(id.key.number).label
-        return "{subject} from {@title(object_type.plugin)}, whose entry in the table \"{table}\" holds"
-      }
-
-      :field(position) = link else return "{subject}, which keeps"
-      field = if position < object_type.field_names.size {
-        object_type.field_names[position]
-      } else {
-        "{position}"
-      }
-
-      "{subject} from {@title(object_type.plugin)}, whose field {field} holds"
-    }
+    :call(number) => @describe_call(@calls.at(number), link)
+    :object(number) => @describe_object(@types.at(@objects.type_at(number)), link)
     :object_type(number) => "the type {@types.at(number).name}, which belongs to"
-    :plugin(number) => {
-      plugin = @plugins.at(number)
-      action = match link {
-        :global(position) => "whose global {plugin.global_names[position]} holds"
-        :entry(id) => "whose table \"{@tables.at(id.key.number).label}\" holds"
-        else => "which imports"
-      }
-
-      clause = "{plugin.name} {plugin.version}, {action}"
-      if plugin.is_retired { clause } else { "the runtime keeps the current {clause}" }
-    }
+    :plugin(number) => @describe_plugin(@plugins.at(number), link)
   }
 }
 
-fn Graph.title(self, id: PluginId) -> Text {
-  plugin = @plugins.at(id.key.number)
-  "{plugin.name} {plugin.version}"
+fn Graph.describe_call(self, call: Call, link: Link) -> Text {
+  plugin = @plugins.at(call.function.plugin.key.number)
+  name = plugin.functions[call.function.position].name
+  match link {
+    :running => "a call of {name} is running in"
+    :local(position) => "local {position} of a call of {name} in {plugin.title()} holds"
+    else => "a call of {name} in {plugin.title()} is running on"
+  }
 }
+
+fn Graph.describe_object(self, object_type: Type, link: Link) -> Text {
+  plugin = @plugins.at(object_type.plugin.key.number)
+  subject = "an object of type {object_type.name}"
+  match link {
+    :field(position) =>
+      "{subject} from {plugin.title()}, whose field {object_type.field_name(position)} holds"
+    :entry(id) =>
+      "{subject} from {plugin.title()}, whose entry in the table \"{@table_label(id)}\" holds"
+    else => "{subject}, which keeps"
+  }
+}
+
+fn Graph.describe_plugin(self, plugin: Plugin, link: Link) -> Text {
+  title = plugin.title()
+  subject = if plugin.is_retired { title } else { "the runtime keeps the current {title}" }
+  match link {
+    :global(position) => "{subject}, whose global {plugin.global_names[position]} holds"
+    :entry(id) => "{subject}, whose table \"{@table_label(id)}\" holds"
+    else => "{subject}, which imports"
+  }
+}
+
+// An extra field has no name, so it goes by its position.
+fn Type.field_name(self, position: Int) -> Text { @field_names.get(position) else "{position}" }
+
+fn Graph.table_label(self, id: TableId) -> Str { @tables.at(id.key.number).label }
