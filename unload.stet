@@ -9,13 +9,8 @@ part report, report/paths, report/outlines, report/words
 part soundness, holding, methods, changes, tags
 
 // These can't go in proofs/. Importers aren't given that folder, and claims on types use them.
-part lemmas/search
-part lemmas/tracing
-part lemmas/sweeping
-part lemmas/loading
-part lemmas/paths
-part lemmas/dispatching
-part lemmas/outlines, lemmas/entries
+part lemmas/search, lemmas/tracing, lemmas/entries, lemmas/sweeping
+part lemmas/loading, lemmas/dispatching, lemmas/paths, lemmas/outlines
 
 import bitset { BitSet }
 import json { Json }
